@@ -1,0 +1,50 @@
+import ./helpers { reading }
+import ./stretch { everywhere }
+
+type LeafItems = List<Reading> where it.size <= 12
+type BranchItems = List<Link> where it.size <= 5
+
+fn used_page() -> List<u8> { List.filled(256, u8(0xff)) }
+
+expect leaf_capacity(256) == 12 and branch_capacity(256) == 5
+expect leaf_capacity(4096) == 204 and branch_capacity(4096) == 90
+
+test "a leaf reads back" (readings: LeafItems) {
+  var bytes = used_page()
+  encode_leaf(readings, edit bytes)
+  expect decode_leaf(bytes, everywhere) == readings
+}
+
+test "a branch reads back" (links: BranchItems) {
+  var bytes = used_page()
+  encode_branch(links, edit bytes, link => link)
+  expect decode_branch(bytes) == links
+}
+
+test "a window picks out the readings that overlap it" {
+  readings = List.filled_by(12, i => reading(3 * i, 3 * i + 2, u32(i)))
+  var bytes = used_page()
+  encode_leaf(readings, edit bytes)
+  for start in -2..38 {
+    for end in start + 1..39 {
+      expect decode_leaf(bytes, Stretch(start, end))
+        == readings.filter(each => each.stretch.start < end and each.stretch.end > start)
+    }
+  }
+}
+
+test "a leaf's bytes are as the format says" {
+  var bytes = used_page()
+  encode_leaf([reading(-2, 258, 7)], edit bytes)
+  expect bytes[..22]
+    == [1, 0, 254, 255, 255, 255, 255, 255, 255, 255, 2, 1, 0, 0, 0, 0, 0, 0, 7, 0, 0, 0]
+  expect bytes[22..].all(byte => byte == 0)
+}
+
+test "a count that's too large, or an empty stretch, is refused" {
+  expect decode_leaf(used_page(), everywhere) is none and decode_branch(used_page()) is none
+
+  var bytes = List.filled(256, u8(0))
+  bytes[0] = 1
+  expect decode_leaf(bytes, everywhere) is none and decode_branch(bytes) is none
+}
