@@ -17,6 +17,9 @@ const count_size = 2
 const reading_size = 20
 pub const link_size = 45
 
+// How far a page is above the leaves. The header keeps the number of levels in one byte.
+pub type Height = Int where 0 <= it < 255
+
 // What a branch holds for each child, and the header for the root.
 pub data Link { page: PageNumber, checksum: u32, summary: Summary }
 

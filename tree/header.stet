@@ -1,0 +1,114 @@
+// The header names the root of the tree, so writing it is what commits a survey.
+//
+//   "wallmap1", page_size: u32, survey_count: u64, levels: u8, root: link, checksum: u32
+//
+// Page 0 has the header, and page 1 has a mirror of it. Neither is written until the other is
+// durable, so a power cut can spoil only one. Between commits they're equal, so damage to one
+// doesn't bring back an older tree.
+
+import crc
+import ../disk { PageNumber, PageSize }
+import ./device
+import ./page { Height, Link, link_size }
+import ./problem { Problem }
+
+pub const primary_page: PageNumber = 0
+pub const mirror_page: PageNumber = 1
+pub const first_tree_page: PageNumber = 2
+
+const magic = "wallmap1"
+const page_size_at = 8
+const survey_count_at = 12
+const levels_at = 20
+const root_at = 21
+const checksum_at = root_at + link_size
+
+pub data Root { link: Link, height: Height }
+
+pub data Header { survey_count: u64 = 0, root: Root? = none }
+
+// Makes every page that has been written durable, and then makes `header` the current one.
+pub fn commit(header: Header, page_size: PageSize) fails Problem {
+  bytes = encode(header, page_size)
+  device.sync()
+  {
+    device.write_page(primary_page, bytes)
+    device.sync()
+
+    // The next commit's first sync makes this durable.
+    device.write_page(mirror_page, bytes)
+  } catch _ {
+    fail :in_doubt
+  }
+}
+
+// Returns the current header, after mending a copy that's spoiled or behind.
+pub fn recover(page_size: PageSize) -> Header fails Problem {
+  // An earlier run may have stopped with a header in the disk's cache. Nothing may be built on it,
+  // or shown from it, while a power cut could still take it back.
+  device.sync()
+
+  primary = read_copy(primary_page, page_size)
+  mirror = read_copy(mirror_page, page_size)
+  if decode(primary) is some(header) {
+    if mirror != primary { device.write_page(mirror_page, primary) }
+    return header
+  }
+
+  if decode(mirror) is some(header) {
+    device.write_page(primary_page, mirror)
+    return header
+  }
+
+  // The mirror is still blank if the power failed while the map was being created.
+  fail if mirror.all(byte => byte == 0) { :no_map } else { :damaged(primary_page) }
+}
+
+// Whether the disk has neither a map nor the remains of one.
+pub fn is_blank(page_size: PageSize) -> Bool fails Problem {
+  primary = read_copy(primary_page, page_size)
+  not is_intact(primary) and read_copy(mirror_page, page_size).all(byte => byte == 0)
+}
+
+pub fn is_current(header: Header, page_size: PageSize) -> Bool fails Problem {
+  decode(read_copy(primary_page, page_size)) == header
+}
+
+fn read_copy(at: PageNumber, page_size: PageSize) -> List<u8> fails Problem {
+  var bytes = List.filled(page_size, u8(0))
+  device.read_page(at, edit bytes)
+  bytes
+}
+
+fn encode(header: Header, page_size: PageSize) -> List<u8> {
+  var bytes = List.filled(page_size, u8(0))
+  bytes[..page_size_at].copy_from(magic)
+  bytes.store_le32(page_size_at, u32(page_size))
+  bytes.store_le64(survey_count_at, header.survey_count)
+  if header.root is some(root) {
+    bytes[levels_at] = u8(root.height + 1)
+    page.encode_link(root.link, edit bytes[root_at..checksum_at])
+  }
+
+  bytes.store_le32(checksum_at, crc.crc32c(0, bytes[..checksum_at]))
+  bytes
+}
+
+// Returns none if the page holds no whole header.
+fn decode(bytes: [u8]) -> Header? fails Problem {
+  if not is_intact(bytes) { return none }
+  page_size = bytes.load_le32(page_size_at)
+  if page_size != bytes.size { fail :wrong_page_size(page_size) }
+
+  survey_count = bytes.load_le64(survey_count_at)
+  levels = Int(bytes[levels_at])
+  if levels == 0 { return Header { survey_count } }
+  link = try page.decode_link(bytes[root_at..checksum_at])
+  Header { survey_count, root: Root { link, height: levels - 1 } }
+}
+
+fn is_intact(bytes: [u8]) -> Bool {
+  bytes.le32(checksum_at) is some(checksum)
+    and bytes.starts_with(magic)
+    and checksum == crc.crc32c(0, bytes[..checksum_at])
+}

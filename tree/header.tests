@@ -1,0 +1,65 @@
+import ../disk { PageDisk }
+import ../simulated_disk { SimulatedDisk }
+
+fn numbered(survey_count: u64) -> Header { Header { survey_count } }
+
+test "a header reads back" (header: Header) { expect decode(encode(header, 256)) == header }
+
+test "a header from a disk with other pages is refused" {
+  expect decode(encode(Header {}, 512)[..256]) fails :wrong_page_size(512)
+}
+
+test "a disk is blank until its first commit" with PageDisk = SimulatedDisk(2, 256) {
+  expect is_blank(256)
+  expect recover(256) fails :no_map
+  commit(numbered(1), 256)
+  expect not is_blank(256) and recover(256) == numbered(1)
+  expect is_current(numbered(1), 256) and not is_current(numbered(2), 256)
+}
+
+test "two power cuts in a row leave the old header or the new" {
+  first_cut = each(0..5)
+  second_cut = each(0..7)
+  for seed in 0..25 {
+    var disk = SimulatedDisk(2, 256), saved = numbered(1)
+    with PageDisk = edit disk { commit(saved, 256) }
+    var tried = saved
+    for round, cut in [first_cut, second_cut] {
+      disk.cut_power_after(cut)
+      with PageDisk = edit disk {
+        {
+          if round > 0 { saved = recover(256) }
+          tried = numbered(saved.survey_count + 1)
+          commit(tried, 256)
+          saved = tried
+        } catch _ {}
+      }
+
+      disk.restart(2 * seed + round)
+    }
+
+    found = with PageDisk = edit disk { recover(256) }
+    expect found == saved or found == tried
+  }
+}
+
+test "damage to one copy is mended, and damage to both is reported" {
+  var disk = SimulatedDisk(2, 256)
+  with PageDisk = edit disk {
+    commit(numbered(1), 256)
+    commit(numbered(2), 256)
+  }
+
+  bit = each(0, 8 * survey_count_at, 8 * checksum_at + 31)
+  for at in [primary_page, mirror_page, primary_page] {
+    disk.flip_bit(at, bit)
+    expect (with PageDisk = edit disk { recover(256) }) == numbered(2)
+  }
+
+  disk.flip_bit(primary_page, bit)
+  disk.flip_bit(mirror_page, bit)
+  with PageDisk = edit disk {
+    expect recover(256) fails :damaged(0)
+    expect not is_blank(256)
+  }
+}
