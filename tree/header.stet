@@ -48,8 +48,8 @@ pub fn recover(page_size: PageSize) -> Header fails Problem {
   // or shown from it, while a power cut could still take it back.
   device.sync()
 
-  primary = read_copy(primary_page, page_size)
-  mirror = read_copy(mirror_page, page_size)
+  primary = device.read_page(primary_page, page_size)
+  mirror = device.read_page(mirror_page, page_size)
   if decode(primary) is some(header) {
     if mirror != primary { device.write_page(mirror_page, primary) }
     return header
@@ -66,18 +66,12 @@ pub fn recover(page_size: PageSize) -> Header fails Problem {
 
 // Whether the disk has neither a map nor the remains of one.
 pub fn is_blank(page_size: PageSize) -> Bool fails Problem {
-  primary = read_copy(primary_page, page_size)
-  not is_intact(primary) and read_copy(mirror_page, page_size).all(byte => byte == 0)
+  primary = device.read_page(primary_page, page_size)
+  not is_intact(primary) and device.read_page(mirror_page, page_size).all(byte => byte == 0)
 }
 
 pub fn is_current(header: Header, page_size: PageSize) -> Bool fails Problem {
-  decode(read_copy(primary_page, page_size)) == header
-}
-
-fn read_copy(at: PageNumber, page_size: PageSize) -> List<u8> fails Problem {
-  var bytes = List.filled(page_size, u8(0))
-  device.read_page(at, edit bytes)
-  bytes
+  decode(device.read_page(primary_page, page_size)) == header
 }
 
 fn encode(header: Header, page_size: PageSize) -> List<u8> {

@@ -1,0 +1,74 @@
+// The tree as it's held in memory. Every branch is here, and a leaf is read when it's needed.
+// Versions of the tree share what they have in common, so a commit that fails has nothing to undo.
+
+import bitset { BitSet }
+import crc
+import ../disk { PageNumber, PageSize, Shape }
+import ./device
+import ./header { first_tree_page }
+import ./page { Height, Link }
+import ./problem { Problem }
+import ./stretch { Reading, Stretch, everywhere }
+import ./summary { Summary, summarize }
+
+// A leaf has no `children`.
+pub data Node { link: Link, height: Height, children: Frozen<List<Node>>? }
+
+pub fn Node.extent(self) -> Stretch { @link.summary.extent }
+
+// Writes readings, which are in order, to a free page. `buffer` is one page long.
+pub fn write_leaf(readings: [Reading], at: PageNumber, edit buffer: [u8]) -> Node fails Problem {
+  summary = summarize(readings, Summary.of_reading) else panic("a leaf's readings are in order")
+  page.encode_leaf(readings, edit buffer)
+  Node { link: write_linked(buffer, at, summary), height: 0, children: none }
+}
+
+pub fn write_branch(take children: List<Node>, at: PageNumber, edit buffer: [u8]) -> Node
+    fails Problem {
+  summary = summarize(children, child => child.link.summary) else panic("children are in order")
+  page.encode_branch(children, edit buffer, child => child.link)
+  Node {
+    link: write_linked(buffer, at, summary),
+    height: children[0].height + 1,
+    children: Frozen.of(children),
+  }
+}
+
+// Returns a leaf's readings that overlap `window`, untrimmed.
+pub fn read_leaf(leaf: Node, window: Stretch, page_size: PageSize) -> List<Reading> fails Problem {
+  page.decode_leaf(read_linked(leaf.link, page_size), window) else fail :damaged(leaf.link.page)
+}
+
+// Returns all of a leaf's readings, checked well enough that new pages can be built from them.
+pub fn read_whole_leaf(leaf: Node, page_size: PageSize) -> List<Reading> fails Problem {
+  readings = read_leaf(leaf, everywhere, page_size)
+  if summarize(readings, Summary.of_reading) != leaf.link.summary { fail :damaged(leaf.link.page) }
+  readings
+}
+
+// Reads every branch from `link` down, and adds each page of that tree to `used`.
+pub fn load(link: Link, height: Height, shape: Shape, edit used: BitSet) -> Node fails Problem {
+  decreases height
+
+  if not first_tree_page <= link.page < shape.page_count { fail :damaged(link.page) }
+  if not used.add(link.page) { fail :damaged(link.page) }
+  if height == 0 { return Node { link, height, children: none } }
+
+  links = page.decode_branch(read_linked(link, shape.page_size)) else fail :damaged(link.page)
+  if summarize(links, child => child.summary) != link.summary { fail :damaged(link.page) }
+  var children = List<Node>()
+  children.reserve_exact(links.size)
+  for child in links { children.push(load(child, height - 1, shape, edit used)) }
+  Node { link, height, children: Frozen.of(children) }
+}
+
+fn write_linked(bytes: [u8], at: PageNumber, summary: Summary) -> Link fails Problem {
+  device.write_page(at, bytes)
+  Link { page: at, checksum: crc.crc32c(0, bytes), summary }
+}
+
+fn read_linked(link: Link, page_size: PageSize) -> List<u8> fails Problem {
+  bytes = device.read_page(link.page, page_size)
+  if crc.crc32c(0, bytes) != link.checksum { fail :damaged(link.page) }
+  bytes
+}
