@@ -1,4 +1,7 @@
+import bitset { BitSet }
+import ../disk { PageDisk }
 import ./node { Node }
+import ./page
 import ./stretch { Reading, Stretch, Thickness }
 
 pub fn reading(start: Int, end: Int, thickness: Thickness) -> Reading {
@@ -11,4 +14,50 @@ pub fn small_tree() -> Node {
   left = node.write_leaf([reading(0, 10, 5), reading(10, 20, 3)], 2, edit buffer)
   right = node.write_leaf([reading(25, 30, 3)], 3, edit buffer)
   node.write_branch([left, right], 5, edit buffer)
+}
+
+// Readings two units long that touch, from position 0, no two neighbors being equal.
+pub fn stripes(count: Size) -> List<Reading> {
+  List.filled_by(count, i => reading(2 * i, 2 * i + 2, u32(100 + i * 37 % 61)))
+}
+
+// Returns every reading in a tree, after checking that it's balanced, that the disk has the same
+// tree, and that each branch remembers what a scan finds.
+pub fn audit(root: Node) -> List<Reading> {
+  var used = BitSet()
+  expect node.load(root.link, root.height, PageDisk.shape(), edit used) == root
+  if root.children is some(children) { expect children.value.size >= 2 }
+  audit_below(root, true)
+}
+
+pub fn count_pages(root: Node) -> Int {
+  children = root.children else return 1
+  1 + children.value.sum(child => count_pages(child))
+}
+
+fn audit_below(at: Node, is_on_right_edge: Bool) -> List<Reading> {
+  page_size = PageDisk.shape().page_size
+  var found = List<Reading>()
+  if at.children is some(children) {
+    count = children.value.size
+    expect is_on_right_edge or count >= page.branch_capacity(page_size) / 2
+    for i, child in children.value {
+      expect child.height == at.height - 1
+      found.append(audit_below(child, is_on_right_edge and i == count - 1))
+    }
+  } else {
+    found = node.read_whole_leaf(at, page_size)
+    expect is_on_right_edge or found.size >= page.leaf_capacity(page_size) / 2
+  }
+
+  var thinnest = found[0], has_gaps = false
+  for i in 1..found.size {
+    if found[i].thickness < thinnest.thickness { thinnest = found[i] }
+    if found[i].stretch.start != found[i - 1].stretch.end { has_gaps = true }
+  }
+
+  summary = at.link.summary
+  expect summary.extent == Stretch(found[0].stretch.start, found[found.size - 1].stretch.end)
+  expect summary.thinnest == thinnest and summary.has_gaps == has_gaps
+  found
 }
