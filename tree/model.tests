@@ -1,0 +1,61 @@
+// The plain version of the map: one cell for each position. It calls nothing of the package's.
+
+import random
+import ./stretch { Reading, Stretch, Thickness }
+
+pub type Model { pub readonly cells: List<Thickness?> }
+
+pub fn Model.new(length: Size) -> Model { Model { cells: List.filled<Thickness?>(length, none) } }
+
+pub fn Model.record(edit self, survey: [Reading]) {
+  for reading in survey {
+    for at in reading.stretch.start..reading.stretch.end { @cells[at] = reading.thickness }
+  }
+}
+
+pub fn Model.whole(self) -> Stretch { Stretch { start: 0, end: @cells.size } }
+
+pub fn Model.readings(self, window: Stretch) -> List<Reading> {
+  @equal_runs(window).filter_map(((stretch, cell)) => Reading { stretch, thickness: try cell })
+}
+
+fn Model.equal_runs(self, window: Stretch) -> List<(Stretch, Thickness?)> {
+  var runs = List<(Stretch, Thickness?)>(), start = window.start
+  for end in window.start + 1..=window.end {
+    if end == window.end or @cells[end] != @cells[start] {
+      runs.push((Stretch { start, end }, @cells[start]))
+      start = end
+    }
+  }
+
+  runs
+}
+
+// Returns a stretch of the model, which is as likely to be short as long.
+pub fn Model.any_window(self, edit rng: random.Rng) -> Stretch {
+  length = 1 + rng.below(min(@cells.size, 2 << rng.below(12)))
+  start = rng.below(@cells.size - length + 1)
+  Stretch { start, end: start + length }
+}
+
+// Returns a survey in any order: one reading, or many that are short or long, and touch or don't.
+// There are few thicknesses, so that neighbors are often equal and the thinnest is often tied.
+pub fn Model.any_survey(self, edit rng: random.Rng) -> List<Reading> {
+  window = @any_window(edit rng)
+  longest = [2, 2, 2, 30, 1_000_000][rng.below(5)]
+  widest_hole = [0, 0, 3, 300][rng.below(4)]
+  thinnest = rng.below(20)
+  var survey = List<Reading>(), start = window.start
+  while start < window.end {
+    end = min(start + 1 + rng.below(longest), window.end)
+    survey.push(Reading {
+      stretch: Stretch { start, end },
+      thickness: u32(thinnest + rng.below(5)),
+    })
+
+    start = end + rng.below(widest_hole + 1)
+  }
+
+  rng.shuffle(edit survey)
+  survey
+}

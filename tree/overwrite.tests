@@ -1,0 +1,76 @@
+import bitset { BitSet }
+import random
+import ../disk { PageDisk }
+import ../simulated_disk { SimulatedDisk }
+import ./helpers { audit, count_pages, reading, stripes }
+import ./model { Model }
+
+const page_count = 4000
+
+with PageDisk = SimulatedDisk(page_count, 256)
+
+fn lay(readings: [Reading], root: Node?, edit space: Space) -> Node {
+  new_root = apply(Survey(readings), root, 256, edit space) else panic("the survey isn't empty")
+  space.finish_commit()
+  new_root
+}
+
+fn after(surveys: [List<Reading>]) -> List<Reading> {
+  var space = Space(page_count, BitSet()), root: Node? = none
+  for readings in surveys { root = lay(readings, root, edit space) }
+  audit(root else panic("there was a survey"))
+}
+
+test "an older stretch is split, trimmed or replaced" {
+  older: List<Reading> = [reading(10, 20, 5)]
+  expect after([older, [reading(13, 15, 4)]])
+    == [reading(10, 13, 5), reading(13, 15, 4), reading(15, 20, 5)]
+  expect after([older, [reading(5, 12, 9), reading(18, 25, 9)]])
+    == [reading(5, 12, 9), reading(12, 18, 5), reading(18, 25, 9)]
+  expect after([older, [reading(10, 20, 9)]]) == [reading(10, 20, 9)]
+}
+
+test "a survey that bridges equal neighbors joins them" {
+  expect after([[reading(0, 5, 7), reading(9, 12, 7)], [reading(5, 9, 7)]]) == [reading(0, 12, 7)]
+}
+
+test "neighbors are joined across the edge of a leaf or a branch" {
+  edge = each(12, 60, 300)
+  older = stripes(400)
+  (left, right) = (older[edge - 1], older[edge])
+  thickness = each(left.thickness, right.thickness)
+  changed = if thickness == left.thickness { right } else { left }
+  expect after([older, [Reading { ..changed, thickness }]])
+    == older[..edge - 1]
+      + [reading(left.stretch.start, right.stretch.end, thickness)]
+      + older[edge + 1..]
+}
+
+test "readings that are added at the end, one at a time, leave full pages" {
+  var space = Space(page_count, BitSet()), root: Node? = none
+  for i in 0..300 { root = lay([reading(3 * i, 3 * i + 2, 1)], root, edit space) }
+  expect root is some(last) and audit(last).size == 300 and count_pages(last) == 31
+}
+
+test "after any surveys, the tree is sound, agrees with the model and has lost no page" (
+  seed: Int,
+) {
+  var rng = random.new(seed), model = Model(3000), space = Space(page_count, BitSet())
+  var root: Node? = none
+  for round in 0..20 {
+    readings = if round == 0 and rng.below(2) == 0 {
+      stripes(1400)
+    } else {
+      model.any_survey(edit rng)
+    }
+
+    new_root = lay(readings, root, edit space)
+    model.record(readings)
+    expect audit(new_root) == model.readings(model.whole())
+
+    var emptied = copy space
+    _ = emptied.free_detached(page_count)
+    expect emptied.free_pages() + count_pages(new_root) == page_count - 2
+    root = new_root
+  }
+}
