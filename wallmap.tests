@@ -1,0 +1,94 @@
+import random
+import ./simulated_disk { SimulatedDisk }
+import ./tree/helpers { reading, stripes }
+import ./tree/model { Model }
+
+with PageDisk = SimulatedDisk(4000, 256)
+
+test "a map is created once, and opened from then on" {
+  expect WallMap.open() fails :no_map
+  var map = WallMap.create()
+  expect WallMap.create() fails :not_blank
+  expect WallMap.open().readings() == [] and map.reading_at(0) is none
+
+  map.record([reading(0, 10, 5)])
+  map.record([reading(4, 6, 3)])
+  map = WallMap.open()
+  expect map.readings() == [reading(0, 4, 5), reading(4, 6, 3), reading(6, 10, 5)]
+  expect map.survey_count == 2
+}
+
+test "a disk needs room for the header" with PageDisk = SimulatedDisk(1, 256) {
+  expect WallMap.create() fails :disk_full
+  expect WallMap.open() fails :no_map
+}
+
+test "a list of readings is trimmed to its window, and a reading at a position isn't" {
+  var map = WallMap.create()
+  map.record([reading(0, 10, 5), reading(20, 30, 6)])
+  expect map.readings(Stretch(8, 21)) == [reading(8, 10, 5), reading(20, 21, 6)]
+  expect map.readings(Stretch(10, 20)) == []
+  expect map.reading_at(9) == reading(0, 10, 5) and map.reading_at(10) is none
+}
+
+test "a survey that's empty or overlaps itself writes nothing" {
+  var map = WallMap.create()
+  writes = PageDisk.counts.writes
+  map.record([])
+  expect map.record([reading(0, 10, 5), reading(9, 11, 6)]) fails Overlap { position: 9 }
+  expect PageDisk.counts.writes == writes and map.survey_count == 0
+}
+
+test "the furthest positions and thicknesses work like any others" {
+  (low, high) = (Int.min_value(), Int.max_value())
+  var map = WallMap.create()
+  map.record([reading(low, high, 0xffff_ffff)])
+  map.record([reading(high - 1, high, 0), reading(low, low + 1, 0)])
+  map = WallMap.open()
+  expect map.readings() == [
+    reading(low, low + 1, 0),
+    reading(low + 1, high - 1, 0xffff_ffff),
+    reading(high - 1, high, 0),
+  ]
+  expect map.reading_at(low)?.thickness == 0 and map.reading_at(high) is none
+}
+
+data Enough {}
+
+test "a visit stops when the visitor fails" {
+  var map = WallMap.create(), seen = 0
+  map.record(stripes(100))
+  expect map.each_reading(everywhere, _ => {
+    seen += 1
+    if seen == 30 { fail Enough {} }
+  }) fails Enough {}
+
+  expect seen == 30
+}
+
+test "a map that another has overtaken refuses to write" {
+  var first = WallMap.create(), second = WallMap.open()
+  first.record([reading(0, 10, 5)])
+  expect second.record([reading(20, 30, 6)]) fails :must_reopen
+  expect second.readings() fails :must_reopen
+  expect WallMap.open().readings() == [reading(0, 10, 5)]
+}
+
+test "every query agrees with the model, through surveys and reopenings" (seed: Int) {
+  var rng = random.new(seed), model = Model(3000), map = WallMap.create()
+  for _ in 0..15 {
+    readings = model.any_survey(edit rng)
+    map.record(readings)
+    model.record(readings)
+    if rng.below(4) == 0 { map = WallMap.open() }
+
+    all = model.readings(model.whole())
+    expect map.readings() == all
+    for _ in 0..10 {
+      window = model.any_window(edit rng)
+      expect map.readings(window) == model.readings(window)
+      expect map.reading_at(window.start)
+        == all.first_where(found => found.stretch.start <= window.start < found.stretch.end)
+    }
+  }
+}
