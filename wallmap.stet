@@ -83,6 +83,20 @@ pub fn WallMap.record(edit self, readings: [Reading]) fails Overlap | Problem us
   @space.finish_commit()
 }
 
+// Returns the thinnest reading in `window`, trimmed to it, or none if it's all unsurveyed. Of
+// several that are equally thin, it's the first.
+pub fn WallMap.thinnest(self, window: Stretch = everywhere) -> Reading? fails Problem
+    uses disk.PageDisk {
+  found = try query.thinnest(try @current_root(), window, @page_size)
+  found.trimmed_to(window)
+}
+
+// Returns the stretches of `window` that no survey has covered, in order.
+pub fn WallMap.gaps(self, window: Stretch) -> List<Stretch> fails Problem uses disk.PageDisk {
+  root = @current_root() else return [window]
+  query.gaps(root, window, @page_size)
+}
+
 // Returns the reading that has this position, with the whole of its stretch.
 pub fn WallMap.reading_at(self, position: Int) -> Reading? fails Problem uses disk.PageDisk {
   root = try @current_root()

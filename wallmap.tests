@@ -31,6 +31,31 @@ test "a list of readings is trimmed to its window, and a reading at a position i
   expect map.reading_at(9) == reading(0, 10, 5) and map.reading_at(10) is none
 }
 
+test "an empty map is one gap" {
+  map = WallMap.create()
+  expect map.thinnest() is none and map.gaps(Stretch(3, 9)) == [Stretch(3, 9)]
+}
+
+test "the thinnest spot is the first of its equals, and is forgotten when it's surveyed again" {
+  var map = WallMap.create()
+  map.record([reading(0, 10, 5), reading(10, 20, 2), reading(30, 40, 2)])
+  expect map.thinnest() == reading(10, 20, 2)
+  expect map.thinnest(Stretch(15, 35)) == reading(15, 20, 2)
+  expect map.thinnest(Stretch(20, 30)) is none
+  expect map.gaps(Stretch(-5, 45)) == [Stretch(-5, 0), Stretch(20, 30), Stretch(40, 45)]
+
+  map.record([reading(10, 40, 9)])
+  expect map.thinnest() == reading(0, 10, 5)
+}
+
+test "a query about the whole line reads no leaf that has no gap" {
+  var map = WallMap.create()
+  map.record(stripes(1000) + [reading(2001, 2002, 7)])
+  reads = PageDisk.counts.reads
+  expect map.thinnest() == reading(2001, 2002, 7) and PageDisk.counts.reads == reads
+  expect map.gaps(Stretch(1, 2002)) == [Stretch(2000, 2001)] and PageDisk.counts.reads == reads + 1
+}
+
 test "a survey that's empty or overlaps itself writes nothing" {
   var map = WallMap.create()
   writes = PageDisk.counts.writes
@@ -51,6 +76,7 @@ test "the furthest positions and thicknesses work like any others" {
     reading(high - 1, high, 0),
   ]
   expect map.reading_at(low)?.thickness == 0 and map.reading_at(high) is none
+  expect map.thinnest() == reading(low, low + 1, 0) and map.gaps(everywhere) == []
 }
 
 data Enough {}
@@ -87,6 +113,11 @@ test "every query agrees with the model, through surveys and reopenings" (seed: 
     for _ in 0..10 {
       window = model.any_window(edit rng)
       expect map.readings(window) == model.readings(window)
+      expect map.gaps(window) == model.gaps(window)
+
+      reads = PageDisk.counts.reads
+      expect map.thinnest(window) == model.thinnest(window)
+      expect PageDisk.counts.reads - reads <= 2
       expect map.reading_at(window.start)
         == all.first_where(found => found.stretch.start <= window.start < found.stretch.end)
     }

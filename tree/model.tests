@@ -19,6 +19,20 @@ pub fn Model.readings(self, window: Stretch) -> List<Reading> {
   @equal_runs(window).filter_map(((stretch, cell)) => Reading { stretch, thickness: try cell })
 }
 
+pub fn Model.thinnest(self, window: Stretch) -> Reading? {
+  var thinnest: Reading? = none
+  for reading in @readings(window) {
+    if thinnest is some(known) and known.thickness <= reading.thickness { continue }
+    thinnest = reading
+  }
+
+  thinnest
+}
+
+pub fn Model.gaps(self, window: Stretch) -> List<Stretch> {
+  @equal_runs(window).filter(((_, cell)) => cell is none).map(((stretch, _)) => stretch)
+}
+
 fn Model.equal_runs(self, window: Stretch) -> List<(Stretch, Thickness?)> {
   var runs = List<(Stretch, Thickness?)>(), start = window.start
   for end in window.start + 1..=window.end {
