@@ -121,6 +121,16 @@ pub fn WallMap.readings(self, window: Stretch = everywhere) -> List<Reading> fai
   found
 }
 
+// Frees up to `max_pages` pages of the subtrees that surveys have detached, and returns how many it
+// freed. This is for idle moments, and is never required: `record` frees what it needs.
+pub fn WallMap.free_detached(edit self, max_pages: Size) -> Size { @space.free_detached(max_pages) }
+
+// How many pages are free, not counting those of detached subtrees.
+pub fn WallMap.free_pages(self) -> Int { @space.free_pages() }
+
+// How many detached subtrees are waiting to be freed.
+pub fn WallMap.detached_subtrees(self) -> Size { @space.detached_subtrees() }
+
 fn WallMap.current_root(self) -> read Node? fails Problem {
   if @is_stale { fail :must_reopen }
   @root

@@ -1,0 +1,61 @@
+// What a commit costs, and what becomes of the pages that it gives up.
+
+import ../disk { PageDisk }
+import ../simulated_disk { SimulatedDisk }
+import ../tree/helpers { reading, stripes }
+import ../wallmap { WallMap }
+
+with PageDisk = SimulatedDisk(1100, 256)
+
+// Five levels above 834 leaves, which is 1,045 pages.
+fn long_line() -> WallMap {
+  var map = WallMap.create()
+  map.record(stripes(10_000))
+  map
+}
+
+test "overwriting most of the line is one small commit, whose pages are freed later" {
+  var map = long_line()
+  expect map.free_pages() == 1098 - 1045
+  before = PageDisk.counts
+  map.record([reading(101, 19_901, 50)])
+
+  // It reads the header and the leaf at each end, and writes what's left and two headers.
+  expect PageDisk.counts.reads - before.reads == 3
+  expect PageDisk.counts.writes - before.writes <= 10
+  expect PageDisk.counts.syncs - before.syncs == 2
+  expect map.free_pages() < 70 and map.detached_subtrees() > 0
+
+  // Opening the map frees them too, so a power cut can't leak them.
+  reopened = WallMap.open()
+  expect map.free_detached(100) == 100
+  expect map.free_detached(1000) < 1000 and map.detached_subtrees() == 0
+  expect map.free_pages() == reopened.free_pages() and map.free_pages() > 1080
+
+  kept = stripes(10_000)
+  expect map.readings(wallmap.Stretch(0, 100)) == kept[..50]
+  expect map.reading_at(5000) == reading(101, 19_901, 50)
+  expect map.readings(wallmap.Stretch(19_902, 20_000)) == kept[9951..]
+}
+
+test "detached pages are used again without being asked for" {
+  var map = long_line()
+  for _ in 0..3 {
+    map.record([reading(0, 20_000, 50)])
+    map.record(stripes(10_000))
+  }
+
+  expect map.readings() == stripes(10_000)
+}
+
+test "a survey that doesn't fit changes nothing, and a smaller one still can" {
+  var map = long_line()
+  free_pages = map.free_pages()
+  expect map.record(stripes(1000)
+    .map(each => wallmap.Reading { ..each, thickness: each.thickness + 1 })) fails :disk_full
+  expect map.free_pages() == free_pages and map.survey_count == 1
+  expect map.readings() == stripes(10_000) and WallMap.open().readings() == stripes(10_000)
+
+  map.record([reading(7, 9, 1)])
+  expect WallMap.open().thinnest() == reading(7, 9, 1)
+}
