@@ -95,6 +95,7 @@ fn Builder.add_node(edit self, take added: Node, edit space: Space) fails Proble
   @rows.grow_to(height + 1, [])
   @rows[height].push(added)
   if can_spare_page(@rows[height].size, @branch_capacity) {
+    // allow(may-not-terminate): each call is one row higher, and a new row has just one node.
     @write_branch(height, @branch_capacity, edit space)
   }
 }

@@ -15,6 +15,7 @@ pub fn each_reading<E>(
 ) fails E | Problem {
   if subtree.children is some(children) {
     for child in overlapping(children.value, window) {
+      // allow(may-not-terminate): each call is one level further down the tree.
       each_reading(child, window, page_size, visit)
     }
   } else {
@@ -52,6 +53,7 @@ fn find_thinner(siblings: [Node], window: Stretch, page_size: PageSize, edit bes
     if remembered.stretch.overlaps(window) { continue }
     if not beats(remembered.thickness, candidate.extent().start, best) { continue }
     if candidate.children is some(children) {
+      // allow(may-not-terminate): each call is one level further down the tree.
       find_thinner(children.value, window, page_size, edit best)
     } else {
       for reading in node.read_leaf(candidate, window, page_size) { offer(reading, edit best) }
@@ -76,6 +78,7 @@ fn GapSearch.visit(edit self, siblings: [Node], page_size: PageSize) fails Probl
     if not subtree.link.summary.has_gaps {
       @pass_over(subtree.extent())
     } else if subtree.children is some(children) {
+      // allow(may-not-terminate): each call is one level further down the tree.
       @visit(children.value, page_size)
     } else {
       for reading in node.read_leaf(subtree, @window, page_size) { @pass_over(reading.stretch) }
