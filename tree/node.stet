@@ -9,15 +9,27 @@ import ./header { first_tree_page }
 import ./page { Height, Link }
 import ./problem { Problem }
 import ./stretch { Reading, Stretch, everywhere }
-import ./summary { Summary, summarize }
+import ./summary { Summary, summarize, sums_up }
 
 // A leaf has no `children`.
-pub data Node { link: Link, height: Height, children: Frozen<List<Node>>? }
+pub type Node {
+  pub readonly link: Link,
+  pub readonly height: Height,
+  pub readonly children: Frozen<List<Node>>?,
+}
+  // Every branch remembers what a scan of its children would find.
+  claim if @children is some(children) {
+    sums_up(@link.summary, children.value.map(child => child.link.summary))
+  }
 
 pub fn Node.extent(self) -> Stretch { @link.summary.extent }
 
 // Writes readings, which are in order, to a free page. `buffer` is one page long.
 pub fn write_leaf(readings: [Reading], at: PageNumber, edit buffer: [u8]) -> Node fails Problem {
+  claim if succeeds {
+    sums_up(result.link.summary, readings.map(Summary.of_reading))
+  }
+
   summary = summarize(readings, Summary.of_reading) else panic("a leaf's readings are in order")
   page.encode_leaf(readings, edit buffer)
   Node { link: write_linked(buffer, at, summary), height: 0, children: none }
@@ -49,6 +61,7 @@ pub fn read_whole_leaf(leaf: Node, page_size: PageSize) -> List<Reading> fails P
 // Reads every branch from `link` down, and adds each page of that tree to `used`.
 pub fn load(link: Link, height: Height, shape: Shape, edit used: BitSet) -> Node fails Problem {
   decreases height
+  claim if succeeds { result.link == link }
 
   if not first_tree_page <= link.page < shape.page_count { fail :damaged(link.page) }
   if not used.add(link.page) { fail :damaged(link.page) }

@@ -29,12 +29,38 @@ pub fn Summary.followed_by(self, next: Summary) -> Summary {
 // Sums up the items of a page. Returns none if there aren't any, or they're out of order or
 // overlap.
 pub fn summarize<T>(items: [T], summary_of: fn(T) -> Summary) -> Summary? {
+  spec parts = items.map(item => summary_of(item))
+
+  claim (result is not none) == (parts.size > 0 and are_in_order(parts))
+  claim if result is some(total) { sums_up(total, parts) }
+
   var total = summary_of(try items.first())
-  for item in items[1..] {
-    next = summary_of(item)
+  for at in 1..items.size {
+    invariant are_in_order(parts[..at]) and sums_up(total, parts[..at])
+
+    next = summary_of(items[at])
     if next.extent.start < total.extent.end { return none }
     total = total.followed_by(next)
   }
 
   total
+}
+
+pub spec fn are_in_order(parts: [Summary]) -> Bool {
+  every i in 1..parts.size { parts[i - 1].extent.end <= parts[i].extent.start }
+}
+
+// What a scan of the parts would find.
+pub spec fn sums_up(total: Summary, parts: [Summary]) -> Bool {
+  parts.size > 0
+    and total.extent.start == parts[0].extent.start
+    and total.extent.end == parts[parts.size - 1].extent.end
+    and (every part in parts { total.thinnest.thickness <= part.thinnest.thickness })
+    and (any part in parts { total.thinnest == part.thinnest })
+    and total.has_gaps == not is_unbroken(parts)
+}
+
+spec fn is_unbroken(parts: [Summary]) -> Bool {
+  (every part in parts { not part.has_gaps })
+    and every i in 1..parts.size { parts[i - 1].extent.end == parts[i].extent.start }
 }
