@@ -7,7 +7,7 @@
 // doesn't bring back an older tree.
 
 import crc
-import ../disk { PageNumber, PageSize }
+import ../disk { PageDisk, PageNumber, PageSize }
 import ./device
 import ./page { Height, Link, link_size }
 import ./problem { Problem }
@@ -29,6 +29,21 @@ pub data Header { survey_count: u64 = 0, root: Root? = none }
 
 // Makes every page that has been written durable, and then makes `header` the current one.
 pub fn commit(header: Header, page_size: PageSize) fails Problem {
+  // Each copy is written after a sync of its own, and only if everything so far has worked.
+  claim before PageDisk.write(at, _) {
+    at == (if PageDisk.write.calls.size == 0 { primary_page } else { mirror_page })
+      and PageDisk.sync.calls.size == PageDisk.write.calls.size + 1
+      and (every PageDisk.sync() returned outcome { outcome is :done })
+      and (every PageDisk.write(_, _) returned outcome { outcome is :done })
+  }
+
+  claim before PageDisk.sync() { PageDisk.sync.calls.size == PageDisk.write.calls.size }
+  claim before PageDisk.write(_, written) { written == encode(header, page_size) }
+  claim succeeds == (PageDisk.write.calls.size == 2 and last PageDisk.write returned :done)
+
+  // Any other failure leaves both copies as they were.
+  claim (fails Problem.in_doubt) == (fails and PageDisk.write.calls.size > 0)
+
   bytes = encode(header, page_size)
   device.sync()
   {

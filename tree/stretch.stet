@@ -33,6 +33,10 @@ pub Stretch is Shown {
 // Returns the part of this reading that lies in `window`.
 pub fn Reading.trimmed_to(self, window: Stretch) -> Reading {
   require @stretch.overlaps(window)
+  claim result.thickness == @thickness
+  claim every position: Int {
+    result.stretch.has(position) == (@stretch.has(position) and window.has(position))
+  }
 
   Reading {
     stretch: Stretch(max(@stretch.start, window.start), min(@stretch.end, window.end)),

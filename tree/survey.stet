@@ -17,13 +17,39 @@ pub type Survey {
 }
 
 pub fn Survey.new(readings: [Reading]) -> Survey fails Overlap {
+  claim if fails Overlap(overlap) {
+    readings.count(each => each.stretch.has(overlap.position)) >= 2
+  }
+
+  claim if succeeds { is_permutation(result.readings, readings) }
+  claim if succeeds {
+    every i in 1..result.readings.size {
+      result.readings[i - 1].stretch.end <= result.readings[i].stretch.start
+    }
+  }
+
+  // The runs are what a survey erases, so a position beside it is never in one.
+  claim if succeeds {
+    every position: Int {
+      result.runs.any(run => run.has(position)) == readings.any(each => each.stretch.has(position))
+    }
+  }
+
   var ordered = copy readings
   if not ordered.is_sorted_by(reading => reading.stretch.start) {
     ordered.sort_by_int(reading => reading.stretch.start)
   }
 
   var runs = List<Stretch>()
-  for reading in ordered {
+  for at, reading in ordered {
+    invariant is_permutation(ordered, readings)
+    invariant (at == 0) == runs.is_empty()
+    invariant if at > 0 { runs[runs.size - 1].end == ordered[at - 1].stretch.end }
+    invariant every i in 1..at { ordered[i - 1].stretch.end <= ordered[i].stretch.start }
+    invariant every position: Int {
+      runs.any(run => run.has(position)) == ordered[..at].any(each => each.stretch.has(position))
+    }
+
     next = reading.stretch
     if runs.last() is some(run) and next.start <= run.end {
       if next.start < run.end { fail Overlap { position: next.start } }
