@@ -59,3 +59,18 @@ test "a survey that doesn't fit changes nothing, and a smaller one still can" {
   map.record([reading(7, 9, 1)])
   expect WallMap.open().thinnest() == reading(7, 9, 1)
 }
+
+test "a full map can be copied to a larger disk" {
+  _ = long_line()
+  var larger = SimulatedDisk(3000, 256), bytes = List.filled(256, u8(0))
+  for page in u32(0)..1100 {
+    expect PageDisk.read(page, edit bytes) == :done
+    with PageDisk = edit larger { expect PageDisk.write(page, bytes) == :done }
+  }
+
+  with PageDisk = edit larger {
+    var map = WallMap.open()
+    map.record(stripes(12_000))
+    expect map.readings() == stripes(12_000)
+  }
+}

@@ -1,9 +1,24 @@
+import codec
 import ../disk { PageDisk }
 import ../simulated_disk { SimulatedDisk }
+import ./helpers { reading }
+import ./stretch { Stretch }
+import ./summary { Summary }
 
 fn numbered(survey_count: u64) -> Header { Header { survey_count } }
 
 test "a header reads back" (header: Header) { expect decode(encode(header, 256)) == header }
+
+// A change here would strand the maps that are already saved.
+test "a header's bytes are as the format says" {
+  root_summary = Summary { extent: Stretch(-1, 50), thinnest: reading(4, 6, 462), has_gaps: true }
+  link = Link { page: 9, checksum: 0xaabb_ccdd, summary: root_summary }
+  bytes = encode(Header { survey_count: 7, root: Root { link, height: 2 } }, 256)
+  expect codec.hex(bytes[..root_at]) == "77616c6c6d61703100010000070000000000000003"
+  expect codec.hex(bytes[root_at..45]) == "09000000ddccbbaaffffffffffffffff3200000000000000"
+  expect codec.hex(bytes[45..70]) == "04000000000000000600000000000000ce0100000127afcd6b"
+  expect bytes[70..].all(byte => byte == 0)
+}
 
 test "a header from a disk with other pages is refused" {
   expect decode(encode(Header {}, 512)[..256]) fails :wrong_page_size(512)
