@@ -70,6 +70,18 @@ pub fn WallMap.open() -> WallMap fails Problem uses disk.PageDisk {
 // Commits a survey: all of its readings, or none. They may come in any order. Once this returns,
 // they're durable. If it fails with anything but `in_doubt`, the map is as it was.
 pub fn WallMap.record(edit self, readings: [Reading]) fails Overlap | Problem uses disk.PageDisk {
+  // A survey is reported as saved, and the pages that it replaces are given up, only once its
+  // header is durable.
+  claim if succeeds and not readings.is_empty() { header.commit returned _ }
+  claim before Space.finish_commit(_) { header.commit returned _ }
+
+  claim if fails {
+    identical(@root, old @root) and @survey_count == old @survey_count
+  }
+
+  claim if fails Problem.in_doubt { @is_stale }
+  claim if old @is_stale { fails and @is_stale and PageDisk.write never called }
+
   checked = Survey(readings)
   @confirm_current()
   if readings.is_empty() { return }
