@@ -69,10 +69,11 @@ pub fn WallMap.open() -> WallMap fails Problem uses disk.PageDisk {
 
 // Commits a survey: all of its readings, or none. They may come in any order. Once this returns,
 // they're durable. If it fails with anything but `in_doubt`, the map is as it was.
-pub fn WallMap.record(edit self, readings: [Reading]) fails Overlap | Problem uses disk.PageDisk {
+pub fn WallMap.record(edit self, take readings: List<Reading>) fails Overlap | Problem
+    uses disk.PageDisk {
   // A survey is reported as saved, and the pages that it replaces are given up, only once its
   // header is durable.
-  claim if succeeds and not readings.is_empty() { header.commit returned _ }
+  claim if succeeds and not (old readings).is_empty() { header.commit returned _ }
   claim before Space.finish_commit(_) { header.commit returned _ }
 
   claim if fails {
@@ -84,7 +85,7 @@ pub fn WallMap.record(edit self, readings: [Reading]) fails Overlap | Problem us
 
   checked = Survey(readings)
   @confirm_current()
-  if readings.is_empty() { return }
+  if checked.readings.is_empty() { return }
 
   @commit(checked) catch e {
     if e is :in_doubt { @is_stale = true }

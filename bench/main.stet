@@ -43,7 +43,7 @@ fn main() {
   with PageDisk = SimulatedDisk(1_000_000) {
     var map = WallMap.create()
     time("record {survey.size} readings", 1, () => {
-      map.record(survey)
+      map.record(survey.take())
       map.free_pages()
     })
 

@@ -16,12 +16,12 @@ pub type Survey {
   pub readonly runs: List<Stretch>,
 }
 
-pub fn Survey.new(readings: [Reading]) -> Survey fails Overlap {
+pub fn Survey.new(take readings: List<Reading>) -> Survey fails Overlap {
   claim if fails Overlap(overlap) {
-    readings.count(each => each.stretch.has(overlap.position)) >= 2
+    (old readings).count(each => each.stretch.has(overlap.position)) >= 2
   }
 
-  claim if succeeds { is_permutation(result.readings, readings) }
+  claim if succeeds { is_permutation(result.readings, old readings) }
   claim if succeeds {
     every i in 1..result.readings.size {
       result.readings[i - 1].stretch.end <= result.readings[i].stretch.start
@@ -31,18 +31,19 @@ pub fn Survey.new(readings: [Reading]) -> Survey fails Overlap {
   // The runs are what a survey erases, so a position beside it is never in one.
   claim if succeeds {
     every position: Int {
-      result.runs.any(run => run.has(position)) == readings.any(each => each.stretch.has(position))
+      result.runs.any(run => run.has(position))
+        == (old readings).any(each => each.stretch.has(position))
     }
   }
 
-  var ordered = copy readings
+  var ordered = readings
   if not ordered.is_sorted_by(reading => reading.stretch.start) {
     ordered.sort_by_int(reading => reading.stretch.start)
   }
 
   var runs = List<Stretch>()
   for at, reading in ordered {
-    invariant is_permutation(ordered, readings)
+    invariant is_permutation(ordered, old readings)
     invariant (at == 0) == runs.is_empty()
     invariant if at > 0 { runs[runs.size - 1].end == ordered[at - 1].stretch.end }
     invariant every i in 1..at { ordered[i - 1].stretch.end <= ordered[i].stretch.start }
