@@ -12,3 +12,12 @@
 4. Neighbors that touch and are equally thick are one stretch.
 5. Overwriting many miles is one small commit, and every page that it detaches can be used again.
 6. A damaged page is reported, and never read as a thickness.
+
+## Other rules
+- An empty survey succeeds, writes nothing and isn't counted.
+- A position is any Int but the largest, and may be negative. A thickness of 0 is a reading, and not a gap.
+- A reading can be overwritten, but not erased.
+- A commit needs free pages for what it writes before it gives any up, so on a full disk even a survey that would shrink the map can fail with `disk_full`. A map's pages can be copied to a larger disk with the same page size, and opened there.
+- A damaged branch stops the map from opening. A damaged leaf fails only the calls that read it, and a survey that covers the whole leaf replaces it.
+- `open` may write, to mend a copy of the header.
+- A disk counts as blank if page 1 is all zeros and page 0 holds no header, since that's what a power cut during `create` can leave.

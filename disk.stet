@@ -12,8 +12,8 @@ pub data Shape { page_size: PageSize, page_count: u32 }
 // A provider may wait, so it can be a real file or device as well as a SimulatedDisk.
 //
 // A power cut may lose, reorder or garble the writes since the last sync that succeeded. It has to
-// leave every other page alone. A write that has returned can't reach the disk after a later write
-// to the same page.
+// leave every other page alone. A write that fails may leave anything in its page, but mustn't take
+// effect after it has returned.
 pub port PageDisk {
   shape() readonly -> Shape
 
