@@ -46,7 +46,7 @@ Positions and thicknesses are whole numbers, in units that you choose. A stretch
 ## How it works
 The readings are the leaves of a copy-on-write B-tree. For each child, a branch holds its checksum, its extent, its thinnest reading and whether it has a gap. Branches stay in memory, at a few percent of the size of the leaves, so `thinnest` reads at most two pages, and `gaps` reads only leaves that have one.
 
-A survey is laid over the tree in one pass. Subtrees that it covers are detached unread, those that it doesn't touch are reused, and new pages go where the committed tree has none. Then come a sync, the header, another sync and the header's mirror. Free pages aren't saved: `open` works them out from the branches, so a power cut can't leak any.
+A survey is laid over the tree in one pass. Subtrees that it covers are detached unread, those that it doesn't touch are reused, and new pages go where the committed tree has none. Then come the header and its mirror, with a sync before, between and after them. Free pages aren't saved: `open` works them out from the branches, so a power cut can't leak any.
 
 These times are for an 800-mile line with a reading for each foot (4.2 million), on a simulated disk with 4 KB pages. Slower runs took two or three times as long. To measure your own machine, run `stet build bench/main.stet -o tmp/bench && tmp/bench`.
 
@@ -63,7 +63,7 @@ These times are for an 800-mile line with a reading for each foot (4.2 million),
 ## What's proved
 - Every branch remembers the extent, the least thickness and the gaps that a scan of its children's summaries would find. The summary of a newly written leaf is what a scan of its readings would find.
 - A survey is refused for an overlap exactly when it has one. Otherwise no reading is lost in sorting it, and the stretches that it marks for overwriting have exactly the positions of its readings.
-- Each copy of the header is written only after a sync of its own has succeeded. `record` reports a survey with any readings as saved only after both copies are written.
+- Each copy of the header is written only after a sync of its own has succeeded. `record` reports a survey with any readings as saved only after both copies are written and synced.
 - A `record` that fails leaves the open map's tree and count as they were. After `:in_doubt`, that map's `record` writes nothing more.
 
 ## What's only tested

@@ -203,3 +203,26 @@ test "a survey can replace a damaged leaf by covering it, but can't build on it"
     expect map.readings() == stripes(10) + [reading(20, 50, 1)] + stripes(36)[25..]
   }
 }
+
+test "a saved survey outlives a power cut and then damage to a copy of the header" {
+  var model = Model(length), disk = surveyed_disk(edit model)
+  survey = [reading(301, 303, 1)]
+  expect attempt(survey, edit disk) is none
+  disk.restart(each(0..20))
+  disk.flip_bit(each(0, 1), 100)
+  with PageDisk = edit disk { expect_whole(WallMap.open(), survey, none, 2, edit model) }
+}
+
+test "a survey that reopening has shown outlives them too" {
+  var model = Model(length), disk = surveyed_disk(edit model)
+  survey = [reading(301, 303, 1)]
+  with PageDisk = edit disk {
+    var map = WallMap.open()
+    with PageDisk = FailingSync { syncs_left: 1 } { expect map.record(survey) fails :in_doubt }
+    expect WallMap.open().survey_count == 3
+  }
+
+  disk.restart(each(0..20))
+  disk.flip_bit(each(0, 1), 100)
+  with PageDisk = edit disk { expect_whole(WallMap.open(), survey, none, 2, edit model) }
+}

@@ -23,7 +23,7 @@ test "overwriting most of the line is one small commit, whose pages are freed la
   // It reads the header and the leaf at each end, and writes what's left and two headers.
   expect PageDisk.counts.reads - before.reads == 3
   expect PageDisk.counts.writes - before.writes <= 10
-  expect PageDisk.counts.syncs - before.syncs == 2
+  expect PageDisk.counts.syncs - before.syncs == 3
   expect map.free_pages() < 70 and map.detached_subtrees() > 0
 
   // Opening the map frees them too, so a power cut can't leak them.

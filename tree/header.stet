@@ -3,8 +3,8 @@
 //   "wallmap1", page_size: u32, survey_count: u64, levels: u8, root: link, checksum: u32
 //
 // Page 0 has the header, and page 1 has a mirror of it. Neither is written until the other is
-// durable, so a power cut can spoil only one. Between commits they're equal, so damage to one
-// doesn't bring back an older tree.
+// durable, so a power cut can spoil only one. Between commits they're equal and both durable, so
+// damage to one doesn't bring back an older tree, even after a power cut.
 
 import crc
 import ../disk { PageDisk, PageNumber, PageSize }
@@ -39,7 +39,8 @@ pub fn commit(header: Header, page_size: PageSize) fails Problem {
 
   claim before PageDisk.sync() { PageDisk.sync.calls.size == PageDisk.write.calls.size }
   claim before PageDisk.write(_, written) { written == encode(header, page_size) }
-  claim succeeds == (PageDisk.write.calls.size == 2 and last PageDisk.write returned :done)
+  claim if succeeds { PageDisk.write.calls.size == 2 and are_writes_durable() }
+  claim succeeds == (PageDisk.sync.calls.size == 3 and last PageDisk.sync returned :done)
 
   // Any other failure leaves both copies as they were.
   claim (fails Problem.in_doubt) == (fails and PageDisk.write.calls.size > 0)
@@ -49,9 +50,8 @@ pub fn commit(header: Header, page_size: PageSize) fails Problem {
   {
     device.write_page(primary_page, bytes)
     device.sync()
-
-    // The next commit's first sync makes this durable.
     device.write_page(mirror_page, bytes)
+    device.sync()
   } catch _ {
     fail :in_doubt
   }
@@ -59,6 +59,8 @@ pub fn commit(header: Header, page_size: PageSize) fails Problem {
 
 // Returns the current header, after mending a copy that's spoiled or behind.
 pub fn recover(page_size: PageSize) -> Header fails Problem {
+  claim if succeeds { are_writes_durable() }
+
   // An earlier run may have stopped with a header in the disk's cache. Nothing may be built on it,
   // or shown from it, while a power cut could still take it back.
   device.sync()
@@ -66,12 +68,12 @@ pub fn recover(page_size: PageSize) -> Header fails Problem {
   primary = device.read_page(primary_page, page_size)
   mirror = device.read_page(mirror_page, page_size)
   if decode(primary) is some(header) {
-    if mirror != primary { device.write_page(mirror_page, primary) }
+    if mirror != primary { mend(mirror_page, primary) }
     return header
   }
 
   if decode(mirror) is some(header) {
-    device.write_page(primary_page, mirror)
+    mend(primary_page, mirror)
     return header
   }
 
@@ -87,6 +89,16 @@ pub fn is_blank(page_size: PageSize) -> Bool fails Problem {
 
 pub fn is_current(header: Header, page_size: PageSize) -> Bool fails Problem {
   decode(device.read_page(primary_page, page_size)) == header
+}
+
+fn mend(at: PageNumber, sound_copy: [u8]) fails Problem {
+  device.write_page(at, sound_copy)
+  device.sync()
+}
+
+// Every write so far has worked, and so has a sync after it.
+spec fn are_writes_durable() -> Bool {
+  after PageDisk.write(_, _) returned outcome { outcome is :done and PageDisk.sync returned :done }
 }
 
 fn encode(header: Header, page_size: PageSize) -> List<u8> {
