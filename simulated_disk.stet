@@ -54,12 +54,18 @@ pub fn SimulatedDisk.restart(edit self, seed: Int) {
   @power = :on
 }
 
-// Damages a page for good, as a failing disk might.
+// Damages a page as a failing disk might. The damage lasts until the page is written again.
 pub fn SimulatedDisk.flip_bit(edit self, page: PageNumber, bit: Size) {
   require page < @shape.page_count, bit < 8 * @shape.page_size
 
   @allocate_through(page)
-  @pages[page][bit / 8] ^= u8(1) << (bit % 8)
+  mask = u8(1) << (bit % 8)
+  @pages[page][bit / 8] ^= mask
+
+  // A power cut that takes back an earlier write mustn't mend the page.
+  for edit write in @unsynced {
+    if write.page == page { write.before[bit / 8] ^= mask }
+  }
 }
 
 pub SimulatedDisk is PageDisk {

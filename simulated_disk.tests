@@ -56,3 +56,11 @@ test "one bit can be flipped" {
   expected[2] = 8
   expect contents(edit disk, 2) == expected
 }
+
+test "a power cut doesn't undo a flipped bit" {
+  var disk = SimulatedDisk(4, 256)
+  with PageDisk = edit disk { expect PageDisk.write(2, page_of(0)) == :done }
+  disk.flip_bit(2, 19)
+  disk.restart(each(0..20))
+  expect contents(edit disk, 2) != page_of(0)
+}

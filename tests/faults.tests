@@ -1,11 +1,11 @@
 // Power cuts, failed calls and damaged pages.
 
 import random
-import ../disk { PageDisk }
+import ../disk { PageDisk, PageNumber }
 import ../simulated_disk { SimulatedDisk }
 import ../tree/helpers { reading, stripes }
 import ../tree/model { Model }
-import ../wallmap { Problem, Reading, WallMap }
+import ../wallmap { Problem, Reading, Stretch, WallMap }
 
 const length = 800
 
@@ -45,14 +45,28 @@ fn expect_whole(
   count_before: u64,
   edit model: Model,
 ) {
+  if was_saved(map, problem, count_before) { model.record(survey) }
+  expect_as_model(map, model.whole(), model)
+  expect map.readings() == model.readings(model.whole())
+  expect map.thinnest() == model.thinnest(model.whole())
+}
+
+// Whether the map has counted the last survey, which has to be what `record` reported.
+fn was_saved(map: WallMap, problem: Problem?, count_before: u64) -> Bool {
   is_saved = map.survey_count == count_before + 1
   expect is_saved or map.survey_count == count_before
   expect problem == :in_doubt or is_saved == (problem is none)
+  is_saved
+}
 
-  if is_saved { model.record(survey) }
-  expect map.readings() == model.readings(model.whole())
-  expect map.thinnest() == model.thinnest(model.whole())
-  expect map.gaps(model.whole()) == model.gaps(model.whole())
+// A query that fails passes its failure on.
+fn expect_as_model(map: WallMap, window: Stretch, model: Model) {
+  thinnest = map.thinnest(window)
+  expect thinnest == model.thinnest(window)
+  gaps = map.gaps(window)
+  expect gaps == model.gaps(window)
+  readings = map.readings(window)
+  expect readings == model.readings(window)
 }
 
 test "a power cut at any step leaves a survey whole or absent" {
@@ -225,4 +239,80 @@ test "a survey that reopening has shown outlives them too" {
   disk.restart(each(0..20))
   disk.flip_bit(each(0, 1), 100)
   with PageDisk = edit disk { expect_whole(WallMap.open(), survey, none, 2, edit model) }
+}
+
+// Opens the map and checks it as `expect_whole` does, unless damage is reported. Returns the page
+// that was reported.
+fn expect_whole_or_damage(
+  survey: [Reading],
+  problem: Problem?,
+  count_before: u64,
+  edit model: Model,
+  edit disk: SimulatedDisk,
+) -> PageNumber? {
+  with PageDisk = edit disk {
+    {
+      expect_whole(WallMap.open(), survey, problem, count_before, edit model)
+      none
+    } catch :damaged(page) {
+      page
+    }
+  }
+}
+
+test "a power cut at any step, and then damage to any page, never changes an answer" {
+  survey: List<Reading> = each([reading(301, 303, 1)], [reading(33, 777, 1)])
+  cut = each(0..18)
+  var first_model = Model(length), cut_disk = surveyed_disk(edit first_model)
+  cut_disk.cut_power_after(cut)
+  problem = attempt(survey, edit cut_disk)
+  expect cut < 17 or problem is none
+
+  for page in u32(0)..60 {
+    // What the cut does to a copy of the header matters most when the other is the damaged one.
+    for seed in 0..if page < 2 { 20 } else { 1 } {
+      var disk = copy cut_disk, model = copy first_model
+      disk.restart(100 * cut + seed + page)
+      disk.flip_bit(page, 100)
+      reported = expect_whole_or_damage(survey, problem, 2, edit model, edit disk)
+      if page >= 2 {
+        expect reported is none or reported == page
+      } else {
+        // Both copies are lost only if the power failed while the other was being written.
+        expect reported is none or (reported == 0 and problem == :in_doubt)
+      }
+    }
+  }
+}
+
+test "a map is right or reports damage, through power cuts and damage in any order" (seed: Int) {
+  var rng = random.new(seed), model = Model(length), count: u64 = 2
+  var disk = surveyed_disk(edit model), damaged = Set<PageNumber>()
+  for _ in 0..12 {
+    // Half of the damage is to the header, and the survey meets it unmended.
+    page = u32(rng.below(if rng.below(2) == 0 { 2 } else { 120 }))
+    disk.flip_bit(page, rng.below(8 * 70))
+    damaged.add(page)
+
+    survey = model.any_survey(edit rng)
+    disk.cut_power_after(rng.below(30))
+    problem = attempt(survey, edit disk)
+    disk.restart(rng.below(1 << 30))
+    with PageDisk = edit disk {
+      // The header was mended before the commit began, so only a branch can stop this.
+      map = WallMap.open() catch :damaged(at) {
+        expect at >= 2 and damaged.has(at)
+        return
+      }
+
+      if was_saved(map, problem, count) { model.record(survey) }
+      count = map.survey_count
+
+      for _ in 0..10 {
+        expect_as_model(map, model.any_window(edit rng), model) catch :damaged(at) {
+          expect at >= 2 and damaged.has(at)
+        }
+      }
+    }
+  }
 }
