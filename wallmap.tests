@@ -101,7 +101,27 @@ test "a map that another has overtaken refuses to write" {
 }
 
 test "every query agrees with the model, through surveys and reopenings" (seed: Int) {
-  var rng = random.new(seed), model = Model(3000), map = WallMap.create()
+  compare_with_model(seed, 3000, [])
+}
+
+// These sizes have every remainder by the size of a reading or a link, and odd and even capacities.
+type SmallPageSize = Int where 257 <= it <= 440
+
+test "so it does on pages of any small size" (seed: Int, page_size: SmallPageSize) {
+  with PageDisk = SimulatedDisk(4000, page_size) { compare_with_model(seed, 3000, stripes(1400)) }
+}
+
+// A leaf ends on the last byte of a page of 65,522, and a branch does too.
+test "so it does on the largest pages" {
+  with PageDisk = SimulatedDisk(40, each(65_521, 65_522, 65_535, 65_536)) {
+    compare_with_model(1, 20_000, stripes(10_000))
+  }
+}
+
+fn compare_with_model(seed: Int, length: Size, first_survey: [Reading]) {
+  var rng = random.new(seed), model = Model(length), map = WallMap.create()
+  map.record(first_survey)
+  model.record(first_survey)
   for _ in 0..15 {
     readings = model.any_survey(edit rng)
     map.record(readings)

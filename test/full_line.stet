@@ -1,15 +1,14 @@
-// An 800-mile line with a reading for each foot, on ordinary 4 KB pages. It takes surveys of every
-// size, some of them cut short by the power, and is compared with a flat array.
+// A long line with a reading for each foot, on ordinary, odd and the largest pages. It takes
+// surveys of every size, some of them cut short by the power, and is compared with a flat array.
 
 import random
 import wallmap { Problem, Reading, Stretch, WallMap }
-import wallmap/disk { PageDisk }
+import wallmap/disk { PageDisk, PageSize }
 import wallmap/simulated_disk { SimulatedDisk }
 
-const feet = 800 * 5280
 const unsurveyed: u32 = 0
 
-fn any_stretch(longest: Int, edit rng: random.Rng) -> Stretch {
+fn any_stretch(longest: Int, feet: Int, edit rng: random.Rng) -> Stretch {
   length = 1 + rng.below(longest)
   start = rng.below(feet - length)
   Stretch(start, start + length)
@@ -53,7 +52,17 @@ fn compare(map: WallMap, window: Stretch, cells: [u32]) {
 }
 
 fn main() {
-  var rng = random.new(1), drive = SimulatedDisk(30_000), cells = List.filled(feet, unsurveyed)
+  survey_line(miles: 800, page_count: 30_000, page_size: 4096)
+  survey_line(miles: 800, page_count: 30_000, page_size: 4099)
+
+  // This is long enough to fill a branch.
+  survey_line(miles: 1000, page_count: 2400, page_size: 65_536)
+}
+
+fn survey_line(miles: Int, page_count: u32, page_size: PageSize) {
+  feet = miles * 5280
+  var rng = random.new(1), drive = SimulatedDisk(page_count, page_size)
+  var cells = List.filled(feet, unsurveyed)
   with PageDisk = edit drive {
     var map = WallMap.create()
     survey = tool_run(Stretch(0, feet), edit rng)
@@ -62,7 +71,7 @@ fn main() {
   }
 
   for round in 0..100 {
-    stretch = any_stretch(2 << rng.below(19), edit rng)
+    stretch = any_stretch(2 << rng.below(19), feet, edit rng)
     is_one_reading = rng.below(2) == 0
     survey: List<Reading> = if is_one_reading {
       [Reading { stretch, thickness: 500_000 }]

@@ -10,7 +10,8 @@ const page_count = 4000
 with PageDisk = SimulatedDisk(page_count, 256)
 
 fn lay(readings: [Reading], root: Node?, edit space: Space) -> Node {
-  new_root = apply(Survey(readings), root, 256, edit space) else panic("the survey isn't empty")
+  new_root = apply(Survey(readings), root, PageDisk.shape().page_size, edit space)
+    else panic("the survey isn't empty")
   space.finish_commit()
   new_root
 }
@@ -55,6 +56,16 @@ test "readings that are added at the end, one at a time, leave full pages" {
 test "after any surveys, the tree is sound, agrees with the model and has lost no page" (
   seed: Int,
 ) {
+  audit_surveys(seed)
+}
+
+type SmallPageSize = Int where 257 <= it <= 440
+
+test "so it is on pages of any small size" (seed: Int, page_size: SmallPageSize) {
+  with PageDisk = SimulatedDisk(page_count, page_size) { audit_surveys(seed) }
+}
+
+fn audit_surveys(seed: Int) {
   var rng = random.new(seed), model = Model(3000), space = Space(page_count, BitSet())
   var root: Node? = none
   for round in 0..20 {

@@ -21,6 +21,22 @@ test "a branch reads back" (links: BranchItems) {
   expect decode_branch(bytes) == links
 }
 
+test "a full page of any size reads back, and has no room for another item" {
+  size = each(257, 261, 262, 271, 272, 4099, 65_521, 65_522, 65_535, 65_536)
+  readings = List.filled_by(leaf_capacity(size), i => reading(-i - 1, -i, u32(i))).reversed()
+  var bytes = List.filled(size, u8(0xff))
+  encode_leaf(readings, edit bytes)
+  expect decode_leaf(bytes, everywhere) == readings and 2 + 20 * (readings.size + 1) > size
+  expect decode_leaf(bytes, Stretch(-1, 0)) == [reading(-1, 0, 0)]
+
+  links = List.filled_by(branch_capacity(size), i => {
+    Link { page: u32(i), checksum: ~u32(i), summary: Summary.of_reading(readings[i]) }
+  })
+
+  encode_branch(links, edit bytes, link => link)
+  expect decode_branch(bytes) == links and 2 + 45 * (links.size + 1) > size
+}
+
 test "a window picks out the readings that overlap it" {
   readings = List.filled_by(12, i => reading(3 * i, 3 * i + 2, u32(i)))
   var bytes = used_page()
