@@ -102,6 +102,8 @@ spec fn are_writes_durable() -> Bool {
 }
 
 fn encode(header: Header, page_size: PageSize) -> List<u8> {
+  claim result.size == page_size and decode(result) == header
+
   var bytes = List.filled(page_size, u8(0))
   bytes[..page_size_at].copy_from(magic)
   bytes.store_le32(page_size_at, u32(page_size))

@@ -10,7 +10,7 @@
 // page is caught as surely as a garbled one.
 
 import ../disk { PageNumber, PageSize }
-import ./stretch { Reading, Stretch }
+import ./stretch { Reading, Stretch, is_ordered }
 import ./summary { Summary }
 
 const count_size = 2
@@ -27,34 +27,80 @@ pub fn leaf_capacity(page_size: PageSize) -> Int { (page_size - count_size) / re
 
 pub fn branch_capacity(page_size: PageSize) -> Int { (page_size - count_size) / link_size }
 
+// These bytes are a leaf with just these readings.
+pub spec fn is_leaf_of(bytes: [u8], readings: [Reading]) -> Bool {
+  has_count(bytes, readings.size, reading_size)
+    and every i, reading in readings { decode_reading(slot_at(bytes, i, reading_size)) == reading }
+}
+
+// These bytes are a branch with just these links.
+pub spec fn is_branch_of(bytes: [u8], links: [Link]) -> Bool {
+  has_count(bytes, links.size, link_size)
+    and every i, link in links { decode_link(slot_at(bytes, i, link_size)) == link }
+}
+
+spec fn has_count(bytes: [u8], count: Int, item_size: u8) -> Bool {
+  count_size + count * item_size <= bytes.size and bytes.le16(0) is some(found) and found == count
+}
+
+spec fn slot_at(bytes: [u8], index: Int, item_size: u8) -> [u8] {
+  require 0 <= index, count_size + (index + 1) * item_size <= bytes.size
+
+  bytes[count_size + index * item_size..count_size + (index + 1) * item_size]
+}
+
 pub fn encode_leaf(readings: [Reading], edit bytes: [u8]) {
-  encode_items(readings, reading_size, edit bytes, (reading, edit slot) => {
-    encode_reading(reading, edit slot)
-  })
+  claim is_leaf_of(bytes, readings)
+
+  start_page(readings.size, reading_size, edit bytes)
+  for i, reading in readings {
+    invariant has_count(bytes, readings.size, reading_size)
+    invariant every k in 0..i {
+      decode_reading(slot_at(bytes, k, reading_size)) == readings[k]
+    }
+
+    at = count_size + i * reading_size
+    encode_reading(reading, edit bytes[at..at + reading_size])
+  }
 }
 
 pub fn encode_branch<T>(children: [T], edit bytes: [u8], link_of: fn(T) -> Link) {
-  encode_items(children, link_size, edit bytes, (child, edit slot) => {
-    encode_link(link_of(child), edit slot)
-  })
+  claim is_branch_of(bytes, children.map(child => link_of(child)))
+
+  start_page(children.size, link_size, edit bytes)
+  for i, child in children {
+    invariant has_count(bytes, children.size, link_size)
+    invariant every k in 0..i {
+      decode_link(slot_at(bytes, k, link_size)) == link_of(children[k])
+    }
+
+    at = count_size + i * link_size
+    encode_link(link_of(child), edit bytes[at..at + link_size])
+  }
 }
 
 // Returns the readings that overlap `window`, untrimmed, or none if the bytes aren't a leaf. It
 // bisects the bytes, so that a narrow query doesn't pay to decode the whole page.
 pub fn decode_leaf(bytes: [u8], window: Stretch) -> List<Reading>? {
-  slots = try item_bytes(bytes, reading_size)
-  count = slots.size / reading_size
-  var first = 0, past = count
-  while first < past {
-    middle = (first + past) / 2
-    end = load_position(slots, middle * reading_size + 8)
-    if end <= window.start { first = middle + 1 } else { past = middle }
+  claim every stored: List<Reading> {
+    if is_leaf_of(bytes, stored) and is_ordered(stored) {
+      result == stored.filter(each => each.stretch.overlaps(window))
+    }
   }
 
+  count = try item_count(bytes, reading_size)
+  first = count_ending_by(window.start, bytes, count)
   var readings = List<Reading>()
   readings.reserve(count - first)
-  for at in first..count {
-    reading = try decode_reading(slots[at * reading_size..(at + 1) * reading_size])
+  for i in first..count {
+    invariant every stored: List<Reading> {
+      if is_leaf_of(bytes, stored) and is_ordered(stored) {
+        readings == stored[..i].filter(each => each.stretch.overlaps(window))
+      }
+    }
+
+    at = count_size + i * reading_size
+    reading = try decode_reading(bytes[at..at + reading_size])
     if not reading.stretch.overlaps(window) { break }
     readings.push(reading)
   }
@@ -62,10 +108,47 @@ pub fn decode_leaf(bytes: [u8], window: Stretch) -> List<Reading>? {
   readings
 }
 
+// How many of a leaf's `count` readings end at or before `position`.
+fn count_ending_by(position: Int, bytes: [u8], count: Size) -> Size {
+  require count_size + count * reading_size <= bytes.size
+  claim result <= count
+  claim every stored: List<Reading> {
+    if is_leaf_of(bytes, stored) and is_ordered(stored) and stored.size == count {
+      every i, reading in stored { (i < result) == (reading.stretch.end <= position) }
+    }
+  }
+
+  var first = 0, past = count
+  while first < past {
+    invariant 0 <= first <= past <= count
+    invariant every stored: List<Reading> {
+      if is_leaf_of(bytes, stored) and is_ordered(stored) and stored.size == count {
+        (first == 0 or stored[first - 1].stretch.end <= position)
+          and (past == count or stored[past].stretch.end > position)
+      }
+    }
+
+    middle = (first + past) / 2
+    end = load_position(bytes, count_size + middle * reading_size + 8)
+    if end <= position { first = middle + 1 } else { past = middle }
+  }
+
+  first
+}
+
 pub fn decode_branch(bytes: [u8]) -> List<Link>? {
+  claim every stored: List<Link> {
+    if is_branch_of(bytes, stored) { result == stored }
+  }
+
   var links = List<Link>()
-  for slot in (try item_bytes(bytes, link_size)).chunks(link_size) {
-    links.push(try decode_link(slot))
+  for i in 0..try item_count(bytes, link_size) {
+    invariant every stored: List<Link> {
+      if is_branch_of(bytes, stored) { links == stored[..i] }
+    }
+
+    at = count_size + i * link_size
+    links.push(try decode_link(bytes[at..at + link_size]))
   }
 
   links
@@ -73,6 +156,7 @@ pub fn decode_branch(bytes: [u8]) -> List<Link>? {
 
 pub fn encode_link(link: Link, edit slot: [u8]) {
   require slot.size == link_size
+  claim decode_link(slot) == link
 
   slot.store_le32(0, link.page)
   slot.store_le32(4, link.checksum)
@@ -93,27 +177,24 @@ pub fn decode_link(slot: [u8]) -> Link? {
   Link { page: slot.load_le32(0), checksum: slot.load_le32(4), summary }
 }
 
-fn encode_items<T>(items: [T], item_size: Size, edit bytes: [u8], encode: fn(T, edit [u8])) {
-  require count_size + items.size * item_size <= bytes.size
+// Writes a page's count, and the zeros after its items.
+fn start_page(count: Size, item_size: u8, edit bytes: [u8]) {
+  require count_size + count * item_size <= bytes.size
+  claim has_count(bytes, count, item_size)
 
-  bytes.store_le16(0, u16(items.size))
-  var at = count_size
-  for item in items {
-    encode(item, edit bytes[at..at + item_size])
-    at += item_size
-  }
-
-  bytes[at..].fill(0)
+  bytes.store_le16(0, u16(count))
+  bytes[count_size + count * item_size..].fill(0)
 }
 
-// Returns the bytes of a page's items, or none if its count is more than it has room for.
-fn item_bytes(bytes: [u8], item_size: u8) -> [u8]? {
+// Returns a page's count, or none if that's more than it has room for.
+fn item_count(bytes: [u8], item_size: u8) -> Size? {
   count = Int(try bytes.le16(0))
-  bytes.slice(count_size, count_size + count * item_size)
+  if count_size + count * item_size <= bytes.size { count } else { none }
 }
 
 fn encode_reading(reading: Reading, edit slot: [u8]) {
   require slot.size == reading_size
+  claim decode_reading(slot) == reading
 
   encode_stretch(reading.stretch, edit slot[..16])
   slot.store_le32(16, reading.thickness)
@@ -127,6 +208,7 @@ fn decode_reading(slot: [u8]) -> Reading? {
 
 fn encode_stretch(stretch: Stretch, edit slot: [u8]) {
   require slot.size == 16
+  claim decode_stretch(slot) == stretch
 
   slot.store_le64(0, u64.wrap(stretch.start))
   slot.store_le64(8, u64.wrap(stretch.end))

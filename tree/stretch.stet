@@ -30,6 +30,13 @@ pub Stretch is Shown {
   fn text(self) -> Text { "{@start}..{@end}" }
 }
 
+// Each reading ends before any later one starts.
+pub spec fn is_ordered(readings: [Reading]) -> Bool {
+  every j in 0..readings.size {
+    every i in 0..j { readings[i].stretch.end <= readings[j].stretch.start }
+  }
+}
+
 // Returns the part of this reading that lies in `window`.
 pub fn Reading.trimmed_to(self, window: Stretch) -> Reading {
   require @stretch.overlaps(window)

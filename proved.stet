@@ -1,0 +1,22 @@
+// Laws that take several calls to state. The package's users can't import this file.
+
+import ./tree/page { Link }
+import ./tree/stretch { Reading, Stretch, is_ordered }
+
+// A leaf that's written over any bytes gives back the readings that overlap a window.
+pub fn leaf_reads_back(readings: [Reading], window: Stretch, edit bytes: [u8]) -> List<Reading>? {
+  claim if is_ordered(readings) {
+    result == readings.filter(each => each.stretch.overlaps(window))
+  }
+
+  page.encode_leaf(readings, edit bytes)
+  page.decode_leaf(bytes, window)
+}
+
+// A branch that's written over any bytes gives back its links.
+pub fn branch_reads_back(links: [Link], edit bytes: [u8]) -> List<Link>? {
+  claim result == links
+
+  page.encode_branch(links, edit bytes, link => link)
+  page.decode_branch(bytes)
+}
