@@ -9,7 +9,7 @@ import ./header { first_tree_page }
 import ./page { Height, Link }
 import ./problem { Problem }
 import ./stretch { Reading, Stretch, everywhere }
-import ./summary { Summary, summarize, sums_up }
+import ./summary { Summary, are_in_order, summarize, sums_up }
 
 // A leaf has no `children`.
 pub type Node {
@@ -20,6 +20,10 @@ pub type Node {
   // Every branch remembers what a scan of its children would find.
   claim if @children is some(children) {
     sums_up(@link.summary, children.value.map(child => child.link.summary))
+  }
+
+  claim if @children is some(children) {
+    are_in_order(children.value.map(child => child.link.summary))
   }
 
 pub fn Node.extent(self) -> Stretch { @link.summary.extent }

@@ -47,7 +47,9 @@ pub fn summarize<T>(items: [T], summary_of: fn(T) -> Summary) -> Summary? {
 }
 
 pub spec fn are_in_order(parts: [Summary]) -> Bool {
-  every i in 1..parts.size { parts[i - 1].extent.end <= parts[i].extent.start }
+  every j in 0..parts.size {
+    every i in 0..j { parts[i].extent.end <= parts[j].extent.start }
+  }
 }
 
 // What a scan of the parts would find.
@@ -56,8 +58,16 @@ pub spec fn sums_up(total: Summary, parts: [Summary]) -> Bool {
     and total.extent.start == parts[0].extent.start
     and total.extent.end == parts[parts.size - 1].extent.end
     and (every part in parts { total.thinnest.thickness <= part.thinnest.thickness })
-    and (any part in parts { total.thinnest == part.thinnest })
+    and (any at in 0..parts.size { is_first_as_thin(total.thinnest, parts, at) })
     and total.has_gaps == not is_unbroken(parts)
+}
+
+// The reading is the thinnest of the part at `at`, and every earlier part is thicker.
+spec fn is_first_as_thin(reading: Reading, parts: [Summary], at: Int) -> Bool {
+  require 0 <= at < parts.size
+
+  reading == parts[at].thinnest
+    and every i in 0..at { parts[i].thinnest.thickness > reading.thickness }
 }
 
 spec fn is_unbroken(parts: [Summary]) -> Bool {
