@@ -3,12 +3,12 @@
 
 import bitset { BitSet }
 import crc
-import ../disk { PageNumber, PageSize, Shape }
+import ../disk { PageDisk, PageNumber, PageSize, Shape }
 import ./device
 import ./header { first_tree_page }
-import ./page { Height, Link }
+import ./page { Height, Link, is_branch_of, is_leaf_of }
 import ./problem { Problem }
-import ./stretch { Reading, Stretch, everywhere }
+import ./stretch { Reading, Stretch, everywhere, is_ordered }
 import ./summary { Summary, are_in_order, summarize, sums_up }
 
 // A leaf has no `children`.
@@ -26,13 +26,31 @@ pub type Node {
     are_in_order(children.value.map(child => child.link.summary))
   }
 
+// The readings of each leaf on a disk, by page number. Only claims use this.
+pub type Leaves = List<List<Reading>>
+
+pub spec fn stored_at(at: PageNumber, leaves: Leaves) -> [Reading] { leaves.get(at) else [] }
+
+// What's assumed of the disk: a leaf that has been written, or read with the right checksum, is the
+// one in `leaves`.
+pub spec fn disk_holds(leaves: Leaves) -> Bool {
+  (every read_linked(link, _) returned bytes { is_leaf_of(bytes, stored_at(link.page, leaves)) })
+    and every write_leaf(readings, at, _) returned _ { readings == stored_at(at, leaves) }
+}
+
 pub fn Node.extent(self) -> Stretch { @link.summary.extent }
 
 // Writes readings, which are in order, to a free page. `buffer` is one page long.
 pub fn write_leaf(readings: [Reading], at: PageNumber, edit buffer: [u8]) -> Node fails Problem {
+  spec parts = readings.map(Summary.of_reading)
+
+  claim if succeeds { are_in_order(parts) and sums_up(result.link.summary, parts) }
   claim if succeeds {
-    sums_up(result.link.summary, readings.map(Summary.of_reading))
+    result.link.page == at and result.children is none and result.height == 0
   }
+
+  claim if succeeds { PageDisk.write returned :done }
+  claim before PageDisk.write(to, bytes) { to == at and is_leaf_of(bytes, readings) }
 
   summary = summarize(readings, Summary.of_reading) else panic("a leaf's readings are in order")
   page.encode_leaf(readings, edit buffer)
@@ -41,6 +59,11 @@ pub fn write_leaf(readings: [Reading], at: PageNumber, edit buffer: [u8]) -> Nod
 
 pub fn write_branch(take children: List<Node>, at: PageNumber, edit buffer: [u8]) -> Node
     fails Problem {
+  claim if succeeds { PageDisk.write returned :done }
+  claim before PageDisk.write(to, bytes) {
+    to == at and is_branch_of(bytes, children.map(child => child.link))
+  }
+
   summary = summarize(children, child => child.link.summary) else panic("children are in order")
   page.encode_branch(children, edit buffer, child => child.link)
   Node {
@@ -52,6 +75,13 @@ pub fn write_branch(take children: List<Node>, at: PageNumber, edit buffer: [u8]
 
 // Returns a leaf's readings that overlap `window`, untrimmed.
 pub fn read_leaf(leaf: Node, window: Stretch, page_size: PageSize) -> List<Reading> fails Problem {
+  claim every leaves: Leaves {
+    stored = stored_at(leaf.link.page, leaves)
+    if succeeds and disk_holds(leaves) and is_ordered(stored) {
+      result == stored.filter(each => each.stretch.overlaps(window))
+    }
+  }
+
   page.decode_leaf(read_linked(leaf.link, page_size), window) else fail :damaged(leaf.link.page)
 }
 
@@ -85,6 +115,13 @@ fn write_linked(bytes: [u8], at: PageNumber, summary: Summary) -> Link fails Pro
 }
 
 fn read_linked(link: Link, page_size: PageSize) -> List<u8> fails Problem {
+  claim if succeeds {
+    crc.crc32c(0, result) == link.checksum
+      and last PageDisk.read(from, filled) returned :done
+      and from == link.page
+      and filled == result
+  }
+
   bytes = device.read_page(link.page, page_size)
   if crc.crc32c(0, bytes) != link.checksum { fail :damaged(link.page) }
   bytes

@@ -1,0 +1,160 @@
+// What a tree means: the line of readings that a scan of its leaves would find.
+//
+// Leaves aren't in memory, so a claim about readings is made for every `Leaves`, on the conditions
+// that the tree `is_sound` with those leaves and that the disk holds them (`node.disk_holds`).
+
+import ./node { Leaves, Node, stored_at }
+import ./stretch { Reading, Thickness, is_ordered }
+import ./summary { Summary, are_in_order, sums_up }
+
+pub spec fn line_of(tree: Node, leaves: Leaves) -> [Reading] {
+  children = tree.children else return stored_at(tree.link.page, leaves)
+  children.value.flat_map(child => line_of(child, leaves))
+}
+
+pub spec fn line_of_all(trees: [Node], leaves: Leaves) -> [Reading] {
+  trees.flat_map(tree => line_of(tree, leaves))
+}
+
+// Each leaf's link sums up that leaf. Node's own claims say the same of every branch.
+pub spec fn is_sound(tree: Node, leaves: Leaves) -> Bool {
+  if tree.children is some(children) {
+    every child in children.value { is_sound(child, leaves) }
+  } else {
+    parts = stored_at(tree.link.page, leaves).map(Summary.of_reading)
+    are_in_order(parts) and sums_up(tree.link.summary, parts)
+  }
+}
+
+pub spec fn is_surveyed(line: [Reading], position: Int) -> Bool {
+  any reading in line { reading.stretch.has(position) }
+}
+
+// Whether `reading` is thinner than `other`, or as thin and further back.
+pub spec fn is_thinner(reading: Reading, other: Reading) -> Bool {
+  reading.thickness < other.thickness
+    or (reading.thickness == other.thickness and reading.stretch.start < other.stretch.start)
+}
+
+// A summary is right about every reading below it, however deep the tree is.
+pub proof fn summary_is_right(tree: Node, leaves: Leaves) {
+  require is_sound(tree, leaves)
+
+  spec line = line_of(tree, leaves)
+  spec total = tree.link.summary
+
+  claim is_ordered(line)
+  claim every reading in line { total.extent.covers(reading.stretch) }
+  claim line.has(total.thinnest)
+  claim every reading in line { not is_thinner(reading, total.thinnest) }
+  claim total.has_gaps
+    or every position in total.extent.start..total.extent.end { is_surveyed(line, position) }
+
+  extent_is_right(tree, leaves)
+  line_is_ordered(tree, leaves)
+  thinnest_is_right(tree, leaves)
+  if not total.has_gaps {
+    prove every position in total.extent.start..total.extent.end {
+      is_surveyed(line, position)
+    } by {
+      gapless_is_right(tree, leaves, position)
+    }
+  }
+}
+
+proof fn extent_is_right(tree: Node, leaves: Leaves) {
+  require is_sound(tree, leaves)
+  claim every reading in line_of(tree, leaves) { tree.extent().covers(reading.stretch) }
+
+  if tree.children is some(children) {
+    prove every child in children.value {
+      every reading in line_of(child, leaves) { tree.extent().covers(reading.stretch) }
+    } by {
+      extent_is_right(child, leaves)
+    }
+  }
+}
+
+proof fn line_is_ordered(tree: Node, leaves: Leaves) {
+  require is_sound(tree, leaves)
+  claim is_ordered(line_of(tree, leaves))
+
+  if tree.children is some(children) {
+    prove every child in children.value { is_ordered(line_of(child, leaves)) } by {
+      line_is_ordered(child, leaves)
+    }
+
+    lines_join_in_order(children.value, leaves)
+  }
+}
+
+proof fn lines_join_in_order(trees: [Node], leaves: Leaves) {
+  require every tree in trees { is_sound(tree, leaves) and is_ordered(line_of(tree, leaves)) }
+  require are_in_order(trees.map(tree => tree.link.summary))
+  claim is_ordered(line_of_all(trees, leaves))
+
+  if trees.last() is some(last) {
+    earlier = trees[..trees.size - 1]
+    lines_join_in_order(earlier, leaves)
+    extent_is_right(last, leaves)
+    prove every tree in earlier {
+      every reading in line_of(tree, leaves) { reading.stretch.end <= last.extent().start }
+    } by {
+      extent_is_right(tree, leaves)
+    }
+
+    prove every reading in line_of_all(earlier, leaves) {
+      reading.stretch.end <= last.extent().start
+    }
+
+    prove line_of_all(trees, leaves) == line_of_all(earlier, leaves) + line_of(last, leaves)
+  }
+}
+
+proof fn thinnest_is_right(tree: Node, leaves: Leaves) {
+  require is_sound(tree, leaves)
+
+  spec thinnest = tree.link.summary.thinnest
+
+  claim line_of(tree, leaves).has(thinnest)
+  claim every reading in line_of(tree, leaves) { not is_thinner(reading, thinnest) }
+
+  if tree.children is some(children) {
+    prove every child in children.value {
+      line_of(child, leaves).has(child.link.summary.thinnest)
+        and child.extent().covers(child.link.summary.thinnest.stretch)
+        and every reading in line_of(child, leaves) {
+          not is_thinner(reading, child.link.summary.thinnest)
+        }
+    } by {
+      thinnest_is_right(child, leaves)
+      extent_is_right(child, leaves)
+    }
+
+    prove every child in children.value { not is_thinner(child.link.summary.thinnest, thinnest) }
+  }
+}
+
+proof fn gapless_is_right(tree: Node, leaves: Leaves, position: Int) {
+  require is_sound(tree, leaves), not tree.link.summary.has_gaps
+  require tree.extent().start <= position < tree.extent().end
+  claim is_surveyed(line_of(tree, leaves), position)
+
+  if tree.children is some(children) {
+    at = part_with(children.value.map(child => child.link.summary), position)
+    gapless_is_right(children.value[at], leaves, position)
+  } else {
+    line = stored_at(tree.link.page, leaves)
+    prove line[part_with(line.map(Summary.of_reading), position)].stretch.has(position)
+  }
+}
+
+// Which of some parts, with no gaps between them, has a position.
+spec fn part_with(parts: [Summary], position: Int) -> Int {
+  require parts.size > 0, parts[0].extent.start <= position < parts[parts.size - 1].extent.end
+  require every i in 1..parts.size { parts[i - 1].extent.end == parts[i].extent.start }
+  claim 0 <= result < parts.size and parts[result].extent.has(position)
+
+  last = parts.size - 1
+  if parts[last].extent.has(position) { last } else { part_with(parts[..last], position) }
+}
