@@ -9,7 +9,8 @@ pub module
 import bitset { BitSet }
 import ./disk { PageDisk, PageSize }
 import ./tree/header { Header, Root }
-import ./tree/node { Node }
+import ./tree/line { is_sound, is_thinner, line_of }
+import ./tree/node { Leaves, Node, disk_holds }
 import ./tree/overwrite
 import ./tree/problem
 import ./tree/query
@@ -35,6 +36,16 @@ pub unique type WallMap {
   pub readonly survey_count: u64,
   // The disk may hold a later tree than `root`.
   is_stale: Bool = false,
+}
+
+// The map's readings, if these are the leaves on its disk.
+spec fn WallMap.scan(self, leaves: Leaves) -> [Reading] {
+  if @root is some(root) { line_of(root, leaves) } else { [] }
+}
+
+// Whether these could be the map's leaves: each is what the link to it says.
+spec fn WallMap.fits(self, leaves: Leaves) -> Bool {
+  if @root is some(root) { is_sound(root, leaves) } else { true }
 }
 
 // Makes an empty map on a blank disk.
@@ -100,6 +111,21 @@ pub fn WallMap.record(edit self, take readings: List<Reading>) fails Overlap | P
 // several that are equally thin, it's the first.
 pub fn WallMap.thinnest(self, window: Stretch = everywhere) -> Reading? fails Problem
     uses disk.PageDisk {
+  claim if fails { @is_stale or node.read_leaf failed _ }
+  claim every leaves: Leaves {
+    in_window = @scan(leaves).filter(reading => reading.stretch.overlaps(window))
+    if succeeds and disk_holds(leaves) and @fits(leaves) {
+      if result is some(spot) {
+        any first in in_window {
+          spot == first.trimmed_to(window)
+            and every other in in_window { not is_thinner(other, first) }
+        }
+      } else {
+        in_window.is_empty()
+      }
+    }
+  }
+
   found = try query.thinnest(try @current_root(), window, @page_size)
   found.trimmed_to(window)
 }

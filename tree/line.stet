@@ -26,6 +26,10 @@ pub spec fn is_sound(tree: Node, leaves: Leaves) -> Bool {
   }
 }
 
+pub spec fn are_sound(trees: [Node], leaves: Leaves) -> Bool {
+  every tree in trees { is_sound(tree, leaves) }
+}
+
 pub spec fn is_surveyed(line: [Reading], position: Int) -> Bool {
   any reading in line { reading.stretch.has(position) }
 }
@@ -38,6 +42,8 @@ pub spec fn is_thinner(reading: Reading, other: Reading) -> Bool {
 
 // A summary is right about every reading below it, however deep the tree is.
 pub proof fn summary_is_right(tree: Node, leaves: Leaves) {
+  about is_sound(tree, leaves)
+
   require is_sound(tree, leaves)
 
   spec line = line_of(tree, leaves)

@@ -82,6 +82,13 @@ pub fn read_leaf(leaf: Node, window: Stretch, page_size: PageSize) -> List<Readi
     }
   }
 
+  // A leaf that passes its checksum is never refused.
+  claim every leaves: Leaves {
+    if fails and disk_holds(leaves) and is_ordered(stored_at(leaf.link.page, leaves)) {
+      read_linked failed _
+    }
+  }
+
   page.decode_leaf(read_linked(leaf.link, page_size), window) else fail :damaged(leaf.link.page)
 }
 

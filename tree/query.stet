@@ -2,9 +2,11 @@
 // where it can't.
 
 import ../disk { PageSize }
-import ./node { Node }
+import ./line { are_sound, is_sound, is_thinner, line_of }
+import ./node { Leaves, Node, disk_holds }
 import ./problem { Problem }
 import ./stretch { Reading, Stretch, Thickness }
+import ./summary { are_in_order }
 
 // Visits the readings that overlap `window`, in order and untrimmed.
 pub fn each_reading<E>(
@@ -26,6 +28,14 @@ pub fn each_reading<E>(
 // Returns the first of the thinnest readings that overlap `window`, untrimmed. It reads at most the
 // two leaves that the window's ends fall in.
 pub fn thinnest(root: Node, window: Stretch, page_size: PageSize) -> Reading? fails Problem {
+  claim if fails { node.read_leaf failed _ }
+  claim every leaves: Leaves {
+    if succeeds and disk_holds(leaves) and is_sound(root, leaves) {
+      is_best_of(result, line_of(root, leaves), window)
+        and if result is some(found) { is_candidate(found, line_of(root, leaves), window) }
+    }
+  }
+
   var best: Reading? = none
   find_thinner([root], window, page_size, edit best)
   best
@@ -41,14 +51,44 @@ pub fn gaps(root: Node, window: Stretch, page_size: PageSize) -> List<Stretch> f
 
 fn find_thinner(siblings: [Node], window: Stretch, page_size: PageSize, edit best: Reading?)
     fails Problem {
+  proved require are_in_order(siblings.map(sibling => sibling.link.summary))
+  claim if fails { node.read_leaf failed _ }
+  claim is_as_good(best, old best)
+  claim every leaves: Leaves {
+    if succeeds and disk_holds(leaves) and are_sound(siblings, leaves) {
+      (every sibling in siblings { is_best_of(best, line_of(sibling, leaves), window) })
+        and is_kept_or_found(best, old best, siblings, window, leaves)
+    }
+  }
+
   candidates = overlapping(siblings, window)
-  for candidate in candidates {
+  for at, candidate in candidates {
+    invariant is_as_good(best, old best)
+    invariant every done in candidates[..at] {
+      if done.link.summary.thinnest.stretch.overlaps(window) {
+        is_as_good(best, done.link.summary.thinnest)
+      }
+    }
+
+    invariant every leaves: Leaves {
+      if are_sound(siblings, leaves) { is_kept_or_found(best, old best, siblings, window, leaves) }
+    }
+
     remembered = candidate.link.summary.thinnest
     if remembered.stretch.overlaps(window) { offer(remembered, edit best) }
   }
 
   // That settles each subtree but one that the window cuts, whose thinnest reading is outside it.
-  for candidate in candidates {
+  spec remembered_best = best
+  for at, candidate in candidates {
+    invariant is_as_good(best, remembered_best)
+    invariant every leaves: Leaves {
+      if disk_holds(leaves) and are_sound(siblings, leaves) {
+        (every done in candidates[..at] { is_best_of(best, line_of(done, leaves), window) })
+          and is_kept_or_found(best, old best, siblings, window, leaves)
+      }
+    }
+
     remembered = candidate.link.summary.thinnest
     if remembered.stretch.overlaps(window) { continue }
     if not beats(remembered.thickness, candidate.extent().start, best) { continue }
@@ -56,9 +96,44 @@ fn find_thinner(siblings: [Node], window: Stretch, page_size: PageSize, edit bes
       // allow(may-not-terminate): each call is one level further down the tree.
       find_thinner(children.value, window, page_size, edit best)
     } else {
-      for reading in node.read_leaf(candidate, window, page_size) { offer(reading, edit best) }
+      offer_all(node.read_leaf(candidate, window, page_size), edit best)
     }
   }
+}
+
+fn offer_all(readings: [Reading], edit best: Reading?) {
+  claim is_as_good(best, old best) and every reading in readings { is_as_good(best, reading) }
+  claim best == old best or (best is some(found) and readings.has(found))
+
+  for reading in readings { offer(reading, edit best) }
+}
+
+// No reading of the line that overlaps the window comes before `best`.
+spec fn is_best_of(best: Reading?, line: [Reading], window: Stretch) -> Bool {
+  every reading in line {
+    if reading.stretch.overlaps(window) { is_as_good(best, reading) }
+  }
+}
+
+spec fn is_as_good(best: Reading?, other: Reading?) -> Bool {
+  rival = other else return true
+  best is some(found) and not is_thinner(rival, found)
+}
+
+spec fn is_candidate(reading: Reading, line: [Reading], window: Stretch) -> Bool {
+  line.has(reading) and reading.stretch.overlaps(window)
+}
+
+spec fn is_kept_or_found(
+  best: Reading?,
+  earlier: Reading?,
+  trees: [Node],
+  window: Stretch,
+  leaves: Leaves,
+) -> Bool {
+  best == earlier
+    or (best is some(found)
+      and any tree in trees { is_candidate(found, line_of(tree, leaves), window) })
 }
 
 fn offer(reading: Reading, edit best: Reading?) {
@@ -92,6 +167,19 @@ fn GapSearch.pass_over(edit self, surveyed: Stretch) {
 }
 
 fn overlapping(children: [Node], window: Stretch) -> [Node] {
+  spec is_ordered = are_in_order(children.map(child => child.link.summary))
+
+  claim if is_ordered { are_in_order(result.map(child => child.link.summary)) }
+  claim if is_ordered {
+    every child in result { children.has(child) and child.extent().overlaps(window) }
+  }
+
+  claim if is_ordered {
+    every child in children {
+      if child.extent().overlaps(window) { result.has(child) }
+    }
+  }
+
   rest = children[children.partition_point(child => child.extent().end <= window.start)..]
   rest[..rest.partition_point(child => child.extent().start < window.end)]
 }
