@@ -9,7 +9,7 @@ pub module
 import bitset { BitSet }
 import ./disk { PageDisk, PageSize }
 import ./tree/header { Header, Root }
-import ./tree/line { is_sound, is_thinner, line_of }
+import ./tree/line { are_gaps_of, is_sound, is_thinner, line_of }
 import ./tree/node { Leaves, Node, disk_holds }
 import ./tree/overwrite
 import ./tree/problem
@@ -132,6 +132,13 @@ pub fn WallMap.thinnest(self, window: Stretch = everywhere) -> Reading? fails Pr
 
 // Returns the stretches of `window` that no survey has covered, in order.
 pub fn WallMap.gaps(self, window: Stretch) -> List<Stretch> fails Problem uses disk.PageDisk {
+  claim if fails { @is_stale or node.read_leaf failed _ }
+  claim every leaves: Leaves {
+    if succeeds and disk_holds(leaves) and @fits(leaves) {
+      are_gaps_of(result, @scan(leaves), window)
+    }
+  }
+
   root = @current_root() else return [window]
   query.gaps(root, window, @page_size)
 }

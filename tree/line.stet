@@ -4,7 +4,7 @@
 // that the tree `is_sound` with those leaves and that the disk holds them (`node.disk_holds`).
 
 import ./node { Leaves, Node, stored_at }
-import ./stretch { Reading, Thickness, is_ordered }
+import ./stretch { Reading, Stretch, are_apart, is_ordered }
 import ./summary { Summary, are_in_order, sums_up }
 
 pub spec fn line_of(tree: Node, leaves: Leaves) -> [Reading] {
@@ -32,6 +32,14 @@ pub spec fn are_sound(trees: [Node], leaves: Leaves) -> Bool {
 
 pub spec fn is_surveyed(line: [Reading], position: Int) -> Bool {
   any reading in line { reading.stretch.has(position) }
+}
+
+// The gaps have just the window's unsurveyed positions, in order, and each is as long as it can be.
+pub spec fn are_gaps_of(gaps: [Stretch], line: [Reading], window: Stretch) -> Bool {
+  are_apart(gaps) and every position: Int {
+    (any gap in gaps { gap.has(position) })
+      == (window.has(position) and not is_surveyed(line, position))
+  }
 }
 
 // Whether `reading` is thinner than `other`, or as thin and further back.

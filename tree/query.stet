@@ -2,10 +2,10 @@
 // where it can't.
 
 import ../disk { PageSize }
-import ./line { are_sound, is_sound, is_thinner, line_of }
+import ./line { are_gaps_of, are_sound, is_sound, is_surveyed, is_thinner, line_of }
 import ./node { Leaves, Node, disk_holds }
 import ./problem { Problem }
-import ./stretch { Reading, Stretch, Thickness }
+import ./stretch { Reading, Stretch, Thickness, are_apart, is_ordered }
 import ./summary { are_in_order }
 
 // Visits the readings that overlap `window`, in order and untrimmed.
@@ -43,8 +43,15 @@ pub fn thinnest(root: Node, window: Stretch, page_size: PageSize) -> Reading? fa
 
 // Returns the stretches of `window` that have no reading, in order.
 pub fn gaps(root: Node, window: Stretch, page_size: PageSize) -> List<Stretch> fails Problem {
+  claim if fails { node.read_leaf failed _ }
+  claim every leaves: Leaves {
+    if succeeds and disk_holds(leaves) and is_sound(root, leaves) {
+      are_gaps_of(result, line_of(root, leaves), window)
+    }
+  }
+
   var search = GapSearch { window, reached: window.start }
-  search.visit([root], page_size)
+  if root.extent().overlaps(window) { search.visit(root, page_size) }
   if Stretch.checked(search.reached, window.end) is some(gap) { search.gaps.push(gap) }
   search.gaps
 }
@@ -148,20 +155,99 @@ fn beats(thickness: Thickness, start: Int, best: Reading?) -> Bool {
 // `gaps` has every gap in the window before `reached`.
 type GapSearch { window: Stretch, reached: Int, gaps: List<Stretch> = [] }
 
-fn GapSearch.visit(edit self, siblings: [Node], page_size: PageSize) fails Problem {
-  for subtree in overlapping(siblings, @window) {
-    if not subtree.link.summary.has_gaps {
-      @pass_over(subtree.extent())
-    } else if subtree.children is some(children) {
-      // allow(may-not-terminate): each call is one level further down the tree.
-      @visit(children.value, page_size)
-    } else {
-      for reading in node.read_leaf(subtree, @window, page_size) { @pass_over(reading.stretch) }
+// Whether a position is in a gap that has been found, or may yet be.
+spec fn GapSearch.is_open(self, position: Int) -> Bool {
+  @reached <= position < @window.end or any gap in @gaps { gap.has(position) }
+}
+
+// Whether nothing from `start` on has been passed over.
+spec fn GapSearch.is_before(self, start: Int) -> Bool {
+  @window.start <= @reached <= max(start, @window.start)
+    and are_apart(@gaps)
+    and every gap in @gaps { @window.covers(gap) and gap.end < @reached }
+}
+
+fn GapSearch.visit(edit self, subtree: Node, page_size: PageSize) fails Problem {
+  proved require subtree.extent().overlaps(@window)
+  claim @window == old @window
+  claim if fails { node.read_leaf failed _ }
+  claim every leaves: Leaves {
+    if succeeds
+        and disk_holds(leaves)
+        and is_sound(subtree, leaves)
+        and (old self).is_before(subtree.extent().start) {
+      @is_before(subtree.extent().end) and every position: Int {
+        @is_open(position)
+          == ((old self).is_open(position) and not is_surveyed(line_of(subtree, leaves), position))
+      }
     }
+  }
+
+  if not subtree.link.summary.has_gaps {
+    @pass_over(subtree.extent())
+  } else if subtree.children is some(children) {
+    candidates = overlapping(children.value, @window)
+    for at, child in candidates {
+      invariant @window == old @window
+      invariant every leaves: Leaves {
+        if disk_holds(leaves)
+            and is_sound(subtree, leaves)
+            and (old self).is_before(subtree.extent().start) {
+          @is_before(if at == 0 { subtree.extent().start } else { candidates[at - 1].extent().end })
+            and every position: Int {
+              @is_open(position)
+                == ((old self).is_open(position) and every done in candidates[..at] {
+                  not is_surveyed(line_of(done, leaves), position)
+                })
+            }
+        }
+      }
+
+      // allow(may-not-terminate): each call is one level further down the tree.
+      @visit(child, page_size)
+    }
+  } else {
+    @pass_over_all(node.read_leaf(subtree, @window, page_size))
+  }
+}
+
+fn GapSearch.pass_over_all(edit self, readings: [Reading]) {
+  spec is_ready = is_ordered(readings)
+    and readings.size > 0
+    and (old self).is_before(readings[0].stretch.start)
+    and every reading in readings { reading.stretch.overlaps(old @window) }
+
+  claim @window == old @window
+  claim if readings.is_empty() { identical(self, old self) }
+  claim if is_ready {
+    @is_before(readings[readings.size - 1].stretch.end) and every position: Int {
+      @is_open(position) == ((old self).is_open(position) and not is_surveyed(readings, position))
+    }
+  }
+
+  for at, reading in readings {
+    invariant @window == old @window
+    invariant if at == 0 { identical(self, old self) }
+    invariant if is_ready and at > 0 { @is_before(readings[at - 1].stretch.end) }
+    invariant if is_ready {
+      every position: Int {
+        @is_open(position)
+          == ((old self).is_open(position) and not is_surveyed(readings[..at], position))
+      }
+    }
+
+    @pass_over(reading.stretch)
   }
 }
 
 fn GapSearch.pass_over(edit self, surveyed: Stretch) {
+  claim @window == old @window
+  claim if (old self).is_before(surveyed.start) and surveyed.overlaps(@window) {
+    @is_before(surveyed.end) and every position: Int {
+      @is_open(position) == ((old self).is_open(position) and not surveyed.has(position))
+    }
+  }
+
   if Stretch.checked(@reached, surveyed.start) is some(gap) { @gaps.push(gap) }
   @reached = surveyed.end
 }

@@ -37,6 +37,13 @@ pub spec fn is_ordered(readings: [Reading]) -> Bool {
   }
 }
 
+// Each stretch ends before any later one starts, and doesn't touch it.
+pub spec fn are_apart(stretches: [Stretch]) -> Bool {
+  every j in 0..stretches.size {
+    every i in 0..j { stretches[i].end < stretches[j].start }
+  }
+}
+
 // Returns the part of this reading that lies in `window`.
 pub fn Reading.trimmed_to(self, window: Stretch) -> Reading {
   require @stretch.overlaps(window)
