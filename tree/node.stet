@@ -40,6 +40,25 @@ pub spec fn disk_holds(leaves: Leaves) -> Bool {
 
 pub fn Node.extent(self) -> Stretch { @link.summary.extent }
 
+// How many of this tree's nodes are on that page.
+pub spec fn Node.times_used(self, at: PageNumber) -> Int {
+  claim result >= 0
+
+  below = if @children is some(children) {
+    children.value.sum(child => child.times_used(at))
+  } else {
+    0
+  }
+
+  Int(@link.page == at) + below
+}
+
+pub spec fn times_used(trees: [Node], at: PageNumber) -> Int {
+  claim result >= 0
+
+  trees.sum(tree => tree.times_used(at))
+}
+
 // Writes readings, which are in order, to a free page. `buffer` is one page long.
 pub fn write_leaf(readings: [Reading], at: PageNumber, edit buffer: [u8]) -> Node fails Problem {
   spec parts = readings.map(Summary.of_reading)
@@ -103,6 +122,12 @@ pub fn read_whole_leaf(leaf: Node, page_size: PageSize) -> List<Reading> fails P
 pub fn load(link: Link, height: Height, shape: Shape, edit used: BitSet) -> Node fails Problem {
   decreases height
   claim if succeeds { result.link == link }
+  claim if succeeds {
+    every at: PageNumber {
+      result.times_used(at) == Int(used.has(at)) - Int((old used).has(at))
+        and (result.times_used(at) == 0 or first_tree_page <= at < shape.page_count)
+    }
+  }
 
   if not first_tree_page <= link.page < shape.page_count { fail :damaged(link.page) }
   if not used.add(link.page) { fail :damaged(link.page) }
@@ -112,7 +137,16 @@ pub fn load(link: Link, height: Height, shape: Shape, edit used: BitSet) -> Node
   if summarize(links, child => child.summary) != link.summary { fail :damaged(link.page) }
   var children = List<Node>()
   children.reserve_exact(links.size)
-  for child in links { children.push(load(child, height - 1, shape, edit used)) }
+  for done, child in links {
+    invariant children.map(each => each.link) == links[..done]
+    invariant every at: PageNumber {
+      Int(link.page == at) + times_used(children, at) == Int(used.has(at)) - Int((old used).has(at))
+        and (times_used(children, at) == 0 or first_tree_page <= at < shape.page_count)
+    }
+
+    children.push(load(child, height - 1, shape, edit used))
+  }
+
   Node { link, height, children: Frozen.of(children) }
 }
 
