@@ -7,10 +7,10 @@
 pub module
 
 import bitset { BitSet }
-import ./disk { PageDisk, PageSize }
+import ./disk { PageDisk, PageNumber, PageSize }
 import ./tree/header { Header, Root }
 import ./tree/line { are_gaps_of, is_sound, is_thinner, line_of }
-import ./tree/node { Leaves, Node, disk_holds }
+import ./tree/node { Leaves, Node, disk_holds, times_used_by }
 import ./tree/overwrite
 import ./tree/problem
 import ./tree/query
@@ -37,6 +37,12 @@ pub unique type WallMap {
   // The disk may hold a later tree than `root`.
   is_stale: Bool = false,
 }
+  // Each page after the header is either in the tree or spare, and only once.
+  claim every page: PageNumber {
+    times_used_by(@root, page) + @space.times_spare(page) == Int(@space.has_page(page))
+  }
+
+  claim @space.is_idle()
 
 // The map's readings, if these are the leaves on its disk.
 spec fn WallMap.scan(self, leaves: Leaves) -> [Reading] {
@@ -87,6 +93,9 @@ pub fn WallMap.record(edit self, take readings: List<Reading>) fails Overlap | P
   claim if succeeds and not (old readings).is_empty() { header.commit returned _ }
   claim before Space.finish_commit(_) { header.commit returned _ }
 
+  // It never writes a page of the committed tree.
+  claim before PageDisk.write(page, _) { times_used_by(old @root, page) == 0 }
+
   claim if fails {
     identical(@root, old @root) and @survey_count == old @survey_count
   }
@@ -96,15 +105,7 @@ pub fn WallMap.record(edit self, take readings: List<Reading>) fails Overlap | P
 
   checked = Survey(readings)
   @confirm_current()
-  if checked.readings.is_empty() { return }
-
-  @commit(checked) catch e {
-    if e is :in_doubt { @is_stale = true }
-    @space.abandon_commit()
-    fail e
-  }
-
-  @space.finish_commit()
+  if not checked.readings.is_empty() { @commit(checked) }
 }
 
 // Returns the thinnest reading in `window`, trimmed to it, or none if it's all unsurveyed. Of
@@ -191,10 +192,17 @@ fn WallMap.confirm_current(edit self) fails Problem {
 }
 
 fn WallMap.commit(edit self, checked: Survey) fails Problem {
-  root = overwrite.apply(checked, @root, @page_size, edit @space)
-  header.commit(header_for(root, @survey_count + 1), @page_size)
-  @root = root
-  @survey_count += 1
+  {
+    root = overwrite.apply(checked, @root, @page_size, edit @space)
+    header.commit(header_for(root, @survey_count + 1), @page_size)
+    @root = root
+    @survey_count += 1
+    @space.finish_commit()
+  } catch e {
+    if e is :in_doubt { @is_stale = true }
+    @space.abandon_commit()
+    fail e
+  }
 }
 
 fn header_for(root: Node?, survey_count: u64) -> Header {

@@ -111,17 +111,10 @@ proof fn lines_join_in_order(trees: [Node], leaves: Leaves) {
     earlier = trees[..trees.size - 1]
     lines_join_in_order(earlier, leaves)
     extent_is_right(last, leaves)
-    prove every tree in earlier {
-      every reading in line_of(tree, leaves) { reading.stretch.end <= last.extent().start }
-    } by {
-      extent_is_right(tree, leaves)
-    }
 
     prove every reading in line_of_all(earlier, leaves) {
       reading.stretch.end <= last.extent().start
     }
-
-    prove line_of_all(trees, leaves) == line_of_all(earlier, leaves) + line_of(last, leaves)
   }
 }
 

@@ -59,6 +59,10 @@ pub spec fn times_used(trees: [Node], at: PageNumber) -> Int {
   trees.sum(tree => tree.times_used(at))
 }
 
+pub spec fn times_used_by(root: Node?, at: PageNumber) -> Int {
+  if root is some(tree) { tree.times_used(at) } else { 0 }
+}
+
 // Writes readings, which are in order, to a free page. `buffer` is one page long.
 pub fn write_leaf(readings: [Reading], at: PageNumber, edit buffer: [u8]) -> Node fails Problem {
   spec parts = readings.map(Summary.of_reading)
@@ -78,6 +82,11 @@ pub fn write_leaf(readings: [Reading], at: PageNumber, edit buffer: [u8]) -> Nod
 
 pub fn write_branch(take children: List<Node>, at: PageNumber, edit buffer: [u8]) -> Node
     fails Problem {
+  claim if succeeds {
+    result.link.page == at and result.height == children[0].height + 1
+  }
+
+  claim if succeeds { result.children is some(kept) and kept.value == children }
   claim if succeeds { PageDisk.write returned :done }
   claim before PageDisk.write(to, bytes) {
     to == at and is_branch_of(bytes, children.map(child => child.link))

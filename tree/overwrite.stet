@@ -3,9 +3,9 @@
 // A subtree that the survey covers is detached unread, and one that it doesn't touch is reused. So
 // only the pages at the ends of the survey's runs are opened, however much lies between them.
 
-import ../disk { PageSize }
+import ../disk { PageDisk, PageNumber, PageSize }
 import ./builder { Builder }
-import ./node { Node }
+import ./node { Node, times_used_by }
 import ./problem { Problem }
 import ./space { Space }
 import ./stretch { Reading, Stretch }
@@ -23,6 +23,19 @@ type Pass {
 // Writes the new tree's pages, and returns its root.
 pub fn apply(survey: Survey, root: Node?, page_size: PageSize, edit space: Space) -> Node?
     fails Problem {
+  claim space.follows(old space)
+  claim before PageDisk.write(at, _) { (old space).times_spare(at) > 0 }
+
+  // Each page of the old tree is in the new one or is given up, and the rest were spare.
+  claim if succeeds {
+    every page: PageNumber {
+      times_used_by(result, page) + space.times_spare(page) + space.times_given_up(page)
+        == times_used_by(root, page)
+          + (old space).times_spare(page)
+          + (old space).times_given_up(page)
+    }
+  }
+
   var pass = Pass {
     readings: survey.readings,
     runs: survey.runs,
@@ -37,6 +50,12 @@ pub fn apply(survey: Survey, root: Node?, page_size: PageSize, edit space: Space
 }
 
 fn Pass.visit(edit self, subtree: Node, edit space: Space) fails Problem {
+  claim space.follows(old space)
+  claim before PageDisk.write(at, _) { (old space).times_spare(at) > 0 }
+  claim if succeeds {
+    @builder.keeps_pages(space, old @builder, old space, [subtree])
+  }
+
   extent = subtree.extent()
   while @runs.first() is some(run) and run.end < extent.start { @runs = @runs[1..] }
 
@@ -47,10 +66,19 @@ fn Pass.visit(edit self, subtree: Node, edit space: Space) fails Problem {
     space.detach(subtree)
   } else {
     space.retire(subtree.link.page)
+    spec (opened, opened_space) = (@builder, space)
     if subtree.children is some(children) {
-      for child in children.value { @visit(child, edit space) }
+      for done, child in children.value {
+        invariant space.follows(old space)
+        invariant @builder.keeps_pages(space, opened, opened_space, children.value[..done])
+
+        @visit(child, edit space)
+      }
     } else {
       for reading in node.read_whole_leaf(subtree, @page_size) {
+        invariant space.follows(old space)
+        invariant @builder.keeps_pages(space, opened, opened_space, [])
+
         @keep_uncovered(reading, edit space)
       }
     }
@@ -66,8 +94,13 @@ fn Pass.must_change(self, extent: Stretch) -> Bool {
 
 // Adds the parts of an old reading that the survey leaves alone.
 fn Pass.keep_uncovered(edit self, reading: Reading, edit space: Space) fails Problem {
+  claim space.follows(old space)
+  claim if succeeds { @builder.keeps_pages(space, old @builder, old space, []) }
+
   var rest = reading.stretch
   while @runs.first() is some(run) and run.start < rest.end {
+    invariant space.follows(old space)
+
     if run.start > rest.start {
       @keep(reading.trimmed_to(Stretch(rest.start, run.start)), edit space)
     }
@@ -86,7 +119,12 @@ fn Pass.keep(edit self, reading: Reading, edit space: Space) fails Problem {
 }
 
 fn Pass.add_new_before(edit self, position: Int, edit space: Space) fails Problem {
+  claim space.follows(old space)
+  claim if succeeds { @builder.keeps_pages(space, old @builder, old space, []) }
+
   while @readings.first() is some(reading) and reading.stretch.start < position {
+    invariant space.follows(old space)
+
     @builder.add_reading(reading, edit space)
     @readings = @readings[1..]
   }

@@ -54,7 +54,6 @@ pub fn encode_leaf(readings: [Reading], edit bytes: [u8]) {
 
   start_page(readings.size, reading_size, edit bytes)
   for i, reading in readings {
-    invariant has_count(bytes, readings.size, reading_size)
     invariant every k in 0..i {
       decode_reading(slot_at(bytes, k, reading_size)) == readings[k]
     }
@@ -69,7 +68,6 @@ pub fn encode_branch<T>(children: [T], edit bytes: [u8], link_of: fn(T) -> Link)
 
   start_page(children.size, link_size, edit bytes)
   for i, child in children {
-    invariant has_count(bytes, children.size, link_size)
     invariant every k in 0..i {
       decode_link(slot_at(bytes, k, link_size)) == link_of(children[k])
     }

@@ -188,7 +188,6 @@ fn GapSearch.visit(edit self, subtree: Node, page_size: PageSize) fails Problem 
   } else if subtree.children is some(children) {
     candidates = overlapping(children.value, @window)
     for at, child in candidates {
-      invariant @window == old @window
       invariant every leaves: Leaves {
         if disk_holds(leaves)
             and is_sound(subtree, leaves)
@@ -226,15 +225,7 @@ fn GapSearch.pass_over_all(edit self, readings: [Reading]) {
   }
 
   for at, reading in readings {
-    invariant @window == old @window
-    invariant if at == 0 { identical(self, old self) }
     invariant if is_ready and at > 0 { @is_before(readings[at - 1].stretch.end) }
-    invariant if is_ready {
-      every position: Int {
-        @is_open(position)
-          == ((old self).is_open(position) and not is_surveyed(readings[..at], position))
-      }
-    }
 
     @pass_over(reading.stretch)
   }

@@ -162,7 +162,6 @@ pub fn Space.free_detached(edit self, limit: Size) -> Size {
   claim result == limit or @detached.is_empty()
 
   for freed in 0..limit {
-    invariant @free.size == old @free.size + freed
     invariant every page: PageNumber { @times_spare(page) == (old self).times_spare(page) }
 
     subtree = @detached.pop() else return freed
