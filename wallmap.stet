@@ -9,7 +9,7 @@ pub module
 import bitset { BitSet }
 import ./disk { PageDisk, PageNumber, PageSize }
 import ./tree/header { Header, Root }
-import ./tree/line { are_gaps_of, is_sound, is_thinner, line_of }
+import ./tree/line { are_gaps_of, is_sound_root, is_thinner, line_of_root }
 import ./tree/node { Leaves, Node, disk_holds, times_used_by }
 import ./tree/overwrite
 import ./tree/problem
@@ -45,14 +45,10 @@ pub unique type WallMap {
   claim @space.is_idle()
 
 // The map's readings, if these are the leaves on its disk.
-spec fn WallMap.scan(self, leaves: Leaves) -> [Reading] {
-  if @root is some(root) { line_of(root, leaves) } else { [] }
-}
+spec fn WallMap.scan(self, leaves: Leaves) -> [Reading] { line_of_root(@root, leaves) }
 
 // Whether these could be the map's leaves: each is what the link to it says.
-spec fn WallMap.fits(self, leaves: Leaves) -> Bool {
-  if @root is some(root) { is_sound(root, leaves) } else { true }
-}
+spec fn WallMap.fits(self, leaves: Leaves) -> Bool { is_sound_root(@root, leaves) }
 
 // Makes an empty map on a blank disk.
 pub fn WallMap.create() -> WallMap fails Problem uses disk.PageDisk {

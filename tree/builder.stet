@@ -4,17 +4,26 @@
 // contents are settled. It's at least half full unless it's on the tree's right edge, so a
 // subtree from that edge has to be the last thing that's added.
 
+part lemmas/builder
+
 import ../disk { PageDisk, PageNumber, PageSize }
-import ./node { Node, times_used, times_used_by }
+import ./line {
+  are_sound, extended, is_continued_by, is_joined, is_sound, is_sound_root, line_of, line_of_all,
+  line_of_root,
+}
+import ./node { Leaves, Node, disk_holds, times_used, times_used_by }
 import ./page { Height }
 import ./problem { Problem }
 import ./space { Space }
 import ./stretch { Reading, Stretch }
 
+// How many items a page holds. With two or more, `can_spare_page` always leaves one waiting.
+type Capacity = Int where 2 <= it <= 65_535
+
 pub type Builder {
   page_size: PageSize,
-  leaf_capacity: Size,
-  branch_capacity: Size,
+  leaf_capacity: Capacity,
+  branch_capacity: Capacity,
   buffer: List<u8>,
   readings: List<Reading> = [],
   // The nodes of each height. A higher row lies further left, and the highest is never empty.
@@ -42,11 +51,48 @@ pub spec fn Builder.keeps_pages(
   }
 }
 
-spec fn Builder.row(self, height: Int) -> [Node] { @rows.get(height) else [] }
+spec fn row_at(rows: [List<Node>], height: Int) -> [Node] { rows.get(height) else [] }
+
+// Whether nothing is waiting under `height`.
+spec fn Builder.is_closed_below(self, height: Int) -> Bool {
+  @readings.is_empty() and every below in 0..height { row_at(@rows, below).is_empty() }
+}
 
 // Whether the rows under `height` are as they were.
 spec fn Builder.keeps_below(self, height: Int, earlier: Builder) -> Bool {
-  every below in 0..height { @row(below) == earlier.row(below) }
+  every below in 0..height { row_at(@rows, below) == row_at(earlier.rows, below) }
+}
+
+// The readings that have been added so far.
+pub spec fn Builder.line(self, leaves: Leaves) -> [Reading] {
+  line_from(@rows, 0, leaves) + @readings
+}
+
+// Whether the last reading is still waiting, and so can be joined to the next.
+pub spec fn Builder.can_extend(self) -> Bool { @readings.size > 0 }
+
+pub spec fn Builder.is_sound(self, leaves: Leaves) -> Bool {
+  every row in @rows { are_sound(row, leaves) }
+}
+
+pub spec fn Builder.has_line(self, expected: [Reading], leaves: Leaves) -> Bool {
+  @is_sound(leaves) and @line(leaves) == expected
+}
+
+// Whether the readings are those of `earlier`, though more of them may be in pages.
+spec fn Builder.keeps_line(self, earlier: Builder) -> Bool {
+  every leaves: Leaves {
+    if disk_holds(leaves) and earlier.is_sound(leaves) { @has_line(earlier.line(leaves), leaves) }
+  }
+}
+
+// The readings in the rows from `height` up.
+spec fn line_from(rows: [List<Node>], height: Int, leaves: Leaves) -> [Reading] {
+  require height >= 0
+  decreases rows.size - height
+
+  if height >= rows.size { return [] }
+  line_from(rows, height + 1, leaves) + line_of_all(rows[height], leaves)
 }
 
 pub fn Builder.new(page_size: PageSize) -> Builder {
@@ -64,6 +110,16 @@ pub fn Builder.new(page_size: PageSize) -> Builder {
 pub fn Builder.add_reading(edit self, reading: Reading, edit space: Space) fails Problem {
   claim space.follows(old space)
   claim if succeeds { @keeps_pages(space, old self, old space, []) }
+  claim if succeeds { @can_extend() }
+  claim every leaves: Leaves {
+    earlier = (old self).line(leaves)
+    if succeeds
+        and disk_holds(leaves)
+        and (old self).is_sound(leaves)
+        and ((old self).can_extend() or not is_continued_by(earlier, reading)) {
+      @has_line(extended(earlier, reading), leaves)
+    }
+  }
 
   if edit @readings.last() is some(last)
       and last.stretch.end == reading.stretch.start
@@ -82,8 +138,23 @@ pub fn Builder.add_subtree(edit self, subtree: Node, edit space: Space) fails Pr
   claim space.follows(old space)
   claim before PageDisk.write(at, _) { (old space).times_spare(at) > 0 }
   claim if succeeds { @keeps_pages(space, old self, old space, [subtree]) }
+  claim every leaves: Leaves {
+    whole = (old self).line(leaves) + line_of(subtree, leaves)
+    if succeeds
+        and disk_holds(leaves)
+        and (old self).is_sound(leaves)
+        and is_sound(subtree, leaves)
+        and is_joined(whole) {
+      @has_line(whole, leaves)
+    }
+  }
 
-  if @close_rows_below(subtree.height, edit space) { return @add_node(subtree, edit space) }
+  if @close_rows_below(subtree.height, edit space) {
+    proof empty_below(@rows, subtree.height)
+    @add_node(subtree, edit space)
+    proof empty_below(@rows, subtree.height)
+    return
+  }
 
   space.retire(subtree.link.page)
   spec (opened, opened_space) = (self, space)
@@ -91,13 +162,30 @@ pub fn Builder.add_subtree(edit self, subtree: Node, edit space: Space) fails Pr
     for done, child in children.value {
       invariant space.follows(old space)
       invariant @keeps_pages(space, opened, opened_space, children.value[..done])
+      invariant every leaves: Leaves {
+        earlier = (old self).line(leaves)
+        if disk_holds(leaves)
+            and (old self).is_sound(leaves)
+            and is_sound(subtree, leaves)
+            and is_joined(earlier + line_of(subtree, leaves)) {
+          @has_line(earlier + line_of_all(children.value[..done], leaves), leaves)
+        }
+      }
 
+      proof line_splits(children.value, done)
       @add_subtree(child, edit space)
     }
   } else {
-    for reading in node.read_whole_leaf(subtree, @page_size) {
+    readings = node.read_whole_leaf(subtree, @page_size)
+    for done, reading in readings {
       invariant space.follows(old space)
       invariant @keeps_pages(space, opened, opened_space, [])
+      invariant every leaves: Leaves {
+        earlier = (old self).line(leaves)
+        if disk_holds(leaves) and (old self).is_sound(leaves) and is_joined(earlier + readings) {
+          @has_line(earlier + readings[..done], leaves)
+        }
+      }
 
       @add_reading(reading, edit space)
     }
@@ -115,7 +203,14 @@ pub fn Builder.finish(edit self, edit space: Space) -> Node? fails Problem {
     }
   }
 
+  claim every leaves: Leaves {
+    if succeeds and disk_holds(leaves) and (old self).is_sound(leaves) {
+      is_sound_root(result, leaves) and line_of_root(result, leaves) == (old self).line(leaves)
+    }
+  }
+
   while @readings.size > 0 {
+    invariant @keeps_line(old self)
     invariant space.follows(old space)
     invariant @keeps_pages(space, old self, old space, [])
 
@@ -124,15 +219,18 @@ pub fn Builder.finish(edit self, edit space: Space) -> Node? fails Problem {
 
   var height = 0
   while height < @rows.size {
+    invariant @keeps_line(old self)
     invariant space.follows(old space)
     invariant @keeps_pages(space, old self, old space, [])
-    invariant every below in 0..height { @row(below).is_empty() }
+    invariant @is_closed_below(height)
 
+    proof empty_below(@rows, height)
     if height == @rows.size - 1 and @rows[height].size == 1 { return @rows[height].pop() }
     while @rows[height].size > 0 {
+      invariant @keeps_line(old self)
       invariant space.follows(old space)
       invariant @keeps_pages(space, old self, old space, [])
-      invariant every below in 0..height { @row(below).is_empty() }
+      invariant @is_closed_below(height)
 
       @write_branch(height, min(@rows[height].size, @branch_capacity), edit space)
     }
@@ -140,22 +238,33 @@ pub fn Builder.finish(edit self, edit space: Space) -> Node? fails Problem {
     height += 1
   }
 
+  proof empty_below(@rows, height)
   none
 }
 
 // Writes out the rows under `height`, from the bottom. Returns false at one that's too short.
 fn Builder.close_rows_below(edit self, height: Height, edit space: Space) -> Bool fails Problem {
   claim space.follows(old space)
+  claim before PageDisk.write(at, _) { (old space).times_spare(at) > 0 }
   claim if succeeds { @keeps_pages(space, old self, old space, []) }
+  claim if succeeds and result { @is_closed_below(height) }
+  claim if succeeds { @keeps_line(old self) }
 
   while @readings.size > 0 {
+    invariant @keeps_line(old self)
+
     @write_leaf(next_page_count(@readings.size, @leaf_capacity) else return false, edit space)
   }
 
   for below in 0..height {
+    invariant @is_closed_below(below)
+    invariant @keeps_line(old self)
     invariant space.follows(old space)
 
     while @rows.get(below) is some(row) and row.size > 0 {
+      invariant @is_closed_below(below)
+      invariant @keeps_line(old self)
+
       count = next_page_count(row.size, @branch_capacity) else return false
       @write_branch(below, count, edit space)
     }
@@ -169,6 +278,13 @@ fn Builder.add_node(edit self, take added: Node, edit space: Space) fails Proble
   claim before PageDisk.write(at, _) { (old space).times_spare(at) > 0 }
   claim if succeeds { @keeps_pages(space, old self, old space, [added]) }
   claim @keeps_below(added.height, old self) and @readings == old @readings
+  claim every leaves: Leaves {
+    if succeeds and (old self).is_sound(leaves) and is_sound(added, leaves) {
+      @is_sound(leaves)
+        and line_from(@rows, added.height, leaves)
+          == line_from(old @rows, added.height, leaves) + line_of(added, leaves)
+    }
+  }
 
   height = added.height
   @rows.grow_to(height + 1, [])
@@ -181,7 +297,10 @@ fn Builder.add_node(edit self, take added: Node, edit space: Space) fails Proble
 
 fn Builder.write_leaf(edit self, count: Size, edit space: Space) fails Problem {
   claim space.follows(old space)
+  claim before PageDisk.write(at, _) { (old space).times_spare(at) > 0 }
   claim if succeeds { @keeps_pages(space, old self, old space, []) }
+  claim if succeeds { @readings == (old @readings)[count..] }
+  claim if succeeds { @keeps_line(old self) }
 
   leaf = node.write_leaf(@readings[..count], space.allocate(), edit @buffer)
   @readings.remove_range(0, count)
@@ -193,10 +312,18 @@ fn Builder.write_branch(edit self, row: Size, count: Size, edit space: Space) fa
   claim before PageDisk.write(at, _) { (old space).times_spare(at) > 0 }
   claim if succeeds { @keeps_pages(space, old self, old space, []) }
   claim @keeps_below(row, old self) and @readings == old @readings
+  claim every leaves: Leaves {
+    if succeeds and (old self).is_sound(leaves) {
+      @has_line((old self).line(leaves), leaves)
+        and line_from(@rows, row, leaves) == line_from(old @rows, row, leaves)
+    }
+  }
 
   rest = @rows[row].split_off(count)
   children = replace(edit @rows[row], rest)
+  proof same_from(@rows, old @rows, row + 1)
   @add_node(node.write_branch(children, space.allocate(), edit @buffer), edit space)
+  proof same_below(@rows, old @rows, row)
 }
 
 // Whether a row would still have half a page of items after a full page was taken from it.

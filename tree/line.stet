@@ -4,12 +4,16 @@
 // that the tree `is_sound` with those leaves and that the disk holds them (`node.disk_holds`).
 
 import ./node { Leaves, Node, stored_at }
-import ./stretch { Reading, Stretch, are_apart, is_ordered }
+import ./stretch { Reading, Stretch, Thickness, are_apart, is_ordered }
 import ./summary { Summary, are_in_order, sums_up }
 
 pub spec fn line_of(tree: Node, leaves: Leaves) -> [Reading] {
   children = tree.children else return stored_at(tree.link.page, leaves)
   children.value.flat_map(child => line_of(child, leaves))
+}
+
+pub spec fn line_of_root(root: Node?, leaves: Leaves) -> [Reading] {
+  if root is some(tree) { line_of(tree, leaves) } else { [] }
 }
 
 pub spec fn line_of_all(trees: [Node], leaves: Leaves) -> [Reading] {
@@ -26,12 +30,48 @@ pub spec fn is_sound(tree: Node, leaves: Leaves) -> Bool {
   }
 }
 
+pub spec fn is_sound_root(root: Node?, leaves: Leaves) -> Bool {
+  if root is some(tree) { is_sound(tree, leaves) } else { true }
+}
+
 pub spec fn are_sound(trees: [Node], leaves: Leaves) -> Bool {
   every tree in trees { is_sound(tree, leaves) }
 }
 
 pub spec fn is_surveyed(line: [Reading], position: Int) -> Bool {
   any reading in line { reading.stretch.has(position) }
+}
+
+// Whether the line has this thickness at this position.
+pub spec fn reads(line: [Reading], position: Int, thickness: Thickness) -> Bool {
+  any reading in line {
+    reading.stretch.start <= position < reading.stretch.end and reading.thickness == thickness
+  }
+}
+
+// Whether `next` starts where `reading` ends, and is as thick.
+pub spec fn continues(reading: Reading, next: Reading) -> Bool {
+  reading.stretch.end == next.stretch.start and reading.thickness == next.thickness
+}
+
+// No two neighbors should have been one reading.
+pub spec fn is_joined(line: [Reading]) -> Bool {
+  every i in 1..line.size { not continues(line[i - 1], line[i]) }
+}
+
+// Whether the line's last reading and `next` should be one.
+pub spec fn is_continued_by(line: [Reading], next: Reading) -> Bool {
+  line.last() is some(last) and continues(last, next)
+}
+
+// The line with one more reading, which is joined to the last if it continues that.
+pub spec fn extended(line: [Reading], next: Reading) -> [Reading] {
+  if line.last() is some(last) and continues(last, next) {
+    stretch = Stretch { start: last.stretch.start, end: next.stretch.end }
+    line[..line.size - 1] + [Reading { stretch, thickness: next.thickness }]
+  } else {
+    line + [next]
+  }
 }
 
 // The gaps have just the window's unsurveyed positions, in order, and each is as long as it can be.

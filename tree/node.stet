@@ -122,6 +122,11 @@ pub fn read_leaf(leaf: Node, window: Stretch, page_size: PageSize) -> List<Readi
 
 // Returns all of a leaf's readings, checked well enough that new pages can be built from them.
 pub fn read_whole_leaf(leaf: Node, page_size: PageSize) -> List<Reading> fails Problem {
+  claim every leaves: Leaves {
+    stored = stored_at(leaf.link.page, leaves)
+    if succeeds and disk_holds(leaves) and is_ordered(stored) { result == stored }
+  }
+
   readings = read_leaf(leaf, everywhere, page_size)
   if summarize(readings, Summary.of_reading) != leaf.link.summary { fail :damaged(leaf.link.page) }
   readings
