@@ -9,7 +9,7 @@ pub module
 import bitset { BitSet }
 import ./disk { PageDisk, PageNumber, PageSize }
 import ./tree/header { Header, Root }
-import ./tree/line { are_gaps_of, is_sound_root, is_thinner, line_of_root }
+import ./tree/line { are_gaps_of, is_joined, is_overwrite, is_sound_root, is_thinner, line_of_root }
 import ./tree/node { Leaves, Node, disk_holds, times_used_by }
 import ./tree/overwrite
 import ./tree/problem
@@ -47,8 +47,11 @@ pub unique type WallMap {
 // The map's readings, if these are the leaves on its disk.
 spec fn WallMap.scan(self, leaves: Leaves) -> [Reading] { line_of_root(@root, leaves) }
 
-// Whether these could be the map's leaves: each is what the link to it says.
-spec fn WallMap.fits(self, leaves: Leaves) -> Bool { is_sound_root(@root, leaves) }
+// Whether these could be the map's leaves: each is what the link to it says, and equal neighbors
+// are joined. An empty map fits any, and `record` keeps a map fitting.
+spec fn WallMap.fits(self, leaves: Leaves) -> Bool {
+  is_sound_root(@root, leaves) and is_joined(@scan(leaves))
+}
 
 // Makes an empty map on a blank disk.
 pub fn WallMap.create() -> WallMap fails Problem uses disk.PageDisk {
@@ -84,6 +87,14 @@ pub fn WallMap.open() -> WallMap fails Problem uses disk.PageDisk {
 // they're durable. If it fails with anything but `in_doubt`, the map is as it was.
 pub fn WallMap.record(edit self, take readings: List<Reading>) fails Overlap | Problem
     uses disk.PageDisk {
+  // Each position of the survey has its reading, every other is as it was, and equal neighbors are
+  // joined.
+  claim every leaves: Leaves {
+    if succeeds and disk_holds(leaves) and (old self).fits(leaves) {
+      @fits(leaves) and is_overwrite(@scan(leaves), readings, (old self).scan(leaves))
+    }
+  }
+
   // A survey is reported as saved, and the pages that it replaces are given up, only once its
   // header is durable.
   claim if succeeds and not (old readings).is_empty() { header.commit returned _ }

@@ -49,6 +49,29 @@ pub spec fn reads(line: [Reading], position: Int, thickness: Thickness) -> Bool 
   }
 }
 
+// A survey gives its own positions their thickness, and leaves every other as it was.
+pub spec fn reads_after(
+  survey: [Reading],
+  earlier: [Reading],
+  position: Int,
+  thickness: Thickness,
+) -> Bool {
+  if is_surveyed(survey, position) {
+    reads(survey, position, thickness)
+  } else {
+    reads(earlier, position, thickness)
+  }
+}
+
+// Whether `later` is the line that a survey makes of `earlier`. Only one line is.
+pub spec fn is_overwrite(later: [Reading], survey: [Reading], earlier: [Reading]) -> Bool {
+  is_ordered(later) and is_joined(later) and every position: Int {
+    every thickness: Thickness {
+      reads(later, position, thickness) == reads_after(survey, earlier, position, thickness)
+    }
+  }
+}
+
 // Whether `next` starts where `reading` ends, and is as thick.
 pub spec fn continues(reading: Reading, next: Reading) -> Bool {
   reading.stretch.end == next.stretch.start and reading.thickness == next.thickness
@@ -112,6 +135,18 @@ pub proof fn summary_is_right(tree: Node, leaves: Leaves) {
       is_surveyed(line, position)
     } by {
       gapless_is_right(tree, leaves, position)
+    }
+  }
+}
+
+// Joining a reading to a line changes no position's thickness, and keeps the line joined.
+pub proof fn joining_is_harmless(line: [Reading], next: Reading) {
+  about extended(line, next)
+  claim if is_joined(line) { is_joined(extended(line, next)) }
+  claim every position: Int {
+    every thickness: Thickness {
+      reads(extended(line, next), position, thickness)
+        == (reads(line, position, thickness) or reads([next], position, thickness))
     }
   }
 }

@@ -3,12 +3,18 @@
 // A subtree that the survey covers is detached unread, and one that it doesn't touch is reused. So
 // only the pages at the ends of the survey's runs are opened, however much lies between them.
 
+part lemmas/overwrite
+
 import ../disk { PageDisk, PageNumber, PageSize }
 import ./builder { Builder }
-import ./node { Node, times_used_by }
+import ./line {
+  continues, is_joined, is_overwrite, is_sound, is_sound_root, is_surveyed, line_of, line_of_all,
+  line_of_root, reads, reads_after,
+}
+import ./node { Leaves, Node, disk_holds, times_used_by }
 import ./problem { Problem }
 import ./space { Space }
-import ./stretch { Reading, Stretch }
+import ./stretch { Reading, Stretch, Thickness, is_ordered }
 import ./survey { Survey }
 
 type Pass {
@@ -18,7 +24,12 @@ type Pass {
   old_end: Int?,
   page_size: PageSize,
   builder: Builder,
+  // What the pass began with.
+  survey: ProofOnly<Survey>,
+  old_root: ProofOnly<Node?>,
 }
+  claim every reading in @readings { @survey.readings.has(reading) }
+  claim @runs.size <= @survey.runs.size and @runs == @survey.runs[@survey.runs.size - @runs.size..]
 
 // Writes the new tree's pages, and returns its root.
 pub fn apply(survey: Survey, root: Node?, page_size: PageSize, edit space: Space) -> Node?
@@ -36,12 +47,22 @@ pub fn apply(survey: Survey, root: Node?, page_size: PageSize, edit space: Space
     }
   }
 
+  claim every leaves: Leaves {
+    earlier = line_of_root(root, leaves)
+    if succeeds and disk_holds(leaves) and is_sound_root(root, leaves) and is_joined(earlier) {
+      is_sound_root(result, leaves)
+        and is_overwrite(line_of_root(result, leaves), survey.readings, earlier)
+    }
+  }
+
   var pass = Pass {
     readings: survey.readings,
     runs: survey.runs,
     old_end: root.map(old_root => old_root.extent().end),
     page_size,
     builder: Builder(page_size),
+    survey: proof_only(survey),
+    old_root: proof_only(root),
   }
 
   if root is some(old_root) { pass.visit(old_root, edit space) }
@@ -56,12 +77,21 @@ fn Pass.visit(edit self, subtree: Node, edit space: Space) fails Problem {
     @builder.keeps_pages(space, old @builder, old space, [subtree])
   }
 
+  claim every leaves: Leaves {
+    if succeeds and disk_holds(leaves) and (old self).is_ready_for(subtree, leaves) {
+      @has_kept(line_of(subtree, leaves), old self, leaves) and @has_runs_from(subtree.extent().end)
+    }
+  }
+
   extent = subtree.extent()
-  while @runs.first() is some(run) and run.end < extent.start { @runs = @runs[1..] }
+  while @runs.first() is some(run) and run.end < extent.start {
+    invariant if (old self).has_runs_from(extent.start) { @has_runs_from(extent.start) }
+
+    @runs = @runs[1..]
+  }
 
   if not @must_change(extent) {
-    @add_new_before(extent.start, edit space)
-    @builder.add_subtree(subtree, edit space)
+    @reuse(subtree, edit space)
   } else if @runs[0].covers(extent) {
     space.detach(subtree)
   } else {
@@ -71,13 +101,30 @@ fn Pass.visit(edit self, subtree: Node, edit space: Space) fails Problem {
       for done, child in children.value {
         invariant space.follows(old space)
         invariant @builder.keeps_pages(space, opened, opened_space, children.value[..done])
+        invariant every leaves: Leaves {
+          if disk_holds(leaves) and (old self).is_ready_for(subtree, leaves) {
+            @has_kept(line_of_all(children.value[..done], leaves), old self, leaves)
+              and @has_runs_from(
+                if done == 0 { extent.start } else { children.value[done - 1].extent().end }
+              )
+          }
+        }
 
         @visit(child, edit space)
       }
     } else {
-      for reading in node.read_whole_leaf(subtree, @page_size) {
+      readings = node.read_whole_leaf(subtree, @page_size)
+      for done, reading in readings {
         invariant space.follows(old space)
         invariant @builder.keeps_pages(space, opened, opened_space, [])
+        invariant every leaves: Leaves {
+          if disk_holds(leaves) and (old self).is_ready_for(subtree, leaves) {
+            @has_kept(readings[..done], old self, leaves)
+              and @has_runs_from(
+                if done == 0 { extent.start } else { readings[done - 1].stretch.end }
+              )
+          }
+        }
 
         @keep_uncovered(reading, edit space)
       }
@@ -92,14 +139,62 @@ fn Pass.must_change(self, extent: Stretch) -> Bool {
   run.start <= extent.end or extent.end == @old_end
 }
 
+// Adds a subtree that no run touches.
+fn Pass.reuse(edit self, subtree: Node, edit space: Space) fails Problem {
+  claim space.follows(old space)
+  claim if succeeds {
+    @builder.keeps_pages(space, old @builder, old space, [subtree])
+  }
+
+  claim every leaves: Leaves {
+    if succeeds
+        and disk_holds(leaves)
+        and (old self).is_ready_for(subtree, leaves)
+        and is_clear_of(@survey, subtree.extent()) {
+      @has_kept(line_of(subtree, leaves), old self, leaves)
+    }
+  }
+
+  @add_new_before(subtree.extent().start, edit space)
+  prove every leaves: Leaves {
+    if @is_ready_for(subtree, leaves) and is_clear_of(@survey, subtree.extent()) {
+      @may_have(@builder.line(leaves) + line_of(subtree, leaves), false, leaves)
+    }
+  } by {
+    if @is_ready_for(subtree, leaves) and is_clear_of(@survey, subtree.extent()) {
+      reuse_is_right(self, subtree, leaves)
+    }
+  }
+
+  @builder.add_subtree(subtree, edit space)
+}
+
 // Adds the parts of an old reading that the survey leaves alone.
 fn Pass.keep_uncovered(edit self, reading: Reading, edit space: Space) fails Problem {
   claim space.follows(old space)
   claim if succeeds { @builder.keeps_pages(space, old @builder, old space, []) }
+  claim if succeeds and (old self).has_runs_from(reading.stretch.start) {
+    @has_runs_from(reading.stretch.end)
+  }
+
+  claim every leaves: Leaves {
+    if succeeds and disk_holds(leaves) and (old self).is_ready_to_trim(reading, leaves) {
+      @has_kept([reading], old self, leaves)
+    }
+  }
 
   var rest = reading.stretch
   while @runs.first() is some(run) and run.start < rest.end {
     invariant space.follows(old space)
+    invariant reading.stretch.start <= rest.start and rest.end == reading.stretch.end
+    invariant if (old self).has_runs_from(reading.stretch.start) { @has_runs_from(rest.start + 1) }
+    invariant every leaves: Leaves {
+      if disk_holds(leaves) and (old self).is_ready_to_trim(reading, leaves) {
+        @has_kept([], old self, leaves) and every position in reading.stretch.start..rest.start {
+          is_surveyed(@survey.readings, position) or @has(position, reading.thickness, leaves)
+        }
+      }
+    }
 
     if run.start > rest.start {
       @keep(reading.trimmed_to(Stretch(rest.start, run.start)), edit space)
@@ -114,6 +209,17 @@ fn Pass.keep_uncovered(edit self, reading: Reading, edit space: Space) fails Pro
 }
 
 fn Pass.keep(edit self, reading: Reading, edit space: Space) fails Problem {
+  claim space.follows(old space)
+  claim if succeeds { @builder.keeps_pages(space, old @builder, old space, []) }
+  claim every leaves: Leaves {
+    if succeeds
+        and disk_holds(leaves)
+        and (old self).is_on_track(leaves)
+        and (old self).are_due([reading], leaves) {
+      @has_kept([reading], old self, leaves)
+    }
+  }
+
   @add_new_before(reading.stretch.start, edit space)
   @builder.add_reading(reading, edit space)
 }
@@ -121,6 +227,12 @@ fn Pass.keep(edit self, reading: Reading, edit space: Space) fails Problem {
 fn Pass.add_new_before(edit self, position: Int, edit space: Space) fails Problem {
   claim space.follows(old space)
   claim if succeeds { @builder.keeps_pages(space, old @builder, old space, []) }
+  claim if succeeds and @readings.first() is some(next) { position <= next.stretch.start }
+  claim every leaves: Leaves {
+    if succeeds and disk_holds(leaves) and (old self).is_on_track(leaves) {
+      @has_kept([], old self, leaves)
+    }
+  }
 
   while @readings.first() is some(reading) and reading.stretch.start < position {
     invariant space.follows(old space)

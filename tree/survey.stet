@@ -1,6 +1,7 @@
 // A caller's readings, checked and put in order.
 
-import ./stretch { Reading, Stretch }
+import ./line { is_surveyed }
+import ./stretch { Reading, Stretch, are_apart }
 
 // Two readings of one survey both have this position, so neither is the later one.
 pub data Overlap { position: Int }
@@ -15,6 +16,10 @@ pub type Survey {
   // The longest stretches that the readings cover without a hole, in order.
   pub readonly runs: List<Stretch>,
 }
+  claim are_apart(@runs)
+  claim every position: Int {
+    @runs.any(run => run.has(position)) == is_surveyed(@readings, position)
+  }
 
 pub fn Survey.new(take readings: List<Reading>) -> Survey fails Overlap {
   claim if fails Overlap(overlap) {
