@@ -55,6 +55,9 @@ spec fn WallMap.fits(self, leaves: Leaves) -> Bool {
 
 // Makes an empty map on a blank disk.
 pub fn WallMap.create() -> WallMap fails Problem uses disk.PageDisk {
+  claim if succeeds { result.root is none and header.commit(Header {}) returned _ }
+  claim before PageDisk.write(_, _) { header.is_blank returned true }
+
   shape = PageDisk.shape()
   if shape.page_count < header.first_tree_page { fail :disk_full }
   if not header.is_blank(shape.page_size) { fail :not_blank }
@@ -70,6 +73,10 @@ pub fn WallMap.create() -> WallMap fails Problem uses disk.PageDisk {
 // Opens the map on the disk, as of its last commit. This is also all that a power cut calls for.
 // It reads every branch, and no leaf.
 pub fn WallMap.open() -> WallMap fails Problem uses disk.PageDisk {
+  claim if succeeds {
+    last header.recover returned saved and saved == header_for(result.root, result.survey_count)
+  }
+
   shape = PageDisk.shape()
   if shape.page_count < header.first_tree_page { fail :no_map }
   current = header.recover(shape.page_size)
@@ -98,6 +105,14 @@ pub fn WallMap.record(edit self, take readings: List<Reading>) fails Overlap | P
   // A survey is reported as saved, and the pages that it replaces are given up, only once its
   // header is durable.
   claim if succeeds and not (old readings).is_empty() { header.commit returned _ }
+  claim if succeeds {
+    every header.commit(saved, _) returned _ { saved == header_for(@root, @survey_count) }
+  }
+
+  claim if succeeds {
+    @survey_count == old @survey_count + Int(not readings.is_empty())
+  }
+
   claim before Space.finish_commit(_) { header.commit returned _ }
 
   // It never writes a page of the committed tree.

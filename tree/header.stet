@@ -61,6 +61,25 @@ pub fn commit(header: Header, page_size: PageSize) fails Problem {
 pub fn recover(page_size: PageSize) -> Header fails Problem {
   claim if succeeds { are_writes_durable() }
 
+  // It's the header on page 0 if that's whole, and otherwise the mirror.
+  claim if succeeds {
+    any device.read_page(at, _) returned bytes {
+      at == primary_page
+        and (is_copy_of(bytes, result)
+          or (decode(bytes) returns none and any device.read_page(other, _) returned spare {
+            other == mirror_page and is_copy_of(spare, result)
+          }))
+    }
+  }
+
+  // It writes at most one copy, and only with the bytes of the other, if that's whole.
+  claim PageDisk.write.calls.size <= 1
+  claim before PageDisk.write(to, written) {
+    to < first_tree_page and any device.read_page(from, _) returned bytes {
+      from != to and from < first_tree_page and written == bytes and decode(bytes) returns some(_)
+    }
+  }
+
   // An earlier run may have stopped with a header in the disk's cache. Nothing may be built on it,
   // or shown from it, while a power cut could still take it back.
   device.sync()
@@ -94,6 +113,10 @@ pub fn is_current(header: Header, page_size: PageSize) -> Bool fails Problem {
 fn mend(at: PageNumber, sound_copy: [u8]) fails Problem {
   device.write_page(at, sound_copy)
   device.sync()
+}
+
+spec fn is_copy_of(bytes: [u8], header: Header) -> Bool {
+  decode(bytes) returns some(found) and found == header
 }
 
 // Every write so far has worked, and so has a sync after it.

@@ -135,7 +135,7 @@ pub fn read_whole_leaf(leaf: Node, page_size: PageSize) -> List<Reading> fails P
 // Reads every branch from `link` down, and adds each page of that tree to `used`.
 pub fn load(link: Link, height: Height, shape: Shape, edit used: BitSet) -> Node fails Problem {
   decreases height
-  claim if succeeds { result.link == link }
+  claim if succeeds { result.link == link and result.height == height }
   claim if succeeds {
     every at: PageNumber {
       result.times_used(at) == Int(used.has(at)) - Int((old used).has(at))
