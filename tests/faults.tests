@@ -241,6 +241,24 @@ test "a survey that reopening has shown outlives them too" {
   with PageDisk = edit disk { expect_whole(WallMap.open(), survey, none, 2, edit model) }
 }
 
+test "damage to the header of an open map costs only a reopening" {
+  var model = Model(length), disk = surveyed_disk(edit model)
+  survey = [reading(301, 303, 1)]
+  with PageDisk = edit disk {
+    var map = WallMap.open()
+    PageDisk.flip_bit(0, 100)
+    expect map.record(survey) fails :must_reopen
+    map = WallMap.open()
+    map.record(survey)
+
+    // A commit writes over a damaged mirror, so there are two good copies again.
+    PageDisk.flip_bit(1, 100)
+    map.record(survey)
+    PageDisk.flip_bit(0, 100)
+    expect_whole(WallMap.open(), survey, none, 3, edit model)
+  }
+}
+
 // Opens the map and checks it as `expect_whole` does, unless damage is reported. Returns the page
 // that was reported.
 fn expect_whole_or_damage(

@@ -103,6 +103,7 @@ pub fn write_branch(take children: List<Node>, at: PageNumber, edit buffer: [u8]
 
 // Returns a leaf's readings that overlap `window`, untrimmed.
 pub fn read_leaf(leaf: Node, window: Stretch, page_size: PageSize) -> List<Reading> fails Problem {
+  claim never uses PageDisk except [read_linked]
   claim every leaves: Leaves {
     stored = stored_at(leaf.link.page, leaves)
     if succeeds and disk_holds(leaves) and is_ordered(stored) {
@@ -135,6 +136,7 @@ pub fn read_whole_leaf(leaf: Node, page_size: PageSize) -> List<Reading> fails P
 // Reads every branch from `link` down, and adds each page of that tree to `used`.
 pub fn load(link: Link, height: Height, shape: Shape, edit used: BitSet) -> Node fails Problem {
   decreases height
+  claim never uses PageDisk except [read_linked]
   claim if succeeds { result.link == link and result.height == height }
   claim if succeeds {
     every at: PageNumber {
