@@ -202,6 +202,12 @@ fn GapSearch.visit(edit self, subtree: Node, page_size: PageSize) fails Problem 
         }
       }
 
+      // Most children have no gaps, and a call for each would take a third longer.
+      if not child.link.summary.has_gaps {
+        @pass_over(child.extent())
+        continue
+      }
+
       // allow(may-not-terminate): each call is one level further down the tree.
       @visit(child, page_size)
     }
