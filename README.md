@@ -61,13 +61,33 @@ These times are for an 800-mile line with a reading for each foot (4.2 million),
 | `reading_at` | 1 µs |
 
 ## What's proved
-- Every branch remembers the extent, the least thickness and the gaps that a scan of its children's summaries would find. The summary of a newly written leaf is what a scan of its readings would find.
-- A survey is refused for an overlap exactly when it has one. Otherwise no reading is lost in sorting it, and the stretches that it marks for overwriting have exactly the positions of its readings.
-- Each copy of the header is written only after a sync of its own has succeeded. `record` reports a survey with any readings as saved only after both copies are written and synced.
+The proofs are about one call at a time, and about calls that return.
+
+**Readings.** Leaves aren't in memory, so these assume that a leaf which passes its checksum is the one that was written there, and that the map's leaves are as `record` left them. tree/line.stet defines the scan that they refer to.
+- After a `record` succeeds, each position of the survey has the survey's thickness, every other position is as it was, and no two neighbors that touch are equally thick.
+- `thinnest` returns the first of the thinnest readings that a scan of the window would find, trimmed to it, or none if there's no reading there.
+- `gaps` returns just the window's unsurveyed positions, in order, with each gap as long as it can be.
+- Those two queries fail only if the map has to be reopened, or a leaf can't be read.
+- Every summary has the first of the thinnest readings below it, and an extent that covers them all. If it says that there's no gap, there's none.
+
+**Pages.**
+- Between calls, each page after the header's two is either in the tree or spare, and only once. So no page is handed out twice, and none that a survey detaches is lost. That holds after `open` and after a failed `record` too.
+- `record` never writes a page of the committed tree. It's refused a page only when none is spare, even in a detached subtree.
+- A leaf, a branch, a link and a header each decode to what was encoded, and a leaf or a branch is written to its page in that encoding.
+
+**Surveys and commits.**
+- A survey is refused for an overlap exactly when it has one.
+- Each copy of the header is written only after a sync of its own has succeeded. `record` reports a survey with any readings as saved only after both copies are written and synced, and they name the map's new tree and count.
+- `open` takes the header on page 0 if that's whole, and otherwise the mirror. It writes at most one copy, with the other's bytes, and syncs it before it succeeds. `create` writes only to a disk that it has found blank.
 - A `record` that fails leaves the open map's tree and count as they were. After `:in_doubt`, that map's `record` writes nothing more.
 
+## What's checked on every call
+- That no position has two readings. A page's items are checked to be in order as it's written, with a panic if they aren't, and the proofs rest on that check. That it never fires is only tested.
+- That a page isn't damaged. Each leaf or branch that's read has to match the CRC-32C in the link to it, and each header its own. Damage that leaves a CRC-32C unchanged isn't caught.
+
 ## What's only tested
-- That each position has the reading of the last survey over it, that equal neighbors are joined, and that the queries match a full scan. They're compared with a model that has a cell for each position, on deep trees of small pages, and on the 800-mile line (test/full_line.stet).
+- That `record` accepts a valid survey when there's room, and that `readings`, `each_reading` and `reading_at` match a full scan. Every call is compared with a model that has a cell for each position, on deep trees of pages from 256 to 440 bytes, and on the largest pages. test/full_line.stet does the same for `record`, `readings`, `gaps` and `thinnest` on lines of 800 and 1,000 miles, with pages of 4,096, 4,099 and 65,536 bytes.
+- That `open` rebuilds the tree that was committed, so that the proofs above carry on from where they left off.
 - That a power cut leaves a survey whole or absent, and its neighbors alone. The power is cut at every write and sync of sample commits, at random in longer runs, and during recovery, with unsynced pages lost, torn or garbled.
-- That a commit never writes a page that's in use, that a long overwrite is a small commit, that the tree stays balanced, and that no page is lost.
-- That pages read back as they were written, and that a damaged one is reported. Each page's CRC-32C is checked on every read.
+- That damage is reported by its page, and never changes an answer or loses a saved survey unnoticed, even before or after a power cut on the same disk.
+- That a long overwrite is a small commit, that the tree stays balanced, and that a query reads few pages.
