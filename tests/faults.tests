@@ -259,6 +259,19 @@ test "damage to the header of an open map costs only a reopening" {
   }
 }
 
+test "a map outlives damage to its mirror while it's open, and then a power cut" {
+  var model = Model(length), disk = surveyed_disk(edit model)
+  survey = [reading(301, 303, 1)]
+  with PageDisk = edit disk {
+    var map = WallMap.open(), problem: Problem? = none
+    PageDisk.flip_bit(1, 100)
+    PageDisk.cut_power_after(each(0..12))
+    map.record(survey) catch Problem(found) { problem = found }
+    PageDisk.restart(each(0..10))
+    expect_whole(WallMap.open(), survey, problem, 2, edit model)
+  }
+}
+
 // Opens the map and checks it as `expect_whole` does, unless damage is reported. Returns the page
 // that was reported.
 fn expect_whole_or_damage(
