@@ -115,6 +115,13 @@ pub fn WallMap.record(edit self, take readings: List<Reading>) fails Overlap | P
 
   claim before Space.finish_commit(_) { header.commit returned _ }
 
+  // A power cut may spoil the copy of the header that's being written, so it can't be the only one.
+  claim before header.commit(_, _) {
+    current = header_for(old @root, old @survey_count)
+    header.was_found_on(header.primary_page, current)
+      and header.was_found_on(header.mirror_page, current)
+  }
+
   // It never writes a page of the committed tree.
   claim before PageDisk.write(page, _) { times_used_by(old @root, page) == 0 }
 

@@ -115,6 +115,11 @@ fn mend(at: PageNumber, sound_copy: [u8]) fails Problem {
   device.sync()
 }
 
+// Whether this page has been read, and held a whole copy of `header`.
+pub spec fn was_found_on(at: PageNumber, header: Header) -> Bool {
+  any device.read_page(from, _) returned bytes { from == at and is_copy_of(bytes, header) }
+}
+
 spec fn is_copy_of(bytes: [u8], header: Header) -> Bool {
   decode(bytes) returns some(found) and found == header
 }
