@@ -20,5 +20,5 @@
 - A commit needs free pages for what it writes before it gives any up, so on a full disk even a survey that would shrink the map can fail with `disk_full`. A map's pages can be copied to a larger disk with the same page size, and opened there.
 - A damaged branch stops the map from opening. A damaged leaf fails only the calls that read it, and a survey that covers the whole leaf replaces it.
 - `open` may write, to mend a copy of the header.
-- Damage to one copy of the header loses nothing. If it's to page 0 of an open map, the next `record` fails with `must_reopen`. If both copies are spoiled, as when one is damaged and the power fails while the other is being written, `open` fails with `damaged(0)`.
+- Damage to one copy of the header loses nothing. If the map is open, its next `record` fails with `must_reopen`. If both copies are spoiled, as when the power fails while one is being written and the other is damaged before the map is opened again, `open` fails with `damaged(0)`.
 - A disk counts as blank if page 1 is all zeros and page 0 holds no header, since that's what a power cut during `create` can leave.

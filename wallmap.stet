@@ -115,7 +115,7 @@ pub fn WallMap.record(edit self, take readings: List<Reading>) fails Overlap | P
 
   claim before Space.finish_commit(_) { header.commit returned _ }
 
-  // A power cut may spoil the copy of the header that's being written, so it can't be the only one.
+  // A power cut may spoil the copy of the header that's being written, so both have to be whole.
   claim before header.commit(_, _) {
     current = header_for(old @root, old @survey_count)
     header.was_found_on(header.primary_page, current)
@@ -212,9 +212,10 @@ fn WallMap.current_root(self) -> read Node? fails Problem {
   @root
 }
 
-// If another WallMap has committed, or this is another disk, our free pages may be in use.
+// If another WallMap has committed, or this is another disk, our free pages may be in use. If a
+// copy of the header is damaged, `open` has to mend it before a commit puts the other at risk.
 fn WallMap.confirm_current(edit self) fails Problem {
-  if @is_stale or not header.is_current(header_for(@root, @survey_count), @page_size) {
+  if @is_stale or not header.is_mirrored(header_for(@root, @survey_count), @page_size) {
     @is_stale = true
     fail :must_reopen
   }

@@ -246,14 +246,14 @@ test "damage to the header of an open map costs only a reopening" {
   survey = [reading(301, 303, 1)]
   with PageDisk = edit disk {
     var map = WallMap.open()
-    PageDisk.flip_bit(0, 100)
-    expect map.record(survey) fails :must_reopen
-    map = WallMap.open()
-    map.record(survey)
+    for page in u32(0)..2 {
+      PageDisk.flip_bit(page, 100)
+      expect map.record(survey) fails :must_reopen
+      map = WallMap.open()
+      map.record(survey)
+    }
 
-    // A commit writes over a damaged mirror, so there are two good copies again.
-    PageDisk.flip_bit(1, 100)
-    map.record(survey)
+    // There are two good copies again.
     PageDisk.flip_bit(0, 100)
     expect_whole(WallMap.open(), survey, none, 3, edit model)
   }

@@ -20,8 +20,8 @@ test "overwriting most of the line is one small commit, whose pages are freed la
   before = PageDisk.counts
   map.record([reading(101, 19_901, 50)])
 
-  // It reads the header and the leaf at each end, and writes what's left and two headers.
-  expect PageDisk.counts.reads - before.reads == 3
+  // It reads two headers and the leaf at each end, and writes what's left and two headers.
+  expect PageDisk.counts.reads - before.reads == 4
   expect PageDisk.counts.writes - before.writes <= 10
   expect PageDisk.counts.syncs - before.syncs == 3
   expect map.free_pages() < 70 and map.detached_subtrees() > 0

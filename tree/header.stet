@@ -106,8 +106,13 @@ pub fn is_blank(page_size: PageSize) -> Bool fails Problem {
   not is_intact(primary) and device.read_page(mirror_page, page_size).all(byte => byte == 0)
 }
 
-pub fn is_current(header: Header, page_size: PageSize) -> Bool fails Problem {
-  decode(device.read_page(primary_page, page_size)) == header
+// Whether both copies are `header`, so that either can be written while the other stands in for it.
+pub fn is_mirrored(header: Header, page_size: PageSize) -> Bool fails Problem {
+  read_copy(primary_page, page_size) == header and read_copy(mirror_page, page_size) == header
+}
+
+fn read_copy(at: PageNumber, page_size: PageSize) -> Header? fails Problem {
+  decode(device.read_page(at, page_size))
 }
 
 fn mend(at: PageNumber, sound_copy: [u8]) fails Problem {

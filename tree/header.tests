@@ -29,7 +29,7 @@ test "a disk is blank until its first commit" with PageDisk = SimulatedDisk(2, 2
   expect recover(256) fails :no_map
   commit(numbered(1), 256)
   expect not is_blank(256) and recover(256) == numbered(1)
-  expect is_current(numbered(1), 256) and not is_current(numbered(2), 256)
+  expect is_mirrored(numbered(1), 256) and not is_mirrored(numbered(2), 256)
 }
 
 test "two power cuts in a row leave the old header or the new" {
