@@ -3,6 +3,7 @@
 import random
 import ../disk { PageDisk, PageNumber }
 import ../simulated_disk { SimulatedDisk }
+import ../tree/device
 import ../tree/helpers { reading, stripes }
 import ../tree/model { Model }
 import ../wallmap { Problem, Reading, Stretch, WallMap }
@@ -269,6 +270,17 @@ test "a map outlives damage to its mirror while it's open, and then a power cut"
     map.record(survey) catch Problem(found) { problem = found }
     PageDisk.restart(each(0..10))
     expect_whole(WallMap.open(), survey, problem, 2, edit model)
+  }
+}
+
+test "a saved survey outlives a page 0 that has gone back to an older header" {
+  var model = Model(length), disk = surveyed_disk(edit model)
+  survey = [reading(301, 303, 1)]
+  older = with PageDisk = edit disk { device.read_page(0, 256) }
+  expect attempt(survey, edit disk) is none
+  with PageDisk = edit disk {
+    device.write_page(0, older)
+    expect_whole(WallMap.open(), survey, none, 2, edit model)
   }
 }
 
