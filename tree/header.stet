@@ -61,6 +61,17 @@ pub fn commit(header: Header, page_size: PageSize) fails Problem {
 pub fn recover(page_size: PageSize) -> Header fails Problem {
   claim if succeeds { are_writes_durable() }
 
+  // It takes back no survey that a whole copy of the header has counted.
+  claim if succeeds {
+    device.read_page(primary_page) returned _ and device.read_page(mirror_page) returned _
+  }
+
+  claim if succeeds {
+    every device.read_page(_, _) returned bytes {
+      if decode(bytes) returns some(found) { found.survey_count <= result.survey_count }
+    }
+  }
+
   // It's the header on page 0 if that's whole, and otherwise the mirror.
   claim if succeeds {
     any device.read_page(at, _) returned bytes {
