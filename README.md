@@ -78,7 +78,7 @@ The proofs are about one call at a time, and about calls that return.
 **Surveys and commits.**
 - A survey is refused for an overlap exactly when it has one.
 - Each copy of the header is written only after a sync of its own has succeeded. `record` reports a survey with any readings as saved only after both copies are written and synced, and they name the map's new tree and count.
-- `open` takes the header on page 0 if that's whole, and otherwise the mirror. It writes at most one copy, with the other's bytes, and syncs it before it succeeds. `create` writes only to a disk that it has found blank.
+- `open` takes the whole copy of the header that has counted the most surveys, and page 0 if they tie. It writes at most one copy, with the other's bytes, and syncs it before it succeeds. `create` writes only to a disk that it has found blank.
 - A `record` that fails leaves the open map's tree and count as they were. After `:in_doubt`, that map's `record` writes nothing more.
 
 ## What's checked on every call

@@ -72,14 +72,16 @@ pub fn recover(page_size: PageSize) -> Header fails Problem {
     }
   }
 
-  // It's the header on page 0 if that's whole, and otherwise the mirror.
+  // It's the header on page 0, unless that's spoiled or the mirror has counted more surveys.
   claim if succeeds {
-    any device.read_page(at, _) returned bytes {
-      at == primary_page
-        and (is_copy_of(bytes, result)
-          or (decode(bytes) returns none and any device.read_page(other, _) returned spare {
-            other == mirror_page and is_copy_of(spare, result)
-          }))
+    was_found_on(primary_page, result) or was_found_on(mirror_page, result)
+  }
+
+  claim if succeeds {
+    every device.read_page(at, _) returned bytes {
+      if at == primary_page and decode(bytes) returns some(found) {
+        found == result or found.survey_count < result.survey_count
+      }
     }
   }
 
@@ -97,7 +99,7 @@ pub fn recover(page_size: PageSize) -> Header fails Problem {
 
   primary = device.read_page(primary_page, page_size)
   mirror = device.read_page(mirror_page, page_size)
-  if decode(primary) is some(header) {
+  if decode(primary) is some(header) and not is_ahead_of(mirror, header) {
     if mirror != primary { mend(mirror_page, primary) }
     return header
   }
@@ -124,6 +126,11 @@ pub fn is_mirrored(header: Header, page_size: PageSize) -> Bool fails Problem {
 
 fn read_copy(at: PageNumber, page_size: PageSize) -> Header? fails Problem {
   decode(device.read_page(at, page_size))
+}
+
+// Page 0 is written first, so the mirror is ahead of it only if the disk has dropped that write.
+fn is_ahead_of(mirror: [u8], primary: Header) -> Bool {
+  (decode(mirror) catch _ { none }) is some(found) and found.survey_count > primary.survey_count
 }
 
 fn mend(at: PageNumber, sound_copy: [u8]) fails Problem {
