@@ -284,6 +284,15 @@ test "a saved survey outlives a page 0 that has gone back to an older header" {
   }
 }
 
+test "a map whose headers have been wiped isn't taken for a blank disk" {
+  var model = Model(length), disk = surveyed_disk(edit model)
+  with PageDisk = edit disk {
+    for page in u32(0)..2 { device.write_page(page, [u8(0); 256]) }
+    expect WallMap.open() fails :damaged(0)
+    expect WallMap.create() fails :not_blank
+  }
+}
+
 // Opens the map and checks it as `expect_whole` does, unless damage is reported. Returns the page
 // that was reported.
 fn expect_whole_or_damage(
