@@ -293,6 +293,48 @@ test "a map whose headers have been wiped isn't taken for a blank disk" {
   }
 }
 
+type Fate = sound | flipped | zeroed | garbled | misplaced
+
+fn spoil(page: PageNumber, fate: Fate) {
+  var bytes = device.read_page(page, 256), rng = random.new(page)
+  match fate {
+    :sound => {}
+    :flipped => bytes[12] ^= 1
+    :zeroed => bytes.fill(0)
+    :garbled => bytes = rng.bytes(256)
+    :misplaced => bytes = device.read_page(2, 256)
+  }
+
+  device.write_page(page, bytes)
+}
+
+test "however its headers are spoiled, a map with a survey is opened or reported" (seed: Int) {
+  var rng = random.new(seed), model = Model(length), sound = SimulatedDisk(400, 256)
+  with PageDisk = edit sound {
+    var map = WallMap.create()
+    for _ in 0..=rng.below(4) {
+      survey = model.any_survey(edit rng)
+      map.record(survey)
+      model.record(survey)
+    }
+  }
+
+  for primary in Fate.all {
+    for mirror in Fate.all {
+      with PageDisk = copy sound {
+        spoil(0, primary)
+        spoil(1, mirror)
+        expect WallMap.create() fails :not_blank
+        if primary == :sound or mirror == :sound {
+          expect_as_model(WallMap.open(), model.whole(), model)
+        } else {
+          expect WallMap.open() fails :damaged(0)
+        }
+      }
+    }
+  }
+}
+
 // Opens the map and checks it as `expect_whole` does, unless damage is reported. Returns the page
 // that was reported.
 fn expect_whole_or_damage(
