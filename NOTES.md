@@ -21,4 +21,4 @@
 - A damaged branch stops the map from opening. A damaged leaf fails only the calls that read it, and a survey that covers the whole leaf replaces it.
 - `open` may write, to mend a copy of the header.
 - Damage to one copy of the header loses nothing. If the map is open, its next `record` fails with `must_reopen`. If both copies are spoiled, as when the power fails while one is being written and the other is damaged before the map is opened again, `open` fails with `damaged(0)`.
-- A disk counts as blank if page 1 is all zeros and page 0 holds no header, since that's what a power cut during `create` can leave.
+- A disk counts as blank if pages 1 and 2 are all zeros and page 0 holds no header, since that's what a power cut during `create` can leave.

@@ -60,7 +60,7 @@ pub fn WallMap.create() -> WallMap fails Problem uses disk.PageDisk {
 
   shape = PageDisk.shape()
   if shape.page_count < header.first_tree_page { fail :disk_full }
-  if not header.is_blank(shape.page_size) { fail :not_blank }
+  if not header.is_blank(shape) { fail :not_blank }
   header.commit(Header {}, shape.page_size)
   WallMap {
     page_size: shape.page_size,
@@ -79,7 +79,7 @@ pub fn WallMap.open() -> WallMap fails Problem uses disk.PageDisk {
 
   shape = PageDisk.shape()
   if shape.page_count < header.first_tree_page { fail :no_map }
-  current = header.recover(shape.page_size)
+  current = header.recover(shape)
   var used = BitSet(), root: Node? = none
   if current.root is some(top) { root = node.load(top.link, top.height, shape, edit used) }
   WallMap {

@@ -7,7 +7,7 @@
 // damage to one doesn't bring back an older tree, even after a power cut.
 
 import crc
-import ../disk { PageDisk, PageNumber, PageSize }
+import ../disk { PageDisk, PageNumber, PageSize, Shape }
 import ./device
 import ./page { Height, Link, link_size }
 import ./problem { Problem }
@@ -58,7 +58,7 @@ pub fn commit(header: Header, page_size: PageSize) fails Problem {
 }
 
 // Returns the current header, after mending a copy that's spoiled or behind.
-pub fn recover(page_size: PageSize) -> Header fails Problem {
+pub fn recover(shape: Shape) -> Header fails Problem {
   claim if succeeds { are_writes_durable() }
 
   // It takes back no survey that a whole copy of the header has counted.
@@ -97,8 +97,8 @@ pub fn recover(page_size: PageSize) -> Header fails Problem {
   // or shown from it, while a power cut could still take it back.
   device.sync()
 
-  primary = device.read_page(primary_page, page_size)
-  mirror = device.read_page(mirror_page, page_size)
+  primary = device.read_page(primary_page, shape.page_size)
+  mirror = device.read_page(mirror_page, shape.page_size)
   if decode(primary) is some(header) and not is_ahead_of(mirror, header) {
     if mirror != primary { mend(mirror_page, primary) }
     return header
@@ -109,19 +109,25 @@ pub fn recover(page_size: PageSize) -> Header fails Problem {
     return header
   }
 
-  // The mirror is still blank if the power failed while the map was being created.
-  fail if mirror.all(byte => byte == 0) { :no_map } else { :damaged(primary_page) }
+  fail if is_blank(shape) { :no_map } else { :damaged(primary_page) }
 }
 
-// Whether the disk has neither a map nor the remains of one.
-pub fn is_blank(page_size: PageSize) -> Bool fails Problem {
-  primary = device.read_page(primary_page, page_size)
-  not is_intact(primary) and device.read_page(mirror_page, page_size).all(byte => byte == 0)
+// Whether the disk has neither a map nor the remains of one. A power cut while a map is being
+// created may leave anything on page 0. The first survey writes the first tree page, so that gives
+// away a map that has lost both copies of its header.
+pub fn is_blank(shape: Shape) -> Bool fails Problem {
+  not is_intact(device.read_page(primary_page, shape.page_size))
+    and is_unwritten(mirror_page, shape)
+    and is_unwritten(first_tree_page, shape)
 }
 
 // Whether both copies are `header`, so that either can be written while the other stands in for it.
 pub fn is_mirrored(header: Header, page_size: PageSize) -> Bool fails Problem {
   read_copy(primary_page, page_size) == header and read_copy(mirror_page, page_size) == header
+}
+
+fn is_unwritten(at: PageNumber, shape: Shape) -> Bool fails Problem {
+  at >= shape.page_count or device.read_page(at, shape.page_size).all(byte => byte == 0)
 }
 
 fn read_copy(at: PageNumber, page_size: PageSize) -> Header? fails Problem {

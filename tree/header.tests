@@ -5,6 +5,8 @@ import ./helpers { reading }
 import ./stretch { Stretch }
 import ./summary { Summary }
 
+const two_pages = Shape { page_size: 256, page_count: 2 }
+
 fn numbered(survey_count: u64) -> Header { Header { survey_count } }
 
 test "a header reads back" (header: Header) { expect decode(encode(header, 256)) == header }
@@ -25,10 +27,10 @@ test "a header from a disk with other pages is refused" {
 }
 
 test "a disk is blank until its first commit" with PageDisk = SimulatedDisk(2, 256) {
-  expect is_blank(256)
-  expect recover(256) fails :no_map
+  expect is_blank(two_pages)
+  expect recover(two_pages) fails :no_map
   commit(numbered(1), 256)
-  expect not is_blank(256) and recover(256) == numbered(1)
+  expect not is_blank(two_pages) and recover(two_pages) == numbered(1)
   expect is_mirrored(numbered(1), 256) and not is_mirrored(numbered(2), 256)
 }
 
@@ -43,7 +45,7 @@ test "two power cuts in a row leave the old header or the new" {
       disk.cut_power_after(cut)
       with PageDisk = edit disk {
         {
-          if round > 0 { saved = recover(256) }
+          if round > 0 { saved = recover(two_pages) }
           tried = numbered(saved.survey_count + 1)
           commit(tried, 256)
           saved = tried
@@ -53,7 +55,7 @@ test "two power cuts in a row leave the old header or the new" {
       disk.restart(2 * seed + round)
     }
 
-    found = with PageDisk = edit disk { recover(256) }
+    found = with PageDisk = edit disk { recover(two_pages) }
     expect found == saved or found == tried
   }
 }
@@ -68,13 +70,13 @@ test "damage to one copy is mended, and damage to both is reported" {
   bit = each(0, 8 * survey_count_at, 8 * checksum_at + 31)
   for at in [primary_page, mirror_page, primary_page] {
     disk.flip_bit(at, bit)
-    expect (with PageDisk = edit disk { recover(256) }) == numbered(2)
+    expect (with PageDisk = edit disk { recover(two_pages) }) == numbered(2)
   }
 
   disk.flip_bit(primary_page, bit)
   disk.flip_bit(mirror_page, bit)
   with PageDisk = edit disk {
-    expect recover(256) fails :damaged(0)
-    expect not is_blank(256)
+    expect recover(two_pages) fails :damaged(0)
+    expect not is_blank(two_pages)
   }
 }
