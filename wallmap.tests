@@ -100,6 +100,19 @@ test "a map that another has overtaken refuses to write" {
   expect WallMap.open().readings() == [reading(0, 10, 5)]
 }
 
+test "a map that another has overtaken gives no old answer, and reports no damage" {
+  var first = WallMap.create()
+  if each(true, false) { first.record([reading(0, 100, 462)]) }
+  second = WallMap.open()
+
+  // The second of these surveys uses the old leaf's page again.
+  for i in 0..each(1, 2) { first.record([reading(10, 20 + i, 301)]) }
+  expect second.thinnest() fails :must_reopen
+  expect second.gaps(everywhere) fails :must_reopen
+  expect second.readings() fails :must_reopen
+  expect second.reading_at(15) fails :must_reopen
+}
+
 test "every query agrees with the model, through surveys and reopenings" (seed: Int) {
   compare_with_model(seed, 3000, [])
 }
