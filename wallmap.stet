@@ -53,6 +53,9 @@ spec fn WallMap.fits(self, leaves: Leaves) -> Bool {
   is_sound_root(@root, leaves) and is_joined(@scan(leaves))
 }
 
+// Whether this call has found that the disk's header still names this map's tree.
+spec fn WallMap.was_confirmed(self) -> Bool { header.was_found(header_for(@root, @survey_count)) }
+
 // Makes an empty map on a blank disk.
 pub fn WallMap.create() -> WallMap fails Problem uses disk.PageDisk {
   claim if succeeds { result.root is none and header.commit(Header {}) returned _ }
@@ -142,6 +145,7 @@ pub fn WallMap.record(edit self, take readings: List<Reading>) fails Overlap | P
 pub fn WallMap.thinnest(self, window: Stretch = everywhere) -> Reading? fails Problem
     uses disk.PageDisk {
   claim if fails { @is_stale or node.read_leaf failed _ }
+  claim if succeeds { @was_confirmed() }
   claim every leaves: Leaves {
     in_window = @scan(leaves).filter(reading => reading.stretch.overlaps(window))
     if succeeds and disk_holds(leaves) and @fits(leaves) {
@@ -163,6 +167,7 @@ pub fn WallMap.thinnest(self, window: Stretch = everywhere) -> Reading? fails Pr
 // Returns the stretches of `window` that no survey has covered, in order.
 pub fn WallMap.gaps(self, window: Stretch) -> List<Stretch> fails Problem uses disk.PageDisk {
   claim if fails { @is_stale or node.read_leaf failed _ }
+  claim if succeeds { @was_confirmed() }
   claim every leaves: Leaves {
     if succeeds and disk_holds(leaves) and @fits(leaves) {
       are_gaps_of(result, @scan(leaves), window)
@@ -175,6 +180,8 @@ pub fn WallMap.gaps(self, window: Stretch) -> List<Stretch> fails Problem uses d
 
 // Returns the reading that has this position, with the whole of its stretch.
 pub fn WallMap.reading_at(self, position: Int) -> Reading? fails Problem uses disk.PageDisk {
+  claim if succeeds { @was_confirmed() }
+
   root = try @current_root()
   window = Stretch(position, try position.checked_add(1))
   var found: Reading? = none
@@ -185,6 +192,8 @@ pub fn WallMap.reading_at(self, position: Int) -> Reading? fails Problem uses di
 // Visits the readings in `window` in order, trimmed to it. It stops if `visit` fails.
 pub fn WallMap.each_reading<E>(self, window: Stretch, visit: fn(Reading) fails E) fails E | Problem
     uses disk.PageDisk {
+  claim if succeeds { @was_confirmed() }
+
   root = @current_root() else return
   query.each_reading(root, window, @page_size, reading => visit(reading.trimmed_to(window)))
 }
@@ -192,6 +201,8 @@ pub fn WallMap.each_reading<E>(self, window: Stretch, visit: fn(Reading) fails E
 // Returns the readings in `window` in order, trimmed to it.
 pub fn WallMap.readings(self, window: Stretch = everywhere) -> List<Reading> fails Problem
     uses disk.PageDisk {
+  claim if succeeds { @was_confirmed() }
+
   var found = List<Reading>()
   @each_reading(window, reading => found.push(reading))
   found

@@ -73,9 +73,7 @@ pub fn recover(shape: Shape) -> Header fails Problem {
   }
 
   // It's the header on page 0, unless that's spoiled or the mirror has counted more surveys.
-  claim if succeeds {
-    was_found_on(primary_page, result) or was_found_on(mirror_page, result)
-  }
+  claim if succeeds { was_found(result) }
 
   claim if succeeds {
     every device.read_page(at, _) returned bytes {
@@ -147,6 +145,10 @@ fn mend(at: PageNumber, sound_copy: [u8]) fails Problem {
 // Whether this page has been read, and held a whole copy of `header`.
 pub spec fn was_found_on(at: PageNumber, header: Header) -> Bool {
   any device.read_page(from, _) returned bytes { from == at and is_copy_of(bytes, header) }
+}
+
+pub spec fn was_found(header: Header) -> Bool {
+  was_found_on(primary_page, header) or was_found_on(mirror_page, header)
 }
 
 spec fn is_copy_of(bytes: [u8], header: Header) -> Bool {
