@@ -39,12 +39,12 @@ Positions and thicknesses are whole numbers, in units that you choose. A stretch
 
 **If `record` fails,** the map is as it was and can still be used, with two exceptions. After `:in_doubt`, the disk failed as the commit was being made: open the map again, and `survey_count` says whether the survey was saved. After `:must_reopen`, just open it again.
 
-**Keep one WallMap open on a disk at a time.** If another has committed since yours was opened, yours refuses to record. But it doesn't lock the disk, so two that record at the same moment aren't caught, and until it tries to record, yours may give old answers or report damage.
+**Keep one WallMap open on a disk at a time.** If another has committed since yours was opened, your queries and `record` fail with `:must_reopen`. That's checked as each call begins, and the disk isn't locked, so calls on two maps mustn't overlap. Two that record at the same moment can lose a survey, and recording during another's `each_reading` can make that report damage.
 
 `SimulatedDisk` has `cut_power_after(operations)`, `restart(seed)`, `flip_bit(page, bit)` and `counts`, for your own tests. To use other storage, provide the `PageDisk` port in disk.stet.
 
 ## How it works
-The readings are the leaves of a copy-on-write B-tree. For each child, a branch holds its checksum, its extent, its thinnest reading and whether it has a gap. Branches stay in memory, at a few percent of the size of the leaves, so `thinnest` reads at most two pages, and `gaps` reads only leaves that have one.
+The readings are the leaves of a copy-on-write B-tree. For each child, a branch holds its checksum, its extent, its thinnest reading and whether it has a gap. Branches stay in memory, at a few percent of the size of the leaves, so besides the header, `thinnest` reads at most two leaves, and `gaps` only those that have one.
 
 A survey is laid over the tree in one pass. Subtrees that it covers are detached unread, those that it doesn't touch are reused, and new pages go where the committed tree has none. Then come the header and its mirror, with a sync before, between and after them. Free pages aren't saved: `open` works them out from the branches, so a power cut can't leak any.
 
@@ -56,7 +56,7 @@ These times are for an 800-mile line with a reading for each foot (4.2 million),
 | `record`, one foot | 8 µs |
 | `record`, one reading over 100 miles | 13 µs |
 | `open` | 0.4 ms |
-| `thinnest`, over 1 to 400 miles | 0.2 µs |
+| `thinnest`, over 1 to 400 miles | 0.5 µs |
 | `gaps`, the whole line | 23 µs |
 | `reading_at` | 1 µs |
 
@@ -67,7 +67,8 @@ The proofs are about one call at a time, and about calls that return.
 - After a `record` succeeds, each position of the survey has the survey's thickness, every other position is as it was, and no two neighbors that touch are equally thick.
 - `thinnest` returns the first of the thinnest readings that a scan of the window would find, trimmed to it, or none if there's no reading there.
 - `gaps` returns just the window's unsurveyed positions, in order, with each gap as long as it can be.
-- Those two queries fail only if the map has to be reopened, or a leaf can't be read.
+- Those two queries fail only if the map has to be reopened, or the header or a leaf can't be read.
+- Every query answers only after it has found the map's tree in a copy of the header on the disk.
 - Every summary has the first of the thinnest readings below it, and an extent that covers them all. If it says that there's no gap, there's none.
 
 **Pages.**
@@ -77,7 +78,8 @@ The proofs are about one call at a time, and about calls that return.
 
 **Surveys and commits.**
 - A survey is refused for an overlap exactly when it has one.
-- Each copy of the header is written only after a sync of its own has succeeded. `record` reports a survey with any readings as saved only after both copies are written and synced, and they name the map's new tree and count.
+- `record` commits only after it has found the map's tree in both copies of the header.
+- A commit writes each copy of the header only after a sync of its own has succeeded. `record` reports a survey with any readings as saved only after both copies are written and synced, and they name the map's new tree and count.
 - `open` takes the whole copy of the header that has counted the most surveys, and page 0 if they tie. It writes at most one copy, with the other's bytes, and syncs it before it succeeds. `create` writes only to a disk that it has found blank.
 - A `record` that fails leaves the open map's tree and count as they were. After `:in_doubt`, that map's `record` writes nothing more.
 

@@ -56,6 +56,14 @@ spec fn WallMap.fits(self, leaves: Leaves) -> Bool {
 // Whether this call has found that the disk's header still names this map's tree.
 spec fn WallMap.was_confirmed(self) -> Bool { header.was_found(header_for(@root, @survey_count)) }
 
+// The only reasons for a query to fail.
+spec fn WallMap.had_to_fail(self) -> Bool {
+  @is_stale
+    or header.is_current(header_for(@root, @survey_count)) returned false
+    or header.is_current failed _
+    or node.read_leaf failed _
+}
+
 // Makes an empty map on a blank disk.
 pub fn WallMap.create() -> WallMap fails Problem uses disk.PageDisk {
   claim if succeeds { result.root is none and header.commit(Header {}) returned _ }
@@ -144,7 +152,7 @@ pub fn WallMap.record(edit self, take readings: List<Reading>) fails Overlap | P
 // several that are equally thin, it's the first.
 pub fn WallMap.thinnest(self, window: Stretch = everywhere) -> Reading? fails Problem
     uses disk.PageDisk {
-  claim if fails { @is_stale or node.read_leaf failed _ }
+  claim if fails { @had_to_fail() }
   claim if succeeds { @was_confirmed() }
   claim every leaves: Leaves {
     in_window = @scan(leaves).filter(reading => reading.stretch.overlaps(window))
@@ -166,7 +174,7 @@ pub fn WallMap.thinnest(self, window: Stretch = everywhere) -> Reading? fails Pr
 
 // Returns the stretches of `window` that no survey has covered, in order.
 pub fn WallMap.gaps(self, window: Stretch) -> List<Stretch> fails Problem uses disk.PageDisk {
-  claim if fails { @is_stale or node.read_leaf failed _ }
+  claim if fails { @had_to_fail() }
   claim if succeeds { @was_confirmed() }
   claim every leaves: Leaves {
     if succeeds and disk_holds(leaves) and @fits(leaves) {
@@ -218,8 +226,12 @@ pub fn WallMap.free_pages(self) -> Int { @space.free_pages() }
 // How many detached subtrees are waiting to be freed.
 pub fn WallMap.detached_subtrees(self) -> Size { @space.detached_subtrees() }
 
+// If another WallMap has committed, our summaries are out of date, and our leaves may be gone.
 fn WallMap.current_root(self) -> read Node? fails Problem {
-  if @is_stale { fail :must_reopen }
+  if @is_stale or not header.is_current(header_for(@root, @survey_count), @page_size) {
+    fail :must_reopen
+  }
+
   @root
 }
 

@@ -249,9 +249,11 @@ test "damage to the header of an open map costs only a reopening" {
     var map = WallMap.open()
     for page in u32(0)..2 {
       PageDisk.flip_bit(page, 100)
+      expect_as_model(map, model.whole(), model)
       expect map.record(survey) fails :must_reopen
       map = WallMap.open()
       map.record(survey)
+      model.record(survey)
     }
 
     // There are two good copies again.

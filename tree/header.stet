@@ -119,6 +119,14 @@ pub fn is_blank(shape: Shape) -> Bool fails Problem {
     and is_unwritten(first_tree_page, shape)
 }
 
+// Whether `header` is the one on page 0, or on the mirror if page 0 is spoiled.
+pub fn is_current(header: Header, page_size: PageSize) -> Bool fails Problem {
+  claim device.read_page(primary_page) called
+  claim if was_found_on(primary_page, header) { succeeds and result }
+
+  (read_copy(primary_page, page_size) else read_copy(mirror_page, page_size)) == header
+}
+
 // Whether both copies are `header`, so that either can be written while the other stands in for it.
 pub fn is_mirrored(header: Header, page_size: PageSize) -> Bool fails Problem {
   read_copy(primary_page, page_size) == header and read_copy(mirror_page, page_size) == header
