@@ -1,3 +1,7 @@
+import tasks
+
+const little_memory = tasks.Limits { memory: 16 << 20 }
+
 fn page_of(byte: u8) -> List<u8> { List.filled(256, byte) }
 
 fn contents(edit disk: SimulatedDisk, page: PageNumber) -> List<u8> {
@@ -63,4 +67,11 @@ test "a power cut doesn't undo a flipped bit" {
   disk.flip_bit(2, 19)
   disk.restart(each(0..20))
   expect contents(edit disk, 2) != page_of(0)
+}
+
+test "damage to a large disk's last page takes little memory" {
+  tasks.isolated(limits: little_memory, () => {
+    var disk = SimulatedDisk(250_000)
+    disk.flip_bit(249_999, 0)
+  })
 }
