@@ -75,3 +75,17 @@ test "damage to a large disk's last page takes little memory" {
     disk.flip_bit(249_999, 0)
   })
 }
+
+test "any pages of the largest disk can be used, in little memory" (numbers: [PageNumber; 8]) {
+  tasks.isolated(limits: little_memory, () => {
+    var disk = SimulatedDisk(u32.max_value(), 256)
+    for page in numbers {
+      outcome = with PageDisk = edit disk { (PageDisk.write(page, page_of(6)), PageDisk.sync()) }
+      expect outcome == (if page == u32.max_value() { :failed } else { :done }, :done)
+      if outcome.0 == :failed { continue }
+      disk.flip_bit(page, 0)
+      disk.restart(0)
+      expect contents(edit disk, page) == [7] + page_of(6)[1..]
+    }
+  })
+}
