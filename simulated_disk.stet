@@ -14,8 +14,8 @@ type Power = on | fails_after(Size) | off
 
 pub type SimulatedDisk {
   shape: Shape,
-  // A page takes no memory until it, or a later one, is written.
-  pages: List<List<u8>> = [],
+  // A page takes no memory until it's written or damaged.
+  pages: Map<PageNumber, List<u8>> = Map(),
   unsynced: List<Unsynced> = [],
   power: Power = :on,
   pub readonly counts: Counts = Counts {},
@@ -36,18 +36,19 @@ pub fn SimulatedDisk.cut_power_after(edit self, operations: Size) {
 pub fn SimulatedDisk.restart(edit self, seed: Int) {
   var newest_first = List<(PageNumber, List<u8>)>()
   while @unsynced.pop() is some(write) {
-    newest_first.push((write.page, replace(edit @pages[write.page], write.before)))
+    newest_first.push((write.page, replace(edit @stored(write.page), write.before)))
   }
 
   var rng = random.new(seed)
   for (page, bytes) in reverse newest_first {
     tear = rng.below(bytes.size)
+    edit stored = @stored(page)
     match rng.below(5) {
       0 => {}
-      1 => @pages[page].copy_from(bytes)
-      2 => @pages[page][..tear].copy_from(bytes[..tear])
-      3 => @pages[page][tear..].copy_from(bytes[tear..])
-      else => @pages[page] = rng.bytes(bytes.size)
+      1 => stored.copy_from(bytes)
+      2 => stored[..tear].copy_from(bytes[..tear])
+      3 => stored[tear..].copy_from(bytes[tear..])
+      else => stored = rng.bytes(bytes.size)
     }
   }
 
@@ -58,9 +59,8 @@ pub fn SimulatedDisk.restart(edit self, seed: Int) {
 pub fn SimulatedDisk.flip_bit(edit self, page: PageNumber, bit: Size) {
   require page < @shape.page_count, bit < 8 * @shape.page_size
 
-  @allocate_through(page)
   mask = u8(1) << (bit % 8)
-  @pages[page][bit / 8] ^= mask
+  @stored(page)[bit / 8] ^= mask
 
   // A power cut that takes back an earlier write mustn't mend the page.
   for edit write in @unsynced {
@@ -74,17 +74,17 @@ pub SimulatedDisk is PageDisk {
   fn read(edit self, page: PageNumber, edit into: [u8]) -> PageDisk.read {
     if not @accepts(page, into.size) { return :failed }
     @counts.reads += 1
-    if page < @pages.size { into.copy_from(@pages[page]) } else { into.fill(0) }
+    if @pages.get(page) is some(bytes) { into.copy_from(bytes) } else { into.fill(0) }
     :done
   }
 
   fn write(edit self, page: PageNumber, bytes: [u8]) -> PageDisk.write {
     if not @accepts(page, bytes.size) { return :failed }
     @counts.writes += 1
-    @allocate_through(page)
 
     // The write that the power interrupts may reach the disk too.
-    @unsynced.push(Unsynced { page, before: replace(edit @pages[page], copy bytes) })
+    before = replace(edit @stored(page), copy bytes)
+    @unsynced.push(Unsynced { page, before })
     if @outlasts_operation() { :done } else { :failed }
   }
 
@@ -100,8 +100,8 @@ fn SimulatedDisk.accepts(self, page: PageNumber, size: Size) -> Bool {
   @power is not :off and page < @shape.page_count and size == @shape.page_size
 }
 
-fn SimulatedDisk.allocate_through(edit self, page: PageNumber) {
-  for _ in @pages.size..=Int(page) { @pages.push(List.filled(@shape.page_size, u8(0))) }
+fn SimulatedDisk.stored(edit self, page: PageNumber) -> edit List<u8> {
+  @pages.get_or_insert_by(page, () => List.filled(@shape.page_size, u8(0)))
 }
 
 // Counts one write or sync toward the power cut, and says whether the power is still on.
