@@ -156,3 +156,39 @@ fn compare_with_model(seed: Int, length: Size, first_survey: [Reading]) {
     }
   }
 }
+
+// The model's 1,285 cells, spread evenly over every position that there is.
+const spread_length = 1285
+
+fn spread(stretch: Stretch) -> Stretch {
+  step = i128(u64.max_value()) / spread_length
+  Stretch(Int(everywhere.start + step * stretch.start), Int(everywhere.start + step * stretch.end))
+}
+
+// The model's thicknesses are under 24, so these lie on both sides of a u32's top bit.
+fn spread_reading(small: Reading) -> Reading {
+  Reading { stretch: spread(small.stretch), thickness: small.thickness * (u32.max_value() / 23) }
+}
+
+expect spread(Stretch(0, spread_length)) == everywhere
+
+test "every query agrees with the model at negative and huge positions" (seed: Int) {
+  var rng = random.new(seed), model = Model(spread_length), map = WallMap.create()
+  for _ in 0..15 {
+    readings = model.any_survey(edit rng)
+    map.record(readings.map(spread_reading))
+    model.record(readings)
+    if rng.below(4) == 0 { map = WallMap.open() }
+
+    for window in [model.whole(), model.any_window(edit rng), model.any_window(edit rng)] {
+      expect map.readings(spread(window)) == model.readings(window).map(spread_reading)
+      expect map.gaps(spread(window)) == model.gaps(window).map(spread)
+      expect map.thinnest(spread(window)) == model.thinnest(window).map(spread_reading)
+    }
+  }
+
+  for expected in model.readings(model.whole()).map(spread_reading) {
+    expect map.reading_at(expected.stretch.start) == expected
+    expect map.reading_at(expected.stretch.end - 1) == expected
+  }
+}
