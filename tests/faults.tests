@@ -181,6 +181,28 @@ test "a map carries on after a read, a write or a sync fails" {
   }
 }
 
+test "a map that's kept open is right through outages and a full disk" (seed: Int) {
+  var rng = random.new(seed), model = Model(length)
+  with PageDisk = SimulatedDisk(u32(4 + rng.below(40)), 256) {
+    var map = WallMap.create()
+    for _ in 0..40 {
+      survey = model.any_survey(edit rng)
+      count = map.survey_count
+      if rng.below(8) == 0 { PageDisk.flip_bit(u32(rng.below(2)), rng.below(8 * 70)) }
+      PageDisk.cut_power_after(rng.below(30))
+      var problem: Problem? = none
+      map.record(survey) catch Problem(found) { problem = found }
+      PageDisk.restart(rng.below(1 << 30))
+      if problem == :in_doubt or problem == :must_reopen { map = WallMap.open() }
+      expect_whole(map, survey, problem, count, edit model)
+      _ = map.free_detached(rng.below(3))
+    }
+
+    _ = map.free_detached(100)
+    expect map.free_pages() == WallMap.open().free_pages()
+  }
+}
+
 test "a damaged page is reported by its number, and never changes an answer" {
   var model = Model(length), reported = 0, in_use = 0
   sound = surveyed_disk(edit model)
