@@ -81,7 +81,7 @@ The proofs are about one call at a time, and about calls that return.
 - `record` commits only after it has found the map's tree in both copies of the header.
 - A commit writes each copy of the header only after a sync of its own has succeeded. `record` reports a survey with any readings as saved only after both copies are written and synced, and they name the map's new tree and count.
 - `open` takes the whole copy of the header that has counted the most surveys, and page 0 if they tie. It writes at most one copy, with the other's bytes, and syncs it before it succeeds. `create` writes only to a disk that it has found blank.
-- A `record` that fails leaves the open map's tree and count as they were. After `:in_doubt`, that map's `record` writes nothing more.
+- A `record` that fails leaves the open map's tree and count as they were. If it had begun to write the header, it fails with `:in_doubt`, and that map's `record` writes nothing more.
 
 ## What's checked on every call
 - That no position has two readings. A page's items are checked to be in order as it's written, with a panic if they aren't, and the proofs rest on that check. That it never fires is only tested.

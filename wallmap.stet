@@ -140,6 +140,11 @@ pub fn WallMap.record(edit self, take readings: List<Reading>) fails Overlap | P
     identical(@root, old @root) and @survey_count == old @survey_count
   }
 
+  // A survey that may be on the disk is never reported as refused.
+  claim if fails and (header.commit returned _ or header.commit failed :in_doubt) {
+    fails Problem.in_doubt
+  }
+
   claim if fails Problem.in_doubt { @is_stale }
   claim if old @is_stale { fails and @is_stale and PageDisk.write never called }
 

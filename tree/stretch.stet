@@ -24,7 +24,13 @@ pub fn Stretch.has(self, position: Int) -> Bool { @start <= position < @end }
 
 pub fn Stretch.covers(self, other: Stretch) -> Bool { @start <= other.start and other.end <= @end }
 
-pub fn Stretch.overlaps(self, other: Stretch) -> Bool { @start < other.end and other.start < @end }
+pub fn Stretch.overlaps(self, other: Stretch) -> Bool {
+  claim result == any position: Int { @has(position) and other.has(position) }
+
+  spec first = max(@start, other.start)
+  prove if @start < other.end and other.start < @end { @has(first) and other.has(first) }
+  @start < other.end and other.start < @end
+}
 
 pub Stretch is Shown {
   fn text(self) -> Text { "{@start}..{@end}" }
