@@ -88,8 +88,9 @@ The proofs are about one call at a time, and about calls that return.
 - That a page isn't damaged. Each leaf or branch that's read has to match the CRC-32C in the link to it, and each header its own. Damage that leaves a CRC-32C unchanged isn't caught.
 
 ## What's only tested
-- That `record` accepts a valid survey when there's room, and that `readings`, `each_reading` and `reading_at` match a full scan. They're compared, as `thinnest` and `gaps` are, with a model that has a cell for each position, on deep trees of pages from 256 to 440 bytes, and on the largest pages. test/full_line.stet does the same for `record`, `readings`, `gaps` and `thinnest` on lines of 800 and 1,000 miles, with pages of 4,096, 4,099 and 65,536 bytes.
+- That `record` accepts a valid survey when there's room, and that `readings`, `each_reading` and `reading_at` match a full scan. They're compared, as `thinnest` and `gaps` are, with a model that has a cell for each position, on deep trees of pages from 256 to 440 bytes, on the largest pages, and at negative and huge positions. test/full_line.stet does the same for `record`, `readings`, `gaps` and `thinnest` on lines of 800 and 1,000 miles, with pages of 4,096, 4,099 and 65,536 bytes.
 - That `open` rebuilds the tree that was committed, so that the proofs above carry on from where they left off.
 - That a power cut leaves a survey whole or absent, and its neighbors alone. The power is cut at every write and sync of sample commits, at random in longer runs, and during recovery, with unsynced pages lost, torn or garbled.
 - That damage is reported by its page, and never changes an answer or loses a saved survey unnoticed, even before or after a power cut on the same disk.
+- That a map whose headers are spoiled isn't taken for a blank disk.
 - That a long overwrite is a small commit, that the tree stays balanced, and that a query reads few pages.
