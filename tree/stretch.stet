@@ -27,8 +27,6 @@ pub fn Stretch.covers(self, other: Stretch) -> Bool { @start <= other.start and 
 pub fn Stretch.overlaps(self, other: Stretch) -> Bool {
   claim result == any position: Int { @has(position) and other.has(position) }
 
-  spec first = max(@start, other.start)
-  prove if @start < other.end and other.start < @end { @has(first) and other.has(first) }
   @start < other.end and other.start < @end
 }
 
