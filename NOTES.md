@@ -1,13 +1,7 @@
 # Notes
 
 ## Open questions
-- **Is a survey one reading or many?** SPEC.md could mean either, so a survey is a list of readings, and all of them are committed together. Where it has a hole between two readings, the older readings there stay.
-- **What if two readings of one survey overlap?** Neither is the later one, so the whole survey is refused.
-- **What are the units?** SPEC.md names none. Positions and thicknesses are whole numbers, in units that the caller chooses.
-- **Will several tasks or programs use one disk at once?** Nothing locks it, so two maps that record at the same moment can both report success while one survey is lost. Tasks can't share a `SimulatedDisk`, so that takes a provider of the caller's own. The alternative is a lock in the `PageDisk` port, which every provider would have to supply.
-- **Should a damaged map open in part?** One damaged branch stops `open`, and so does a copy of the header that can't be read or mended at all. The alternative is a read-only way to open what's left, which names the stretches that are lost.
-- **Should a full disk always accept a survey that shrinks the map?** It doesn't. The alternative is to hold a few pages back, and refuse other surveys sooner.
-- **How sure must `create` be that a disk is blank?** It looks at three pages, so it writes over a map that has had all three zeroed, and over foreign data that leaves pages 1 and 2 as zeros. The alternative is to read the whole disk.
+- **How many holes may a "full run" have?** The ticket allows a full run with a day a third more pages. That's taken to mean a run that misses little or nothing. Days take room for each unbroken stretch of a survey, and not for each reading, so a run without holes takes one more page, and the limit is met up to one hole for every four readings, counted after equal neighbors are joined. Spot readings that never touch take twice the pages. The alternative is a day in every reading, which costs every run a fifth more, and makes today's queries join readings across pages.
 
 ## Rules that must always hold
 1. Every position has at most one reading, and it's from the last survey that was committed over it.
@@ -15,16 +9,25 @@
 3. After a power cut, a survey is all there or not there at all, the stretches beside it are as they were, and no survey that was reported as saved is lost.
 4. Neighbors that touch and are equally thick are one stretch.
 5. Overwriting many miles is one small commit, and every page that it detaches can be used again.
-6. A damaged page is reported, and never read as a thickness.
+6. A damaged page is reported, and never read as a thickness or a day.
+7. A position's thickness and its day come from the same survey, the last committed over it, even after a power cut, a full disk or a refusal.
+8. The overdue stretches are exactly those that a full scan would find.
+9. A dated survey never replaces a reading from a later day.
+10. A map from before surveys had days opens with every reading undated. Once a dated survey has been reported as saved, that older version fails to open the disk, and doesn't take it for blank.
 
 ## Other rules
-- An empty survey succeeds, writes nothing and isn't counted.
+- A survey is a list of readings, which are committed together. Where it has a hole, the older readings stay, with their days.
+- A survey that overlaps itself is refused whole. That's checked first, then whether the map has to be reopened, and then whether the survey is late.
+- An empty survey succeeds, writes nothing and isn't counted, with or without a day.
+- Positions, thicknesses and days are whole numbers, in units that the caller chooses.
+- There's no disk lock, so two maps that record at the same moment can both report success while one survey is lost.
 - A position is any Int but the largest, and may be negative. A thickness of 0 is a reading, and not a gap.
 - A reading can be overwritten, but not erased.
 - A commit needs free pages for what it writes before it gives any up, so on a full disk even a survey that would shrink the map can fail with `disk_full`. A map's pages can be copied to a larger disk with the same page size, and opened there.
-- A damaged branch stops the map from opening. A damaged leaf fails only the calls that read it, and a survey that covers the whole leaf replaces it.
+- A damaged map doesn't open in part: one damaged branch stops `open`, and so does a copy of the header that can't be read or mended at all.
+- A damaged leaf fails only the calls that read it, and a survey that covers the whole leaf replaces it. Days have leaves of their own, and one of those may span the whole line. No query about thickness reads them, but any survey may, dated or not.
 - Every query reads the header, so it fails with `disk_failed` while the disk is down.
 - `open` may write, to mend a copy of the header.
 - Damage to one copy of the header loses nothing. If the map is open, its next `record` fails with `must_reopen`. If both copies are spoiled, as when the power fails while one is being written and the other is damaged before the map is opened again, `open` fails with `damaged(0)`.
-- A disk counts as blank if pages 1 and 2 are all zeros and page 0 holds no header, since that's what a power cut during `create` can leave.
+- A disk counts as blank if pages 1 and 2 are all zeros and page 0 holds no header, since that's what a power cut during `create` can leave. No other page is looked at.
 - A `SimulatedDisk` keeps a copy of each write until the next sync, so its memory grows while surveys keep failing with `disk_full`.
