@@ -21,6 +21,11 @@ pub fn stripes(count: Size) -> List<Reading> {
   List.filled_by(count, i => reading(2 * i, 2 * i + 2, u32(100 + i * 37 % 61)))
 }
 
+// A run from position 0, in which each foot p is 455 + (p mod 15) thick.
+pub fn foot_by_foot(feet: Size) -> List<Reading> {
+  List.filled_by(feet, p => reading(p, p + 1, u32(455 + p % 15)))
+}
+
 // Returns every reading in a tree, after checking that it's balanced, that the disk has the same
 // tree, and that each branch remembers what a scan finds.
 pub fn audit(root: Node) -> List<Reading> {
