@@ -1,6 +1,6 @@
 // Laws that take several calls to state. The package's users can't import this file.
 
-import ./tree/page { Link }
+import ./tree/page { Kind, Link }
 import ./tree/stretch { Reading, Stretch, is_ordered }
 
 // A leaf that's written over any bytes gives back the readings that overlap a window.
@@ -14,9 +14,9 @@ pub fn leaf_reads_back(readings: [Reading], window: Stretch, edit bytes: [u8]) -
 }
 
 // A branch that's written over any bytes gives back its links.
-pub fn branch_reads_back(links: [Link], edit bytes: [u8]) -> List<Link>? {
+pub fn branch_reads_back(links: [Link], kind: Kind, edit bytes: [u8]) -> List<Link>? {
   claim result == links
 
-  page.encode_branch(links, edit bytes, link => link)
-  page.decode_branch(bytes)
+  page.encode_branch(links, kind, edit bytes, link => link)
+  page.decode_branch(bytes, kind)
 }

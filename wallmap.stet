@@ -92,7 +92,10 @@ pub fn WallMap.open() -> WallMap fails Problem uses disk.PageDisk {
   if shape.page_count < header.first_tree_page { fail :no_map }
   current = header.recover(shape)
   var used = BitSet(), root: Node? = none
-  if current.root is some(top) { root = node.load(top.link, top.height, shape, edit used) }
+  if current.root is some(top) {
+    root = node.load(top.link, top.height, :thicknesses, shape, edit used)
+  }
+
   WallMap {
     page_size: shape.page_size,
     root,
@@ -251,7 +254,7 @@ fn WallMap.confirm_current(edit self) fails Problem {
 
 fn WallMap.commit(edit self, checked: Survey) fails Problem {
   {
-    root = overwrite.apply(checked, @root, @page_size, edit @space)
+    root = overwrite.apply(checked, @root, :thicknesses, @page_size, edit @space)
     header.commit(header_for(root, @survey_count + 1), @page_size)
     @root = root
     @survey_count += 1

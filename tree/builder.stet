@@ -12,7 +12,7 @@ import ./line {
   line_of_root,
 }
 import ./node { Leaves, Node, disk_holds, times_used, times_used_by }
-import ./page { Height }
+import ./page { Height, Kind }
 import ./problem { Problem }
 import ./space { Space }
 import ./stretch { Reading, Stretch }
@@ -21,6 +21,7 @@ import ./stretch { Reading, Stretch }
 type Capacity = Int where 2 <= it <= 65_535
 
 pub type Builder {
+  kind: Kind,
   page_size: PageSize,
   leaf_capacity: Capacity,
   branch_capacity: Capacity,
@@ -95,13 +96,14 @@ spec fn line_from(rows: [List<Node>], height: Int, leaves: Leaves) -> [Reading] 
   line_from(rows, height + 1, leaves) + line_of_all(rows[height], leaves)
 }
 
-pub fn Builder.new(page_size: PageSize) -> Builder {
+pub fn Builder.new(kind: Kind, page_size: PageSize) -> Builder {
   claim result.readings.is_empty() and result.rows.is_empty()
 
   Builder {
+    kind,
     page_size,
     leaf_capacity: page.leaf_capacity(page_size),
-    branch_capacity: page.branch_capacity(page_size),
+    branch_capacity: page.branch_capacity(kind, page_size),
     buffer: List.filled(page_size, u8(0)),
   }
 }
@@ -176,7 +178,7 @@ pub fn Builder.add_subtree(edit self, subtree: Node, edit space: Space) fails Pr
       @add_subtree(child, edit space)
     }
   } else {
-    readings = node.read_whole_leaf(subtree, @page_size)
+    readings = node.read_whole_leaf(subtree, @kind, @page_size)
     for done, reading in readings {
       invariant space.follows(old space)
       invariant @keeps_pages(space, opened, opened_space, [])
@@ -302,7 +304,7 @@ fn Builder.write_leaf(edit self, count: Size, edit space: Space) fails Problem {
   claim if succeeds { @readings == (old @readings)[count..] }
   claim if succeeds { @keeps_line(old self) }
 
-  leaf = node.write_leaf(@readings[..count], space.allocate(), edit @buffer)
+  leaf = node.write_leaf(@readings[..count], @kind, space.allocate(), edit @buffer)
   @readings.remove_range(0, count)
   @add_node(leaf, edit space)
 }
@@ -322,7 +324,7 @@ fn Builder.write_branch(edit self, row: Size, count: Size, edit space: Space) fa
   rest = @rows[row].split_off(count)
   children = replace(edit @rows[row], rest)
   proof same_from(@rows, old @rows, row + 1)
-  @add_node(node.write_branch(children, space.allocate(), edit @buffer), edit space)
+  @add_node(node.write_branch(children, @kind, space.allocate(), edit @buffer), edit space)
   proof same_below(@rows, old @rows, row)
 }
 

@@ -6,7 +6,7 @@ import ./helpers { audit, count_pages, reading, stripes }
 with PageDisk = SimulatedDisk(1000, 256)
 
 fn build(readings: [Reading], last: Node?, edit space: Space) -> Node {
-  var builder = Builder(256)
+  var builder = Builder(:thicknesses, 256)
   for each_reading in readings { builder.add_reading(each_reading, edit space) }
   if last is some(subtree) { builder.add_subtree(subtree, edit space) }
   builder.finish(edit space) else panic("something was added")

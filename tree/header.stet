@@ -9,7 +9,7 @@
 import crc
 import ../disk { PageDisk, PageNumber, PageSize, Shape }
 import ./device
-import ./page { Height, Link, link_size }
+import ./page { Height, Kind, Link }
 import ./problem { Problem }
 
 pub const primary_page: PageNumber = 0
@@ -21,7 +21,7 @@ const page_size_at = 8
 const survey_count_at = 12
 const levels_at = 20
 const root_at = 21
-const checksum_at = root_at + link_size
+const checksum_at = root_at + Int(Kind.thicknesses.link_size)
 
 pub data Root { link: Link, height: Height }
 
@@ -177,7 +177,7 @@ fn encode(header: Header, page_size: PageSize) -> List<u8> {
   bytes.store_le64(survey_count_at, header.survey_count)
   if header.root is some(root) {
     bytes[levels_at] = u8(root.height + 1)
-    page.encode_link(root.link, edit bytes[root_at..checksum_at])
+    page.encode_link(root.link, :thicknesses, edit bytes[root_at..checksum_at])
   }
 
   bytes.store_le32(checksum_at, crc.crc32c(0, bytes[..checksum_at]))
@@ -193,7 +193,7 @@ fn decode(bytes: [u8]) -> Header? fails Problem {
   survey_count = bytes.load_le64(survey_count_at)
   levels = Int(bytes[levels_at])
   if levels == 0 { return Header { survey_count } }
-  link = try page.decode_link(bytes[root_at..checksum_at])
+  link = try page.decode_link(bytes[root_at..checksum_at], :thicknesses)
   Header { survey_count, root: Root { link, height: levels - 1 } }
 }
 

@@ -9,7 +9,14 @@ const two_pages = Shape { page_size: 256, page_count: 2 }
 
 fn numbered(survey_count: u64) -> Header { Header { survey_count } }
 
-test "a header reads back" (header: Header) { expect decode(encode(header, 256)) == header }
+fn Root.kept(self, kind: Kind) -> Root {
+  Root { ..self, link: Link { ..@link, summary: kind.kept(@link.summary) } }
+}
+
+test "a header reads back" (drawn: Header) {
+  header = Header { ..drawn, root: drawn.root.map(root => root.kept(:thicknesses)) }
+  expect decode(encode(header, 256)) == header
+}
 
 // A change here would strand the maps that are already saved.
 test "a header's bytes are as the format says" {

@@ -1,7 +1,7 @@
 import bitset { BitSet }
 import ../disk { PageDisk }
 import ./node { Node }
-import ./page
+import ./page { Kind }
 import ./stretch { Reading, Stretch, Thickness }
 
 pub fn reading(start: Int, end: Int, thickness: Thickness) -> Reading {
@@ -11,9 +11,9 @@ pub fn reading(start: Int, end: Int, thickness: Thickness) -> Reading {
 // Writes two leaves to pages 2 and 3, and their branch to page 5, on a disk with 256-byte pages.
 pub fn small_tree() -> Node {
   var buffer = List.filled(256, u8(0))
-  left = node.write_leaf([reading(0, 10, 5), reading(10, 20, 3)], 2, edit buffer)
-  right = node.write_leaf([reading(25, 30, 3)], 3, edit buffer)
-  node.write_branch([left, right], 5, edit buffer)
+  left = node.write_leaf([reading(0, 10, 5), reading(10, 20, 3)], :thicknesses, 2, edit buffer)
+  right = node.write_leaf([reading(25, 30, 3)], :thicknesses, 3, edit buffer)
+  node.write_branch([left, right], :thicknesses, 5, edit buffer)
 }
 
 // Readings two units long that touch, from position 0, no two neighbors being equal.
@@ -28,11 +28,11 @@ pub fn foot_by_foot(feet: Size) -> List<Reading> {
 
 // Returns every reading in a tree, after checking that it's balanced, that the disk has the same
 // tree, and that each branch remembers what a scan finds.
-pub fn audit(root: Node) -> List<Reading> {
+pub fn audit(root: Node, kind: Kind = :thicknesses) -> List<Reading> {
   var used = BitSet()
-  expect node.load(root.link, root.height, PageDisk.shape(), edit used) == root
+  expect node.load(root.link, root.height, kind, PageDisk.shape(), edit used) == root
   if root.children is some(children) { expect children.value.size >= 2 }
-  audit_below(root, true)
+  audit_below(root, kind, true)
 }
 
 pub fn count_pages(root: Node) -> Int {
@@ -40,18 +40,18 @@ pub fn count_pages(root: Node) -> Int {
   1 + children.value.sum(child => count_pages(child))
 }
 
-fn audit_below(at: Node, is_on_right_edge: Bool) -> List<Reading> {
+fn audit_below(at: Node, kind: Kind, is_on_right_edge: Bool) -> List<Reading> {
   page_size = PageDisk.shape().page_size
   var found = List<Reading>()
   if at.children is some(children) {
     count = children.value.size
-    expect is_on_right_edge or count >= page.branch_capacity(page_size) / 2
+    expect is_on_right_edge or count >= page.branch_capacity(kind, page_size) / 2
     for i, child in children.value {
       expect child.height == at.height - 1
-      found.append(audit_below(child, is_on_right_edge and i == count - 1))
+      found.append(audit_below(child, kind, is_on_right_edge and i == count - 1))
     }
   } else {
-    found = node.read_whole_leaf(at, page_size)
+    found = node.read_whole_leaf(at, kind, page_size)
     expect is_on_right_edge or found.size >= page.leaf_capacity(page_size) / 2
   }
 
@@ -64,5 +64,7 @@ fn audit_below(at: Node, is_on_right_edge: Bool) -> List<Reading> {
   summary = at.link.summary
   expect summary.extent == Stretch(found[0].stretch.start, found[found.size - 1].stretch.end)
   expect summary.thinnest == thinnest and summary.has_gaps == has_gaps
+  thickest = found.map(each => each.thickness).max()
+  expect summary.ceiling == if kind is :days { thickest } else { u32.max_value() }
   found
 }

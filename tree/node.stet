@@ -6,7 +6,7 @@ import crc
 import ../disk { PageDisk, PageNumber, PageSize, Shape }
 import ./device
 import ./header { first_tree_page }
-import ./page { Height, Link, is_branch_of, is_leaf_of }
+import ./page { Height, Kind, Link, is_branch_of, is_leaf_of }
 import ./problem { Problem }
 import ./stretch { Reading, Stretch, everywhere, is_ordered }
 import ./summary { Summary, are_in_order, summarize, sums_up }
@@ -35,7 +35,7 @@ pub spec fn stored_at(at: PageNumber, leaves: Leaves) -> [Reading] { leaves.get(
 // one in `leaves`.
 pub spec fn disk_holds(leaves: Leaves) -> Bool {
   (every read_linked(link, _) returned bytes { is_leaf_of(bytes, stored_at(link.page, leaves)) })
-    and every write_leaf(readings, at, _) returned _ { readings == stored_at(at, leaves) }
+    and every write_leaf(readings, _, at, _) returned _ { readings == stored_at(at, leaves) }
 }
 
 pub fn Node.extent(self) -> Stretch { @link.summary.extent }
@@ -64,7 +64,8 @@ pub spec fn times_used_by(root: Node?, at: PageNumber) -> Int {
 }
 
 // Writes readings, which are in order, to a free page. `buffer` is one page long.
-pub fn write_leaf(readings: [Reading], at: PageNumber, edit buffer: [u8]) -> Node fails Problem {
+pub fn write_leaf(readings: [Reading], kind: Kind, at: PageNumber, edit buffer: [u8]) -> Node
+    fails Problem {
   spec parts = readings.map(Summary.of_reading)
 
   claim if succeeds { are_in_order(parts) and sums_up(result.link.summary, parts) }
@@ -77,11 +78,15 @@ pub fn write_leaf(readings: [Reading], at: PageNumber, edit buffer: [u8]) -> Nod
 
   summary = summarize(readings, Summary.of_reading) else panic("a leaf's readings are in order")
   page.encode_leaf(readings, edit buffer)
-  Node { link: write_linked(buffer, at, summary), height: 0, children: none }
+  Node { link: write_linked(buffer, at, kind.kept(summary)), height: 0, children: none }
 }
 
-pub fn write_branch(take children: List<Node>, at: PageNumber, edit buffer: [u8]) -> Node
-    fails Problem {
+pub fn write_branch(
+  take children: List<Node>,
+  kind: Kind,
+  at: PageNumber,
+  edit buffer: [u8],
+) -> Node fails Problem {
   claim if succeeds {
     result.link.page == at and result.height == children[0].height + 1
   }
@@ -89,11 +94,11 @@ pub fn write_branch(take children: List<Node>, at: PageNumber, edit buffer: [u8]
   claim if succeeds { result.children is some(kept) and kept.value == children }
   claim if succeeds { PageDisk.write returned :done }
   claim before PageDisk.write(to, bytes) {
-    to == at and is_branch_of(bytes, children.map(child => child.link))
+    to == at and is_branch_of(bytes, kind, children.map(child => child.link))
   }
 
   summary = summarize(children, child => child.link.summary) else panic("children are in order")
-  page.encode_branch(children, edit buffer, child => child.link)
+  page.encode_branch(children, kind, edit buffer, child => child.link)
   Node {
     link: write_linked(buffer, at, summary),
     height: children[0].height + 1,
@@ -122,19 +127,21 @@ pub fn read_leaf(leaf: Node, window: Stretch, page_size: PageSize) -> List<Readi
 }
 
 // Returns all of a leaf's readings, checked well enough that new pages can be built from them.
-pub fn read_whole_leaf(leaf: Node, page_size: PageSize) -> List<Reading> fails Problem {
+pub fn read_whole_leaf(leaf: Node, kind: Kind, page_size: PageSize) -> List<Reading> fails Problem {
   claim every leaves: Leaves {
     stored = stored_at(leaf.link.page, leaves)
     if succeeds and disk_holds(leaves) and is_ordered(stored) { result == stored }
   }
 
   readings = read_leaf(leaf, everywhere, page_size)
-  if summarize(readings, Summary.of_reading) != leaf.link.summary { fail :damaged(leaf.link.page) }
+  found = summarize(readings, Summary.of_reading) else fail :damaged(leaf.link.page)
+  if kind.kept(found) != leaf.link.summary { fail :damaged(leaf.link.page) }
   readings
 }
 
 // Reads every branch from `link` down, and adds each page of that tree to `used`.
-pub fn load(link: Link, height: Height, shape: Shape, edit used: BitSet) -> Node fails Problem {
+pub fn load(link: Link, height: Height, kind: Kind, shape: Shape, edit used: BitSet) -> Node
+    fails Problem {
   decreases height
   claim never uses PageDisk except [read_linked]
   claim if succeeds { result.link == link and result.height == height }
@@ -149,7 +156,7 @@ pub fn load(link: Link, height: Height, shape: Shape, edit used: BitSet) -> Node
   if not used.add(link.page) { fail :damaged(link.page) }
   if height == 0 { return Node { link, height, children: none } }
 
-  links = page.decode_branch(read_linked(link, shape.page_size)) else fail :damaged(link.page)
+  links = page.decode_branch(read_linked(link, shape.page_size), kind) else fail :damaged(link.page)
   if summarize(links, child => child.summary) != link.summary { fail :damaged(link.page) }
   var children = List<Node>()
   children.reserve_exact(links.size)
@@ -160,7 +167,7 @@ pub fn load(link: Link, height: Height, shape: Shape, edit used: BitSet) -> Node
         and (times_used(children, at) == 0 or first_tree_page <= at < shape.page_count)
     }
 
-    children.push(load(child, height - 1, shape, edit used))
+    children.push(load(child, height - 1, kind, shape, edit used))
   }
 
   Node { link, height, children: Frozen.of(children) }

@@ -12,6 +12,7 @@ import ./line {
   line_of_root, reads, reads_after,
 }
 import ./node { Leaves, Node, disk_holds, times_used_by }
+import ./page { Kind }
 import ./problem { Problem }
 import ./space { Space }
 import ./stretch { Reading, Stretch, Thickness, is_ordered }
@@ -22,6 +23,7 @@ type Pass {
   readings: [Reading],
   runs: [Stretch],
   old_end: Int?,
+  kind: Kind,
   page_size: PageSize,
   builder: Builder,
   // What the pass began with.
@@ -32,8 +34,13 @@ type Pass {
   claim @runs.size <= @survey.runs.size and @runs == @survey.runs[@survey.runs.size - @runs.size..]
 
 // Writes the new tree's pages, and returns its root.
-pub fn apply(survey: Survey, root: Node?, page_size: PageSize, edit space: Space) -> Node?
-    fails Problem {
+pub fn apply(
+  survey: Survey,
+  root: Node?,
+  kind: Kind,
+  page_size: PageSize,
+  edit space: Space,
+) -> Node? fails Problem {
   claim space.follows(old space)
   claim before PageDisk.write(at, _) { (old space).times_spare(at) > 0 }
 
@@ -59,8 +66,9 @@ pub fn apply(survey: Survey, root: Node?, page_size: PageSize, edit space: Space
     readings: survey.readings,
     runs: survey.runs,
     old_end: root.map(old_root => old_root.extent().end),
+    kind,
     page_size,
-    builder: Builder(page_size),
+    builder: Builder(kind, page_size),
     survey: proof_only(survey),
     old_root: proof_only(root),
   }
@@ -113,7 +121,7 @@ fn Pass.visit(edit self, subtree: Node, edit space: Space) fails Problem {
         @visit(child, edit space)
       }
     } else {
-      readings = node.read_whole_leaf(subtree, @page_size)
+      readings = node.read_whole_leaf(subtree, @kind, @page_size)
       for done, reading in readings {
         invariant space.follows(old space)
         invariant @builder.keeps_pages(space, opened, opened_space, [])

@@ -9,8 +9,8 @@ const page_count = 4000
 
 with PageDisk = SimulatedDisk(page_count, 256)
 
-fn lay(readings: [Reading], root: Node?, edit space: Space) -> Node {
-  new_root = apply(Survey(readings), root, PageDisk.shape().page_size, edit space)
+fn lay(readings: [Reading], root: Node?, edit space: Space, kind: Kind = :thicknesses) -> Node {
+  new_root = apply(Survey(readings), root, kind, PageDisk.shape().page_size, edit space)
     else panic("the survey isn't empty")
   space.finish_commit()
   new_root
@@ -55,17 +55,18 @@ test "readings that are added at the end, one at a time, leave full pages" {
 
 test "after any surveys, the tree is sound, agrees with the model and has lost no page" (
   seed: Int,
+  kind: Kind,
 ) {
-  audit_surveys(seed)
+  audit_surveys(seed, kind)
 }
 
 type SmallPageSize = Int where 257 <= it <= 440
 
-test "so it is on pages of any small size" (seed: Int, page_size: SmallPageSize) {
-  with PageDisk = SimulatedDisk(page_count, page_size) { audit_surveys(seed) }
+test "so it is on pages of any small size" (seed: Int, kind: Kind, page_size: SmallPageSize) {
+  with PageDisk = SimulatedDisk(page_count, page_size) { audit_surveys(seed, kind) }
 }
 
-fn audit_surveys(seed: Int) {
+fn audit_surveys(seed: Int, kind: Kind) {
   var rng = random.new(seed), model = Model(3000), space = Space(page_count, BitSet())
   var root: Node? = none
   for round in 0..20 {
@@ -75,9 +76,9 @@ fn audit_surveys(seed: Int) {
       model.any_survey(edit rng)
     }
 
-    new_root = lay(readings, root, edit space)
+    new_root = lay(readings, root, edit space, kind)
     model.record(readings)
-    expect audit(new_root) == model.readings(model.whole())
+    expect audit(new_root, kind) == model.readings(model.whole())
 
     var emptied = copy space
     _ = emptied.free_detached(page_count)

@@ -1,21 +1,28 @@
-// The pages of the tree, in memory and as bytes. Numbers are little-endian, and the rest of a page
+// The pages of a tree, in memory and as bytes. Numbers are little-endian, and the rest of a page
 // is zeros.
 //
 //   leaf     count: u16, then that many readings
 //   branch   count: u16, then that many links
 //   reading  start: i64, end: i64, thickness: u32
-//   link     page: u32, checksum: u32, start: i64, end: i64, thinnest: reading, has_gaps: u8
+//   link     page: u32, checksum: u32, start: i64, end: i64, thinnest: reading, has_gaps: u8,
+//            and in the tree of days, ceiling: u32
 //
 // A page's checksum is kept in the link to it and not in the page, so that a stale or misplaced
 // page is caught as surely as a garbled one.
 
 import ../disk { PageNumber, PageSize }
 import ./stretch { Reading, Stretch, is_ordered }
-import ./summary { Summary }
+import ./summary { Summary, no_ceiling }
 
 const count_size = 2
 const reading_size = 20
-pub const link_size = 45
+const ceiling_at = 45
+
+// Which of a map's two trees a page is in. They differ only in whether a link keeps its ceiling.
+pub table Kind | link_size: u8 {
+  thicknesses  | 45
+  days         | 49
+}
 
 // How far a page is above the leaves. The header keeps the number of levels in one byte.
 pub type Height = Int where 0 <= it < 255
@@ -23,9 +30,19 @@ pub type Height = Int where 0 <= it < 255
 // What a branch holds for each child, and the header for the root.
 pub data Link { page: PageNumber, checksum: u32, summary: Summary }
 
+// Returns as much of a summary as a link of this kind can hold.
+pub fn Kind.kept(self, summary: Summary) -> Summary {
+  match self {
+    :thicknesses => Summary { ..summary, ceiling: no_ceiling }
+    :days => summary
+  }
+}
+
 pub fn leaf_capacity(page_size: PageSize) -> Int { (page_size - count_size) / reading_size }
 
-pub fn branch_capacity(page_size: PageSize) -> Int { (page_size - count_size) / link_size }
+pub fn branch_capacity(kind: Kind, page_size: PageSize) -> Int {
+  (page_size - count_size) / kind.link_size
+}
 
 // These bytes are a leaf with just these readings.
 pub spec fn is_leaf_of(bytes: [u8], readings: [Reading]) -> Bool {
@@ -34,9 +51,9 @@ pub spec fn is_leaf_of(bytes: [u8], readings: [Reading]) -> Bool {
 }
 
 // These bytes are a branch with just these links.
-pub spec fn is_branch_of(bytes: [u8], links: [Link]) -> Bool {
-  has_count(bytes, links.size, link_size)
-    and every i, link in links { decode_link(slot_at(bytes, i, link_size)) == link }
+pub spec fn is_branch_of(bytes: [u8], kind: Kind, links: [Link]) -> Bool {
+  has_count(bytes, links.size, kind.link_size)
+    and every i, link in links { decode_link(slot_at(bytes, i, kind.link_size), kind) == link }
 }
 
 spec fn has_count(bytes: [u8], count: Int, item_size: u8) -> Bool {
@@ -63,17 +80,17 @@ pub fn encode_leaf(readings: [Reading], edit bytes: [u8]) {
   }
 }
 
-pub fn encode_branch<T>(children: [T], edit bytes: [u8], link_of: fn(T) -> Link) {
-  claim is_branch_of(bytes, children.map(child => link_of(child)))
+pub fn encode_branch<T>(children: [T], kind: Kind, edit bytes: [u8], link_of: fn(T) -> Link) {
+  claim is_branch_of(bytes, kind, children.map(child => link_of(child)))
 
-  start_page(children.size, link_size, edit bytes)
+  start_page(children.size, kind.link_size, edit bytes)
   for i, child in children {
     invariant every k in 0..i {
-      decode_link(slot_at(bytes, k, link_size)) == link_of(children[k])
+      decode_link(slot_at(bytes, k, kind.link_size), kind) == link_of(children[k])
     }
 
-    at = count_size + i * link_size
-    encode_link(link_of(child), edit bytes[at..at + link_size])
+    at = count_size + i * kind.link_size
+    encode_link(link_of(child), kind, edit bytes[at..at + kind.link_size])
   }
 }
 
@@ -134,42 +151,45 @@ fn count_ending_by(position: Int, bytes: [u8], count: Size) -> Size {
   first
 }
 
-pub fn decode_branch(bytes: [u8]) -> List<Link>? {
+pub fn decode_branch(bytes: [u8], kind: Kind) -> List<Link>? {
   claim every stored: List<Link> {
-    if is_branch_of(bytes, stored) { result == stored }
+    if is_branch_of(bytes, kind, stored) { result == stored }
   }
 
   var links = List<Link>()
-  for i in 0..try item_count(bytes, link_size) {
+  for i in 0..try item_count(bytes, kind.link_size) {
     invariant every stored: List<Link> {
-      if is_branch_of(bytes, stored) { links == stored[..i] }
+      if is_branch_of(bytes, kind, stored) { links == stored[..i] }
     }
 
-    at = count_size + i * link_size
-    links.push(try decode_link(bytes[at..at + link_size]))
+    at = count_size + i * kind.link_size
+    links.push(try decode_link(bytes[at..at + kind.link_size], kind))
   }
 
   links
 }
 
-pub fn encode_link(link: Link, edit slot: [u8]) {
-  require slot.size == link_size
-  claim decode_link(slot) == link
+pub fn encode_link(link: Link, kind: Kind, edit slot: [u8]) {
+  require slot.size == kind.link_size
+  require kind.kept(link.summary) == link.summary
+  claim decode_link(slot, kind) == link
 
   slot.store_le32(0, link.page)
   slot.store_le32(4, link.checksum)
   encode_stretch(link.summary.extent, edit slot[8..24])
   encode_reading(link.summary.thinnest, edit slot[24..44])
   slot[44] = u8(Int(link.summary.has_gaps))
+  if kind is :days { slot.store_le32(ceiling_at, link.summary.ceiling) }
 }
 
-pub fn decode_link(slot: [u8]) -> Link? {
-  require slot.size == link_size
+pub fn decode_link(slot: [u8], kind: Kind) -> Link? {
+  require slot.size == kind.link_size
 
   summary = Summary {
     extent: try decode_stretch(slot[8..24]),
     thinnest: try decode_reading(slot[24..44]),
     has_gaps: slot[44] != 0,
+    ceiling: if kind is :days { slot.load_le32(ceiling_at) } else { no_ceiling },
   }
 
   Link { page: slot.load_le32(0), checksum: slot.load_le32(4), summary }

@@ -6,8 +6,9 @@ type BranchItems = List<Link> where it.size <= 5
 
 fn used_page() -> List<u8> { List.filled(256, u8(0xff)) }
 
-expect leaf_capacity(256) == 12 and branch_capacity(256) == 5
-expect leaf_capacity(4096) == 204 and branch_capacity(4096) == 90
+expect leaf_capacity(256) == 12 and branch_capacity(:thicknesses, 256) == 5
+expect leaf_capacity(4096) == 204 and branch_capacity(:thicknesses, 4096) == 90
+expect branch_capacity(:days, 256) == 5 and branch_capacity(:days, 4096) == 83
 
 test "a leaf reads back" (readings: LeafItems) {
   var bytes = used_page()
@@ -15,26 +16,28 @@ test "a leaf reads back" (readings: LeafItems) {
   expect decode_leaf(bytes, everywhere) == readings
 }
 
-test "a branch reads back" (links: BranchItems) {
+test "a branch reads back" (drawn: BranchItems, kind: Kind) {
+  links = drawn.map(link => Link { ..link, summary: kind.kept(link.summary) })
   var bytes = used_page()
-  encode_branch(links, edit bytes, link => link)
-  expect decode_branch(bytes) == links
+  encode_branch(links, kind, edit bytes, link => link)
+  expect decode_branch(bytes, kind) == links
 }
 
 test "a full page of any size reads back, and has no room for another item" {
-  size = each(257, 261, 262, 271, 272, 4099, 65_521, 65_522, 65_535, 65_536)
+  size = each(257, 261, 262, 271, 272, 295, 296, 4099, 65_515, 65_521, 65_522, 65_535, 65_536)
   readings = List.filled_by(leaf_capacity(size), i => reading(-i - 1, -i, u32(i))).reversed()
   var bytes = List.filled(size, u8(0xff))
   encode_leaf(readings, edit bytes)
   expect decode_leaf(bytes, everywhere) == readings and 2 + 20 * (readings.size + 1) > size
   expect decode_leaf(bytes, Stretch(-1, 0)) == [reading(-1, 0, 0)]
 
-  links = List.filled_by(branch_capacity(size), i => {
-    Link { page: u32(i), checksum: ~u32(i), summary: Summary.of_reading(readings[i]) }
+  (kind, link_size) = each((Kind.thicknesses, 45), (Kind.days, 49))
+  links = List.filled_by(branch_capacity(kind, size), i => {
+    Link { page: u32(i), checksum: ~u32(i), summary: kind.kept(Summary.of_reading(readings[i])) }
   })
 
-  encode_branch(links, edit bytes, link => link)
-  expect decode_branch(bytes) == links and 2 + 45 * (links.size + 1) > size
+  encode_branch(links, kind, edit bytes, link => link)
+  expect decode_branch(bytes, kind) == links and 2 + link_size * (links.size + 1) > size
 }
 
 test "a window picks out the readings that overlap it" {
@@ -58,9 +61,10 @@ test "a leaf's bytes are as the format says" {
 }
 
 test "a count that's too large, or an empty stretch, is refused" {
-  expect decode_leaf(used_page(), everywhere) is none and decode_branch(used_page()) is none
+  kind = each(Kind.all)
+  expect decode_leaf(used_page(), everywhere) is none and decode_branch(used_page(), kind) is none
 
   var bytes = List.filled(256, u8(0))
   bytes[0] = 1
-  expect decode_leaf(bytes, everywhere) is none and decode_branch(bytes) is none
+  expect decode_leaf(bytes, everywhere) is none and decode_branch(bytes, kind) is none
 }

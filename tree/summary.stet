@@ -1,6 +1,8 @@
 // What a branch remembers about the readings below each of its children.
 
-import ./stretch { Reading, Stretch }
+import ./stretch { Reading, Stretch, Thickness }
+
+pub const no_ceiling: Thickness = u32.max_value()
 
 pub data Summary {
   // From the start of the first reading to the end of the last.
@@ -9,10 +11,17 @@ pub data Summary {
   thinnest: Reading,
   // Whether any position in the extent has no reading.
   has_gaps: Bool,
+  // No reading is thicker than this. It's the thickest, in a tree that keeps track of that.
+  ceiling: Thickness = no_ceiling,
 }
 
 pub fn Summary.of_reading(reading: Reading) -> Summary {
-  Summary { extent: reading.stretch, thinnest: reading, has_gaps: false }
+  Summary {
+    extent: reading.stretch,
+    thinnest: reading,
+    has_gaps: false,
+    ceiling: reading.thickness,
+  }
 }
 
 // Sums up these readings together with some that lie further along.
@@ -23,6 +32,7 @@ pub fn Summary.followed_by(self, next: Summary) -> Summary {
     extent: Stretch(@extent.start, next.extent.end),
     thinnest: if next.thinnest.thickness < @thinnest.thickness { next.thinnest } else { @thinnest },
     has_gaps: @has_gaps or next.has_gaps or @extent.end < next.extent.start,
+    ceiling: max(@ceiling, next.ceiling),
   }
 }
 
@@ -60,6 +70,7 @@ pub spec fn sums_up(total: Summary, parts: [Summary]) -> Bool {
     and (every part in parts { total.thinnest.thickness <= part.thinnest.thickness })
     and (any at in 0..parts.size { is_first_as_thin(total.thinnest, parts, at) })
     and total.has_gaps == not is_unbroken(parts)
+    and every part in parts { part.ceiling <= total.ceiling }
 }
 
 // The reading is the thinnest of the part at `at`, and every earlier part is thicker.

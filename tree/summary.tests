@@ -2,9 +2,9 @@ import ./helpers { reading }
 
 fn summary_of(readings: [Reading]) -> Summary? { summarize(readings, Summary.of_reading) }
 
-test "a summary has the extent, and the first of the thinnest readings" {
+test "a summary has the extent, the first of the thinnest readings, and a ceiling" {
   expect summary_of([reading(0, 5, 9), reading(5, 6, 4), reading(6, 8, 7), reading(8, 9, 4)])
-    == Summary { extent: Stretch(0, 9), thinnest: reading(5, 6, 4), has_gaps: false }
+    == Summary { extent: Stretch(0, 9), thinnest: reading(5, 6, 4), has_gaps: false, ceiling: 9 }
 }
 
 test "a gap is remembered, wherever it is" {
