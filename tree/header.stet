@@ -1,6 +1,11 @@
-// The header names the root of the tree, so writing it is what commits a survey.
+// The header names the roots of the trees, so writing it is what commits a survey.
 //
-//   "wallmap1", page_size: u32, survey_count: u64, levels: u8, root: link, checksum: u32
+//   "wallmap1", page_size: u32, survey_count: u64, thicknesses: root, checksum: u32
+//   "wallmap2", page_size: u32, survey_count: u64, thicknesses: root, days: root, checksum: u32
+//   root        levels: u8, link
+//
+// A map takes the second form with its first dated survey. The version from before there were days
+// finds no header in it, so it can't record a thickness and leave the old day standing.
 //
 // Page 0 has the header, and page 1 has a mirror of it. Neither is written until the other is
 // durable, so a power cut can spoil only one. Between commits they're equal and both durable, so
@@ -17,15 +22,18 @@ pub const mirror_page: PageNumber = 1
 pub const first_tree_page: PageNumber = 2
 
 const magic = "wallmap1"
+const dated_magic = "wallmap2"
 const page_size_at = 8
 const survey_count_at = 12
 const levels_at = 20
 const root_at = 21
 const checksum_at = root_at + Int(Kind.thicknesses.link_size)
+const days_at = checksum_at
+const dated_checksum_at = days_at + 1 + Kind.days.link_size
 
 pub data Root { link: Link, height: Height }
 
-pub data Header { survey_count: u64 = 0, root: Root? = none }
+pub data Header { survey_count: u64 = 0, root: Root? = none, days: Root? = none }
 
 // Makes every page that has been written durable, and then makes `header` the current one.
 pub fn commit(header: Header, page_size: PageSize) fails Problem {
@@ -172,15 +180,19 @@ fn encode(header: Header, page_size: PageSize) -> List<u8> {
   claim result.size == page_size and decode(result) == header
 
   var bytes = List.filled(page_size, u8(0))
-  bytes[..page_size_at].copy_from(magic)
+  bytes[..page_size_at].copy_from(if header.days is none { magic } else { dated_magic })
   bytes.store_le32(page_size_at, u32(page_size))
   bytes.store_le64(survey_count_at, header.survey_count)
   if header.root is some(root) {
-    bytes[levels_at] = u8(root.height + 1)
-    page.encode_link(root.link, :thicknesses, edit bytes[root_at..checksum_at])
+    encode_root(root, :thicknesses, edit bytes[levels_at..days_at])
   }
 
-  bytes.store_le32(checksum_at, crc.crc32c(0, bytes[..checksum_at]))
+  if header.days is some(root) {
+    encode_root(root, :days, edit bytes[days_at..dated_checksum_at])
+  }
+
+  size = checked_size(bytes)
+  bytes.store_le32(size, crc.crc32c(0, bytes[..size]))
   bytes
 }
 
@@ -190,15 +202,40 @@ fn decode(bytes: [u8]) -> Header? fails Problem {
   page_size = bytes.load_le32(page_size_at)
   if page_size != bytes.size { fail :wrong_page_size(page_size) }
 
-  survey_count = bytes.load_le64(survey_count_at)
-  levels = Int(bytes[levels_at])
-  if levels == 0 { return Header { survey_count } }
-  link = try page.decode_link(bytes[root_at..checksum_at], :thicknesses)
-  Header { survey_count, root: Root { link, height: levels - 1 } }
+  var header = Header { survey_count: bytes.load_le64(survey_count_at) }
+  if bytes[levels_at] > 0 {
+    header.root = try decode_root(bytes[levels_at..days_at], :thicknesses)
+  }
+
+  if bytes.starts_with(dated_magic) {
+    header.days = try decode_root(bytes[days_at..dated_checksum_at], :days)
+  }
+
+  header
+}
+
+fn encode_root(root: Root, kind: Kind, edit slot: [u8]) {
+  require slot.size == 1 + kind.link_size
+  claim decode_root(slot, kind) == root
+
+  slot[0] = u8(root.height + 1)
+  page.encode_link(root.link, kind, edit slot[1..])
+}
+
+fn decode_root(slot: [u8], kind: Kind) -> Root? {
+  require slot.size == 1 + kind.link_size
+
+  Root { link: try page.decode_link(slot[1..], kind), height: try Height.of(Int(slot[0]) - 1) }
 }
 
 fn is_intact(bytes: [u8]) -> Bool {
-  bytes.le32(checksum_at) is some(checksum)
-    and bytes.starts_with(magic)
-    and checksum == crc.crc32c(0, bytes[..checksum_at])
+  size = checked_size(bytes)
+  bytes.le32(size) is some(checksum)
+    and (bytes.starts_with(magic) or bytes.starts_with(dated_magic))
+    and checksum == crc.crc32c(0, bytes[..size])
+}
+
+// How many bytes come before a header's checksum.
+fn checked_size(bytes: [u8]) -> Size {
+  if bytes.starts_with(dated_magic) { dated_checksum_at } else { checksum_at }
 }
