@@ -1,13 +1,14 @@
-// A crash-safe map from distance along a pipeline to wall thickness.
+// A crash-safe map from distance along a pipeline to wall thickness, and the day it was measured.
 //
 // Each survey overwrites the stretches that it covers, trims those that it covers in part, and is
-// joined with equal neighbors. The map is a copy-on-write tree of pages on a PageDisk, which the
+// joined with equal neighbors. The map is kept in copy-on-write trees on a PageDisk, which the
 // caller provides around every call, as in `with PageDisk = SimulatedDisk(1000) { … }`.
 
 pub module
 
 import bitset { BitSet }
 import ./disk { PageDisk, PageNumber, PageSize }
+import ./tree/days
 import ./tree/header { Header, Root }
 import ./tree/line { are_gaps_of, is_joined, is_overwrite, is_sound_root, is_thinner, line_of_root }
 import ./tree/node { Leaves, Node, disk_holds, times_used_by }
@@ -21,6 +22,8 @@ import ./tree/survey { Survey }
 pub type Stretch = stretch.Stretch
 pub type Thickness = stretch.Thickness
 pub type Reading = stretch.Reading
+pub type Day = days.Day
+pub type Surveyed = days.Surveyed
 pub type Overlap = survey.Overlap
 pub type Problem = problem.Problem
 
@@ -30,6 +33,8 @@ pub const everywhere: Stretch = stretch.everywhere
 pub unique type WallMap {
   page_size: PageSize,
   root: Node?,
+  // The tree of days, once a dated survey has been committed.
+  day_root: Node?,
   space: Space,
   // How many surveys have been committed. After `in_doubt`, the count in the reopened map says
   // whether that survey was.
@@ -37,9 +42,10 @@ pub unique type WallMap {
   // The disk may hold a later tree than `root`.
   is_stale: Bool = false,
 }
-  // Each page after the header is either in the tree or spare, and only once.
+  // Each page after the header is either in a tree or spare, and only once.
   claim every page: PageNumber {
-    times_used_by(@root, page) + @space.times_spare(page) == Int(@space.has_page(page))
+    times_used_by(@root, page) + times_used_by(@day_root, page) + @space.times_spare(page)
+      == Int(@space.has_page(page))
   }
 
   claim @space.is_idle()
@@ -54,19 +60,24 @@ spec fn WallMap.fits(self, leaves: Leaves) -> Bool {
 }
 
 // Whether this call has found that the disk's header still names this map's tree.
-spec fn WallMap.was_confirmed(self) -> Bool { header.was_found(header_for(@root, @survey_count)) }
+spec fn WallMap.was_confirmed(self) -> Bool {
+  header.was_found(header_for(@root, @day_root, @survey_count))
+}
 
 // The only reasons for a query to fail.
 spec fn WallMap.had_to_fail(self) -> Bool {
   @is_stale
-    or header.is_current(header_for(@root, @survey_count)) returned false
+    or header.is_current(header_for(@root, @day_root, @survey_count)) returned false
     or header.is_current failed _
     or node.read_leaf failed _
 }
 
 // Makes an empty map on a blank disk.
 pub fn WallMap.create() -> WallMap fails Problem uses disk.PageDisk {
-  claim if succeeds { result.root is none and header.commit(Header {}) returned _ }
+  claim if succeeds {
+    result.root is none and result.day_root is none and header.commit(Header {}) returned _
+  }
+
   claim before PageDisk.write(_, _) { header.is_blank returned true }
 
   shape = PageDisk.shape()
@@ -76,6 +87,7 @@ pub fn WallMap.create() -> WallMap fails Problem uses disk.PageDisk {
   WallMap {
     page_size: shape.page_size,
     root: none,
+    day_root: none,
     space: Space(shape.page_count, BitSet()),
     survey_count: 0,
   }
@@ -85,27 +97,34 @@ pub fn WallMap.create() -> WallMap fails Problem uses disk.PageDisk {
 // It reads every branch, and no leaf.
 pub fn WallMap.open() -> WallMap fails Problem uses disk.PageDisk {
   claim if succeeds {
-    last header.recover returned saved and saved == header_for(result.root, result.survey_count)
+    last header.recover returned saved
+      and saved == header_for(result.root, result.day_root, result.survey_count)
   }
 
   shape = PageDisk.shape()
   if shape.page_count < header.first_tree_page { fail :no_map }
   current = header.recover(shape)
-  var used = BitSet(), root: Node? = none
+  var used = BitSet(), root: Node? = none, day_root: Node? = none
   if current.root is some(top) {
     root = node.load(top.link, top.height, :thicknesses, shape, edit used)
+  }
+
+  if current.days is some(top) {
+    day_root = node.load(top.link, top.height, :days, shape, edit used)
   }
 
   WallMap {
     page_size: shape.page_size,
     root,
+    day_root,
     space: Space(shape.page_count, used),
     survey_count: current.survey_count,
   }
 }
 
 // Commits a survey: all of its readings, or none. They may come in any order. Once this returns,
-// they're durable. If it fails with anything but `in_doubt`, the map is as it was.
+// they're durable. If it fails with anything but `in_doubt`, the map is as it was. What it
+// covers is left undated, whatever day that had.
 pub fn WallMap.record(edit self, take readings: List<Reading>) fails Overlap | Problem
     uses disk.PageDisk {
   // Each position of the survey has its reading, every other is as it was, and equal neighbors are
@@ -120,7 +139,9 @@ pub fn WallMap.record(edit self, take readings: List<Reading>) fails Overlap | P
   // header is durable.
   claim if succeeds and not (old readings).is_empty() { header.commit returned _ }
   claim if succeeds {
-    every header.commit(saved, _) returned _ { saved == header_for(@root, @survey_count) }
+    every header.commit(saved, _) returned _ {
+      saved == header_for(@root, @day_root, @survey_count)
+    }
   }
 
   claim if succeeds {
@@ -131,7 +152,7 @@ pub fn WallMap.record(edit self, take readings: List<Reading>) fails Overlap | P
 
   // A power cut may spoil the copy of the header that's being written, so both have to be whole.
   claim before header.commit(_, _) {
-    current = header_for(old @root, old @survey_count)
+    current = header_for(old @root, old @day_root, old @survey_count)
     header.was_found_on(header.primary_page, current)
       and header.was_found_on(header.mirror_page, current)
   }
@@ -153,7 +174,15 @@ pub fn WallMap.record(edit self, take readings: List<Reading>) fails Overlap | P
 
   checked = Survey(readings)
   @confirm_current()
-  if not checked.readings.is_empty() { @commit(checked) }
+  if not checked.readings.is_empty() { @commit(checked, none) }
+}
+
+// Commits a survey as `record` does, and gives each position that it covers this day.
+pub fn WallMap.record_dated(edit self, take readings: List<Reading>, day: Day)
+    fails Overlap | Problem uses disk.PageDisk {
+  checked = Survey(readings)
+  @confirm_current()
+  if not checked.readings.is_empty() { @commit(checked, day) }
 }
 
 // Returns the thinnest reading in `window`, trimmed to it, or none if it's all unsurveyed. Of
@@ -192,6 +221,15 @@ pub fn WallMap.gaps(self, window: Stretch) -> List<Stretch> fails Problem uses d
 
   root = @current_root() else return [window]
   query.gaps(root, window, @page_size)
+}
+
+// Returns the surveyed stretches of `window` in order, trimmed to it, each with its day. Neighbors
+// that touch and have the same day, or are both undated, are one stretch.
+pub fn WallMap.days(self, window: Stretch = everywhere) -> List<Surveyed> fails Problem
+    uses disk.PageDisk {
+  claim if succeeds { @was_confirmed() }
+
+  days.list(@day_root, @gaps(window), window, @page_size)
 }
 
 // Returns the reading that has this position, with the whole of its stretch.
@@ -236,7 +274,7 @@ pub fn WallMap.detached_subtrees(self) -> Size { @space.detached_subtrees() }
 
 // If another WallMap has committed, our summaries are out of date, and our leaves may be gone.
 fn WallMap.current_root(self) -> read Node? fails Problem {
-  if @is_stale or not header.is_current(header_for(@root, @survey_count), @page_size) {
+  if @is_stale or not header.is_current(header_for(@root, @day_root, @survey_count), @page_size) {
     fail :must_reopen
   }
 
@@ -246,17 +284,20 @@ fn WallMap.current_root(self) -> read Node? fails Problem {
 // If another WallMap has committed, or this is another disk, our free pages may be in use. If a
 // copy of the header is damaged, `open` has to mend it before a commit puts the other at risk.
 fn WallMap.confirm_current(edit self) fails Problem {
-  if @is_stale or not header.is_mirrored(header_for(@root, @survey_count), @page_size) {
+  if @is_stale or not header.is_mirrored(header_for(@root, @day_root, @survey_count), @page_size) {
     @is_stale = true
     fail :must_reopen
   }
 }
 
-fn WallMap.commit(edit self, checked: Survey) fails Problem {
+// One header names both trees, so a thickness is never committed without its day.
+fn WallMap.commit(edit self, checked: Survey, day: Day?) fails Problem {
   {
     root = overwrite.apply(checked, @root, :thicknesses, @page_size, edit @space)
-    header.commit(header_for(root, @survey_count + 1), @page_size)
+    day_root = days.apply(checked, day, @day_root, @page_size, edit @space)
+    header.commit(header_for(root, day_root, @survey_count + 1), @page_size)
     @root = root
+    @day_root = day_root
     @survey_count += 1
     @space.finish_commit()
   } catch e {
@@ -266,6 +307,8 @@ fn WallMap.commit(edit self, checked: Survey) fails Problem {
   }
 }
 
-fn header_for(root: Node?, survey_count: u64) -> Header {
-  Header { survey_count, root: root.map(top => Root { link: top.link, height: top.height }) }
+fn header_for(root: Node?, day_root: Node?, survey_count: u64) -> Header {
+  Header { survey_count, root: root.map(root_for), days: day_root.map(root_for) }
 }
+
+fn root_for(top: Node) -> Root { Root { link: top.link, height: top.height } }

@@ -111,6 +111,7 @@ test "a map that another has overtaken gives no old answer, and reports no damag
   expect second.gaps(everywhere) fails :must_reopen
   expect second.readings() fails :must_reopen
   expect second.reading_at(15) fails :must_reopen
+  expect second.days() fails :must_reopen
 }
 
 test "every query agrees with the model, through surveys and reopenings" (seed: Int) {
@@ -191,4 +192,38 @@ test "every query agrees with the model at negative and huge positions" (seed: I
     expect map.reading_at(expected.stretch.start) == expected
     expect map.reading_at(expected.stretch.end - 1) == expected
   }
+}
+
+test "dated and undated surveys agree with the model, at any position and on any small page" (
+  seed: Int,
+  page_size: SmallPageSize,
+) {
+  with PageDisk = SimulatedDisk(4000, page_size) { compare_days_with_model(seed) }
+}
+
+fn compare_days_with_model(seed: Int) {
+  var rng = random.new(seed), model = Model(spread_length), map = WallMap.create()
+  first_day = [0, 2_147_483_647 - 9][rng.below(2)]
+  for round in 0..24 {
+    readings = model.any_survey(edit rng)
+    day = first_day + round / 3
+    if rng.below(3) == 0 {
+      map.record(readings.map(spread_reading))
+      model.record(readings)
+    } else {
+      map.record_dated(readings.map(spread_reading), day)
+      model.record(readings, day)
+    }
+
+    if rng.below(4) == 0 { map = WallMap.open() }
+    for window in [model.whole(), model.any_window(edit rng), model.any_window(edit rng)] {
+      expect map.readings(spread(window)) == model.readings(window).map(spread_reading)
+      expect map.thinnest(spread(window)) == model.thinnest(window).map(spread_reading)
+      expect map.days(spread(window))
+        == model.days(window).map(small => Surveyed { ..small, stretch: spread(small.stretch) })
+    }
+  }
+
+  _ = map.free_detached(4000)
+  expect map.free_pages() == WallMap.open().free_pages()
 }

@@ -1,11 +1,16 @@
 import bitset { BitSet }
 import ../disk { PageDisk }
+import ./days { Day, Surveyed }
 import ./node { Node }
 import ./page { Kind }
 import ./stretch { Reading, Stretch, Thickness }
 
 pub fn reading(start: Int, end: Int, thickness: Thickness) -> Reading {
   Reading { stretch: Stretch(start, end), thickness }
+}
+
+pub fn surveyed(start: Int, end: Int, day: Day?) -> Surveyed {
+  Surveyed { stretch: Stretch(start, end), day }
 }
 
 // Writes two leaves to pages 2 and 3, and their branch to page 5, on a disk with 256-byte pages.

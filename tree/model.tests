@@ -1,15 +1,21 @@
 // The plain version of the map: one cell for each position. It calls nothing of the package's.
 
 import random
+import ./days { Day, Surveyed }
 import ./stretch { Reading, Stretch, Thickness }
 
-pub type Model { pub readonly cells: List<Thickness?> }
+pub type Model { pub readonly cells: List<Thickness?>, cell_days: List<Day?> }
 
-pub fn Model.new(length: Size) -> Model { Model { cells: List.filled<Thickness?>(length, none) } }
+pub fn Model.new(length: Size) -> Model {
+  Model { cells: List.filled<Thickness?>(length, none), cell_days: List.filled<Day?>(length, none) }
+}
 
-pub fn Model.record(edit self, survey: [Reading]) {
+pub fn Model.record(edit self, survey: [Reading], day: Day? = none) {
   for reading in survey {
-    for at in reading.stretch.start..reading.stretch.end { @cells[at] = reading.thickness }
+    for at in reading.stretch.start..reading.stretch.end {
+      @cells[at] = reading.thickness
+      @cell_days[at] = day
+    }
   }
 }
 
@@ -31,6 +37,20 @@ pub fn Model.thinnest(self, window: Stretch) -> Reading? {
 
 pub fn Model.gaps(self, window: Stretch) -> List<Stretch> {
   @equal_runs(window).filter(((_, cell)) => cell is none).map(((stretch, _)) => stretch)
+}
+
+pub fn Model.days(self, window: Stretch) -> List<Surveyed> {
+  var found = List<Surveyed>()
+  for at in window.start..window.end {
+    if @cells[at] is none { continue }
+    if edit found.last() is some(last) and last.stretch.end == at and last.day == @cell_days[at] {
+      last.stretch = Stretch { start: last.stretch.start, end: at + 1 }
+    } else {
+      found.push(Surveyed { stretch: Stretch { start: at, end: at + 1 }, day: @cell_days[at] })
+    }
+  }
+
+  found
 }
 
 fn Model.equal_runs(self, window: Stretch) -> List<(Stretch, Thickness?)> {

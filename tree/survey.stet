@@ -1,7 +1,7 @@
 // A caller's readings, checked and put in order.
 
 import ./line { is_surveyed }
-import ./stretch { Reading, Stretch, are_apart }
+import ./stretch { Reading, Stretch, Thickness, are_apart }
 
 // Two readings of one survey both have this position, so neither is the later one.
 pub data Overlap { position: Int }
@@ -66,4 +66,9 @@ pub fn Survey.new(take readings: List<Reading>) -> Survey fails Overlap {
   }
 
   Survey { readings: ordered, runs }
+}
+
+// Returns a survey of the same positions, with one thickness for them all.
+pub fn Survey.filled_with(self, thickness: Thickness) -> Survey {
+  Survey { readings: @runs.map(run => Reading { stretch: run, thickness }), runs: @runs }
 }

@@ -1,0 +1,67 @@
+// Dated surveys, and the queries about their days.
+
+import ../disk { PageDisk }
+import ../simulated_disk { SimulatedDisk }
+import ../tree/helpers { reading, surveyed }
+import ../wallmap { Stretch, WallMap }
+
+with PageDisk = SimulatedDisk(100, 256)
+
+fn run_and_dig() -> WallMap {
+  var map = WallMap.create()
+  map.record_dated([reading(0, 1000, 460)], 100)
+  map.record_dated([reading(400, 500, 301)], 200)
+  map
+}
+
+test "a dig splits a run" {
+  map = run_and_dig()
+  expect map.days(Stretch(0, 1200))
+    == [surveyed(0, 400, 100), surveyed(400, 500, 200), surveyed(500, 1000, 100)]
+}
+
+test "the same thickness again takes the new day, and is still one reading" {
+  var map = WallMap.create()
+  whole = reading(0, 1000, 460)
+  map.record_dated([whole], 100)
+  map.record_dated([reading(300, 600, 460)], 200)
+  expect map.survey_count == 2
+  expect map.readings() == [whole] and map.thinnest() == whole and map.reading_at(450) == whole
+  expect map.days(Stretch(250, 700))
+    == [surveyed(250, 300, 100), surveyed(300, 600, 200), surveyed(600, 700, 100)]
+}
+
+test "a run that misses five feet leaves them their old day" {
+  var map = WallMap.create()
+  line = Stretch(0, 100)
+  map.record_dated([reading(0, 100, 460)], 100)
+  map.record_dated([reading(45, 100, 452), reading(0, 20, 455), reading(20, 40, 450)], 300)
+  expect map.gaps(line) == []
+  expect map.days(line) == [surveyed(0, 40, 300), surveyed(40, 45, 100), surveyed(45, 100, 300)]
+
+  map.record_dated([reading(40, 45, 449)], 300)
+  expect map.days(line) == [surveyed(0, 100, 300)]
+}
+
+test "undated differs from the first day, and the last day works like any other" {
+  var map = run_and_dig()
+  map.record([reading(450, 600, 301)])
+  expect map.thinnest() == reading(400, 600, 301)
+  expect map.days(Stretch(400, 700))
+    == [surveyed(400, 450, 200), surveyed(450, 600, none), surveyed(600, 700, 100)]
+
+  map.record_dated([reading(450, 600, 301)], 0)
+  expect map.days(Stretch(450, 600)) == [surveyed(450, 600, 0)]
+
+  map.record_dated([reading(-50, 0, 470)], 2_147_483_647)
+  expect WallMap.open().days(Stretch(-100, 0)) == [surveyed(-50, 0, 2_147_483_647)]
+}
+
+test "undated neighbors are one stretch, whether they came before the first day or after it" {
+  var map = WallMap.create()
+  expect map.days() == []
+  map.record([reading(0, 10, 5), reading(30, 40, 6)])
+  map.record_dated([reading(10, 25, 7)], 1)
+  map.record([reading(10, 20, 8)])
+  expect map.days() == [surveyed(0, 20, none), surveyed(20, 25, 1), surveyed(30, 40, none)]
+}
