@@ -220,7 +220,7 @@ pub fn WallMap.gaps(self, window: Stretch) -> List<Stretch> fails Problem uses d
   }
 
   root = @current_root() else return [window]
-  query.gaps(root, window, @page_size)
+  query.gaps(root, window, 0, @page_size)
 }
 
 // Returns the surveyed stretches of `window` in order, trimmed to it, each with its day. Neighbors
@@ -230,6 +230,18 @@ pub fn WallMap.days(self, window: Stretch = everywhere) -> List<Surveyed> fails 
   claim if succeeds { @was_confirmed() }
 
   days.list(@day_root, @gaps(window), window, @page_size)
+}
+
+// Returns the stretches of `window` that have no reading from `day` or later, in order: those that
+// are older, undated or never surveyed.
+pub fn WallMap.overdue(self, window: Stretch, day: Day) -> List<Stretch> fails Problem
+    uses disk.PageDisk {
+  claim if fails { @had_to_fail() }
+  claim if succeeds { @was_confirmed() }
+
+  @check_current()
+  day_root = @day_root else return [window]
+  query.gaps(day_root, window, days.stamp_of(day), @page_size)
 }
 
 // Returns the reading that has this position, with the whole of its stretch.
@@ -272,13 +284,16 @@ pub fn WallMap.free_pages(self) -> Int { @space.free_pages() }
 // How many detached subtrees are waiting to be freed.
 pub fn WallMap.detached_subtrees(self) -> Size { @space.detached_subtrees() }
 
-// If another WallMap has committed, our summaries are out of date, and our leaves may be gone.
 fn WallMap.current_root(self) -> read Node? fails Problem {
+  @check_current()
+  @root
+}
+
+// If another WallMap has committed, our summaries are out of date, and our leaves may be gone.
+fn WallMap.check_current(self) fails Problem {
   if @is_stale or not header.is_current(header_for(@root, @day_root, @survey_count), @page_size) {
     fail :must_reopen
   }
-
-  @root
 }
 
 // If another WallMap has committed, or this is another disk, our free pages may be in use. If a

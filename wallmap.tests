@@ -112,6 +112,7 @@ test "a map that another has overtaken gives no old answer, and reports no damag
   expect second.readings() fails :must_reopen
   expect second.reading_at(15) fails :must_reopen
   expect second.days() fails :must_reopen
+  expect second.overdue(everywhere, 0) fails :must_reopen
 }
 
 test "every query agrees with the model, through surveys and reopenings" (seed: Int) {
@@ -221,6 +222,8 @@ fn compare_days_with_model(seed: Int) {
       expect map.thinnest(spread(window)) == model.thinnest(window).map(spread_reading)
       expect map.days(spread(window))
         == model.days(window).map(small => Surveyed { ..small, stretch: spread(small.stretch) })
+      due = first_day + rng.below(10)
+      expect map.overdue(spread(window), due) == model.overdue(window, due).map(spread)
     }
   }
 

@@ -18,6 +18,10 @@ test "a dig splits a run" {
   map = run_and_dig()
   expect map.days(Stretch(0, 1200))
     == [surveyed(0, 400, 100), surveyed(400, 500, 200), surveyed(500, 1000, 100)]
+  expect map.overdue(Stretch(0, 1200), 100) == [Stretch(1000, 1200)]
+  expect map.overdue(Stretch(0, 1200), 200) == [Stretch(0, 400), Stretch(500, 1200)]
+  expect map.overdue(Stretch(0, 1200), 201) == [Stretch(0, 1200)]
+  expect map.overdue(Stretch(420, 480), 200) == []
 }
 
 test "the same thickness again takes the new day, and is still one reading" {
@@ -38,9 +42,10 @@ test "a run that misses five feet leaves them their old day" {
   map.record_dated([reading(45, 100, 452), reading(0, 20, 455), reading(20, 40, 450)], 300)
   expect map.gaps(line) == []
   expect map.days(line) == [surveyed(0, 40, 300), surveyed(40, 45, 100), surveyed(45, 100, 300)]
+  expect map.overdue(line, 300) == [Stretch(40, 45)]
 
   map.record_dated([reading(40, 45, 449)], 300)
-  expect map.days(line) == [surveyed(0, 100, 300)]
+  expect map.days(line) == [surveyed(0, 100, 300)] and map.overdue(line, 300) == []
 }
 
 test "undated differs from the first day, and the last day works like any other" {
@@ -49,17 +54,20 @@ test "undated differs from the first day, and the last day works like any other"
   expect map.thinnest() == reading(400, 600, 301)
   expect map.days(Stretch(400, 700))
     == [surveyed(400, 450, 200), surveyed(450, 600, none), surveyed(600, 700, 100)]
+  expect map.overdue(Stretch(0, 1200), 0) == [Stretch(450, 600), Stretch(1000, 1200)]
 
   map.record_dated([reading(450, 600, 301)], 0)
   expect map.days(Stretch(450, 600)) == [surveyed(450, 600, 0)]
+  expect map.overdue(Stretch(0, 1200), 0) == [Stretch(1000, 1200)]
 
   map.record_dated([reading(-50, 0, 470)], 2_147_483_647)
   expect WallMap.open().days(Stretch(-100, 0)) == [surveyed(-50, 0, 2_147_483_647)]
+  expect map.overdue(Stretch(-100, 1200), 2_147_483_647) == [Stretch(-100, -50), Stretch(0, 1200)]
 }
 
 test "undated neighbors are one stretch, whether they came before the first day or after it" {
   var map = WallMap.create()
-  expect map.days() == []
+  expect map.days() == [] and map.overdue(Stretch(3, 9), 0) == [Stretch(3, 9)]
   map.record([reading(0, 10, 5), reading(30, 40, 6)])
   map.record_dated([reading(10, 25, 7)], 1)
   map.record([reading(10, 20, 8)])

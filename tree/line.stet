@@ -49,6 +49,11 @@ pub spec fn reads(line: [Reading], position: Int, thickness: Thickness) -> Bool 
   }
 }
 
+// Whether the line is at least this thick at this position.
+pub spec fn reaches(line: [Reading], position: Int, least: Thickness) -> Bool {
+  any reading in line { reading.stretch.has(position) and reading.thickness >= least }
+}
+
 // A survey gives its own positions their thickness, and leaves every other as it was.
 pub spec fn reads_after(
   survey: [Reading],
@@ -122,6 +127,7 @@ pub proof fn summary_is_right(tree: Node, leaves: Leaves) {
 
   claim is_ordered(line)
   claim every reading in line { total.extent.covers(reading.stretch) }
+  claim every reading in line { reading.thickness <= total.ceiling }
   claim line.has(total.thinnest)
   claim every reading in line { not is_thinner(reading, total.thinnest) }
   claim total.has_gaps
@@ -130,6 +136,7 @@ pub proof fn summary_is_right(tree: Node, leaves: Leaves) {
   extent_is_right(tree, leaves)
   line_is_ordered(tree, leaves)
   thinnest_is_right(tree, leaves)
+  ceiling_is_right(tree, leaves)
   if not total.has_gaps {
     prove every position in total.extent.start..total.extent.end {
       is_surveyed(line, position)
@@ -214,6 +221,22 @@ proof fn thinnest_is_right(tree: Node, leaves: Leaves) {
     }
 
     prove every child in children.value { not is_thinner(child.link.summary.thinnest, thinnest) }
+  }
+}
+
+proof fn ceiling_is_right(tree: Node, leaves: Leaves) {
+  require is_sound(tree, leaves)
+
+  spec ceiling = tree.link.summary.ceiling
+
+  claim every reading in line_of(tree, leaves) { reading.thickness <= ceiling }
+
+  if tree.children is some(children) {
+    prove every child in children.value {
+      every reading in line_of(child, leaves) { reading.thickness <= ceiling }
+    } by {
+      ceiling_is_right(child, leaves)
+    }
   }
 }
 

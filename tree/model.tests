@@ -53,6 +53,20 @@ pub fn Model.days(self, window: Stretch) -> List<Surveyed> {
   found
 }
 
+pub fn Model.overdue(self, window: Stretch, day: Day) -> List<Stretch> {
+  var found = List<Stretch>()
+  for at in window.start..window.end {
+    if @cell_days[at] is some(known) and known >= day { continue }
+    if edit found.last() is some(last) and last.end == at {
+      last = Stretch { start: last.start, end: at + 1 }
+    } else {
+      found.push(Stretch { start: at, end: at + 1 })
+    }
+  }
+
+  found
+}
+
 fn Model.equal_runs(self, window: Stretch) -> List<(Stretch, Thickness?)> {
   var runs = List<(Stretch, Thickness?)>(), start = window.start
   for end in window.start + 1..=window.end {

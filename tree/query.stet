@@ -2,7 +2,7 @@
 // where it can't.
 
 import ../disk { PageSize }
-import ./line { are_gaps_of, are_sound, is_sound, is_surveyed, is_thinner, line_of }
+import ./line { are_sound, is_sound, is_thinner, line_of, reaches }
 import ./node { Leaves, Node, disk_holds }
 import ./problem { Problem }
 import ./stretch { Reading, Stretch, Thickness, are_apart, is_ordered }
@@ -41,16 +41,20 @@ pub fn thinnest(root: Node, window: Stretch, page_size: PageSize) -> Reading? fa
   best
 }
 
-// Returns the stretches of `window` that have no reading, in order.
-pub fn gaps(root: Node, window: Stretch, page_size: PageSize) -> List<Stretch> fails Problem {
+// Returns the stretches of `window` that have no reading of `least` or more, in order.
+pub fn gaps(root: Node, window: Stretch, least: Thickness, page_size: PageSize) -> List<Stretch>
+    fails Problem {
   claim if fails { node.read_leaf failed _ }
   claim every leaves: Leaves {
     if succeeds and disk_holds(leaves) and is_sound(root, leaves) {
-      are_gaps_of(result, line_of(root, leaves), window)
+      are_apart(result) and every position: Int {
+        (any gap in result { gap.has(position) })
+          == (window.has(position) and not reaches(line_of(root, leaves), position, least))
+      }
     }
   }
 
-  var search = GapSearch { window, reached: window.start }
+  var search = GapSearch { window, least, reached: window.start }
   if root.extent().overlaps(window) { search.visit(root, page_size) }
   if Stretch.checked(search.reached, window.end) is some(gap) { search.gaps.push(gap) }
   search.gaps
@@ -152,8 +156,8 @@ fn beats(thickness: Thickness, start: Int, best: Reading?) -> Bool {
   (thickness, start) < (rival.thickness, rival.stretch.start)
 }
 
-// `gaps` has every gap in the window before `reached`.
-type GapSearch { window: Stretch, reached: Int, gaps: List<Stretch> = [] }
+// `gaps` has every gap in the window before `reached`. A reading under `least` counts as a gap.
+type GapSearch { window: Stretch, least: Thickness, reached: Int, gaps: List<Stretch> = [] }
 
 // Whether a position is in a gap that has been found, or may yet be.
 spec fn GapSearch.is_open(self, position: Int) -> Bool {
@@ -169,7 +173,7 @@ spec fn GapSearch.is_before(self, start: Int) -> Bool {
 
 fn GapSearch.visit(edit self, subtree: Node, page_size: PageSize) fails Problem {
   proved require subtree.extent().overlaps(@window)
-  claim @window == old @window
+  claim @window == old @window and @least == old @least
   claim if fails { node.read_leaf failed _ }
   claim every leaves: Leaves {
     if succeeds
@@ -178,12 +182,14 @@ fn GapSearch.visit(edit self, subtree: Node, page_size: PageSize) fails Problem 
         and (old self).is_before(subtree.extent().start) {
       @is_before(subtree.extent().end) and every position: Int {
         @is_open(position)
-          == ((old self).is_open(position) and not is_surveyed(line_of(subtree, leaves), position))
+          == ((old self).is_open(position)
+            and not reaches(line_of(subtree, leaves), position, @least))
       }
     }
   }
 
-  if not subtree.link.summary.has_gaps {
+  if subtree.link.summary.ceiling < @least { return }
+  if @is_gapless(subtree) {
     @pass_over(subtree.extent())
   } else if subtree.children is some(children) {
     candidates = overlapping(children.value, @window)
@@ -196,14 +202,14 @@ fn GapSearch.visit(edit self, subtree: Node, page_size: PageSize) fails Problem 
             and every position: Int {
               @is_open(position)
                 == ((old self).is_open(position) and every done in candidates[..at] {
-                  not is_surveyed(line_of(done, leaves), position)
+                  not reaches(line_of(done, leaves), position, @least)
                 })
             }
         }
       }
 
       // Most children have no gaps, and a call for each would take a third longer.
-      if not child.link.summary.has_gaps {
+      if @is_gapless(child) {
         @pass_over(child.extent())
         continue
       }
@@ -216,29 +222,34 @@ fn GapSearch.visit(edit self, subtree: Node, page_size: PageSize) fails Problem 
   }
 }
 
+fn GapSearch.is_gapless(self, subtree: Node) -> Bool {
+  not subtree.link.summary.has_gaps and subtree.link.summary.thinnest.thickness >= @least
+}
+
 fn GapSearch.pass_over_all(edit self, readings: [Reading]) {
   spec is_ready = is_ordered(readings)
     and readings.size > 0
     and (old self).is_before(readings[0].stretch.start)
     and every reading in readings { reading.stretch.overlaps(old @window) }
 
-  claim @window == old @window
+  claim @window == old @window and @least == old @least
   claim if readings.is_empty() { identical(self, old self) }
   claim if is_ready {
     @is_before(readings[readings.size - 1].stretch.end) and every position: Int {
-      @is_open(position) == ((old self).is_open(position) and not is_surveyed(readings, position))
+      @is_open(position)
+        == ((old self).is_open(position) and not reaches(readings, position, @least))
     }
   }
 
   for at, reading in readings {
     invariant if is_ready and at > 0 { @is_before(readings[at - 1].stretch.end) }
 
-    @pass_over(reading.stretch)
+    if reading.thickness >= @least { @pass_over(reading.stretch) }
   }
 }
 
 fn GapSearch.pass_over(edit self, surveyed: Stretch) {
-  claim @window == old @window
+  claim @window == old @window and @least == old @least
   claim if (old self).is_before(surveyed.start) and surveyed.overlaps(@window) {
     @is_before(surveyed.end) and every position: Int {
       @is_open(position) == ((old self).is_open(position) and not surveyed.has(position))
