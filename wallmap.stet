@@ -25,6 +25,7 @@ pub type Reading = stretch.Reading
 pub type Day = days.Day
 pub type Surveyed = days.Surveyed
 pub type Overlap = survey.Overlap
+pub type Late = days.Late
 pub type Problem = problem.Problem
 
 pub const everywhere: Stretch = stretch.everywhere
@@ -177,11 +178,13 @@ pub fn WallMap.record(edit self, take readings: List<Reading>) fails Overlap | P
   if not checked.readings.is_empty() { @commit(checked, none) }
 }
 
-// Commits a survey as `record` does, and gives each position that it covers this day.
+// Commits a survey as `record` does, and gives each position that it covers this day. It's
+// refused whole if any of them has a later day.
 pub fn WallMap.record_dated(edit self, take readings: List<Reading>, day: Day)
-    fails Overlap | Problem uses disk.PageDisk {
+    fails Overlap | Late | Problem uses disk.PageDisk {
   checked = Survey(readings)
   @confirm_current()
+  if days.lateness(checked, day, @day_root, @page_size) is some(late) { fail late }
   if not checked.readings.is_empty() { @commit(checked, day) }
 }
 

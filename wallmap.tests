@@ -207,10 +207,16 @@ fn compare_days_with_model(seed: Int) {
   first_day = [0, 2_147_483_647 - 9][rng.below(2)]
   for round in 0..24 {
     readings = model.any_survey(edit rng)
-    day = first_day + round / 3
+    day = first_day + round / 3 + rng.below(3)
     if rng.below(3) == 0 {
       map.record(readings.map(spread_reading))
       model.record(readings)
+    } else if model.lateness(readings, day) is some(late) {
+      position = spread(Stretch(late.position, spread_length)).start
+      writes = PageDisk.counts.writes
+      var refusal: Late? = none
+      map.record_dated(readings.map(spread_reading), day) catch Late(found) { refusal = found }
+      expect refusal == Late { position, day: late.day } and PageDisk.counts.writes == writes
     } else {
       map.record_dated(readings.map(spread_reading), day)
       model.record(readings, day)

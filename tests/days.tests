@@ -3,7 +3,7 @@
 import ../disk { PageDisk }
 import ../simulated_disk { SimulatedDisk }
 import ../tree/helpers { reading, surveyed }
-import ../wallmap { Stretch, WallMap }
+import ../wallmap { Late, Overlap, Stretch, WallMap }
 
 with PageDisk = SimulatedDisk(100, 256)
 
@@ -46,6 +46,37 @@ test "a run that misses five feet leaves them their old day" {
 
   map.record_dated([reading(40, 45, 449)], 300)
   expect map.days(line) == [surveyed(0, 100, 300)] and map.overdue(line, 300) == []
+}
+
+test "a late report is refused whole, and the map carries on" {
+  var map = run_and_dig()
+  writes = PageDisk.counts.writes
+  expect map.record_dated([reading(480, 700, 455), reading(450, 470, 456)], 150) fails Late {
+    position: 450,
+    day: 200,
+  }
+
+  expect map.survey_count == 2 and map.thinnest() == reading(400, 500, 301)
+  expect map.readings(Stretch(500, 1000)) == [reading(500, 1000, 460)]
+  expect map.days(Stretch(500, 1000)) == [surveyed(500, 1000, 100)]
+
+  expect map.record_dated([reading(450, 700, 455), reading(600, 800, 455)], 150) fails Overlap {
+    position: 600,
+  }
+
+  map.record_dated([], 0)
+  expect map.survey_count == 2 and PageDisk.counts.writes == writes
+
+  map.record_dated([reading(0, 400, 455), reading(500, 1000, 455)], 150)
+  map.record_dated([reading(420, 430, 295)], 200)
+  expect map.survey_count == 4
+  expect map.days() == [surveyed(0, 400, 150), surveyed(400, 500, 200), surveyed(500, 1000, 150)]
+}
+
+test "a map that another has overtaken doesn't judge a survey by its old days" {
+  var first = run_and_dig(), second = WallMap.open()
+  first.record([reading(400, 500, 301)])
+  expect second.record_dated([reading(450, 470, 456)], each(150, 250)) fails :must_reopen
 }
 
 test "undated differs from the first day, and the last day works like any other" {

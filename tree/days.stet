@@ -20,6 +20,15 @@ pub type Day = Int where 0 <= it <= 2_147_483_647
 // A surveyed stretch. Its day is none if it's undated.
 pub data Surveyed { stretch: Stretch, day: Day? }
 
+// The lowest position of a survey that already has a reading from a later day, and that day.
+pub data Late { position: Int, day: Day }
+
+pub Late is Shown {
+  fn text(self) -> Text {
+    "the survey is late: position {@position} has a reading from day {@day}"
+  }
+}
+
 // Later days have greater stamps, and every day's is greater than that of an undated survey.
 pub fn stamp_of(day: Day?) -> Thickness {
   if day is some(known) { u32(known + 1) } else { 0 }
@@ -27,6 +36,16 @@ pub fn stamp_of(day: Day?) -> Thickness {
 
 fn day_of(stamp: Thickness) -> Day? {
   if stamp == 0 { none } else { Int(stamp) - 1 }
+}
+
+// Returns why a survey on this day is late, or none if it isn't.
+pub fn lateness(survey: Survey, day: Day, day_root: Node?, page_size: PageSize) -> Late?
+    fails Problem {
+  later = try query.first_reaching(try day_root, survey.runs, stamp_of(day) + 1, page_size)
+  Late {
+    position: later.stretch.start,
+    day: day_of(later.thickness) else panic("a stamp above a day's is a day's too"),
+  }
 }
 
 // Writes the pages that give a survey's positions its day, and returns the new root.

@@ -1,7 +1,7 @@
 // The plain version of the map: one cell for each position. It calls nothing of the package's.
 
 import random
-import ./days { Day, Surveyed }
+import ./days { Day, Late, Surveyed }
 import ./stretch { Reading, Stretch, Thickness }
 
 pub type Model { pub readonly cells: List<Thickness?>, cell_days: List<Day?> }
@@ -65,6 +65,19 @@ pub fn Model.overdue(self, window: Stretch, day: Day) -> List<Stretch> {
   }
 
   found
+}
+
+pub fn Model.lateness(self, survey: [Reading], day: Day) -> Late? {
+  var later = List<Late>()
+  for reading in survey {
+    for position in reading.stretch.start..reading.stretch.end {
+      if @cell_days[position] is some(known) and known > day {
+        later.push(Late { position, day: known })
+      }
+    }
+  }
+
+  later.min_by(late => late.position)
 }
 
 fn Model.equal_runs(self, window: Stretch) -> List<(Stretch, Thickness?)> {

@@ -2,10 +2,10 @@
 // where it can't.
 
 import ../disk { PageSize }
-import ./line { are_sound, is_sound, is_thinner, line_of, reaches }
+import ./line { are_sound, is_sound, is_thinner, line_of, reaches, reads }
 import ./node { Leaves, Node, disk_holds }
 import ./problem { Problem }
-import ./stretch { Reading, Stretch, Thickness, are_apart, is_ordered }
+import ./stretch { Reading, Stretch, Thickness, are_apart, everywhere, is_ordered }
 import ./summary { are_in_order }
 
 // Visits the readings that overlap `window`, in order and untrimmed.
@@ -58,6 +58,42 @@ pub fn gaps(root: Node, window: Stretch, least: Thickness, page_size: PageSize) 
   if root.extent().overlaps(window) { search.visit(root, page_size) }
   if Stretch.checked(search.reached, window.end) is some(gap) { search.gaps.push(gap) }
   search.gaps
+}
+
+// Returns the first reading of `least` or more that overlaps any of `runs`, trimmed to the first
+// that it overlaps. A leaf that lies inside a run is read only if it has the answer.
+pub fn first_reaching(
+  subtree: Node,
+  runs: [Stretch],
+  least: Thickness,
+  page_size: PageSize,
+) -> Reading? fails Problem {
+  if subtree.link.summary.ceiling < least { return none }
+  if first_overlapping(runs, subtree.extent()) is none { return none }
+  children = subtree.children
+    else return first_reaching_of(node.read_leaf(subtree, everywhere, page_size), runs, least)
+
+  for child in children.value {
+    // allow(may-not-terminate): each call is one level further down the tree.
+    if first_reaching(child, runs, least, page_size) is some(found) { return found }
+  }
+
+  none
+}
+
+fn first_reaching_of(readings: [Reading], runs: [Stretch], least: Thickness) -> Reading? {
+  for reading in readings {
+    if reading.thickness >= least and first_overlapping(runs, reading.stretch) is some(run) {
+      return reading.trimmed_to(run)
+    }
+  }
+
+  none
+}
+
+fn first_overlapping(runs: [Stretch], stretch: Stretch) -> Stretch? {
+  run = try runs.get(runs.partition_point(each => each.end <= stretch.start))
+  if run.start < stretch.end { run } else { none }
 }
 
 fn find_thinner(siblings: [Node], window: Stretch, page_size: PageSize, edit best: Reading?)
