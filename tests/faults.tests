@@ -53,7 +53,7 @@ fn expect_whole(
 }
 
 // Whether the map has counted the last survey, which has to be what `record` reported.
-fn was_saved(map: WallMap, problem: Problem?, count_before: u64) -> Bool {
+pub fn was_saved(map: WallMap, problem: Problem?, count_before: u64) -> Bool {
   is_saved = map.survey_count == count_before + 1
   expect is_saved or map.survey_count == count_before
   expect problem == :in_doubt or is_saved == (problem is none)

@@ -31,6 +31,11 @@ pub fn foot_by_foot(feet: Size) -> List<Reading> {
   List.filled_by(feet, p => reading(p, p + 1, u32(455 + p % 15)))
 }
 
+// Readings of every other foot, from position 0.
+pub fn spots(count: Size) -> List<Reading> {
+  List.filled_by(count, i => reading(2 * i, 2 * i + 1, 300))
+}
+
 // Returns every reading in a tree, after checking that it's balanced, that the disk has the same
 // tree, and that each branch remembers what a scan finds.
 pub fn audit(root: Node, kind: Kind = :thicknesses) -> List<Reading> {
