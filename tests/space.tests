@@ -2,8 +2,8 @@
 
 import ../disk { PageDisk }
 import ../simulated_disk { SimulatedDisk }
-import ../tree/helpers { reading, stripes }
-import ../wallmap { WallMap }
+import ../tree/helpers { foot_by_foot, reading, spots, stripes }
+import ../wallmap { Late, Stretch, WallMap }
 
 with PageDisk = SimulatedDisk(1100, 256)
 
@@ -33,9 +33,9 @@ test "overwriting most of the line is one small commit, whose pages are freed la
   expect map.free_pages() == reopened.free_pages() and map.free_pages() > 1080
 
   kept = stripes(10_000)
-  expect map.readings(wallmap.Stretch(0, 100)) == kept[..50]
+  expect map.readings(Stretch(0, 100)) == kept[..50]
   expect map.reading_at(5000) == reading(101, 19_901, 50)
-  expect map.readings(wallmap.Stretch(19_902, 20_000)) == kept[9951..]
+  expect map.readings(Stretch(19_902, 20_000)) == kept[9951..]
 }
 
 test "detached pages are used again without being asked for" {
@@ -73,4 +73,55 @@ test "a full map can be copied to a larger disk" {
     map.record(stripes(12_000))
     expect map.readings() == stripes(12_000)
   }
+}
+
+test "a day adds one page to a run, or under a third if it has a hole for every four readings" {
+  page_size = each(256, 262, 272, 4096)
+  has_holes = each(false, true)
+  run = foot_by_foot(9000).filter(foot => not has_holes or foot.stretch.start % 5 != 0)
+  undated_pages = with PageDisk = SimulatedDisk(1100, page_size) {
+    var map = WallMap.create()
+    map.record(run)
+    1100 - map.free_pages()
+  }
+
+  with PageDisk = SimulatedDisk(1100, page_size) {
+    var map = WallMap.create()
+    map.record_dated(run, 1)
+    expect 1100 - map.free_pages() - undated_pages <= if has_holes { undated_pages / 3 } else { 1 }
+  }
+}
+
+// The feet up to 4,000 are from days 2 and 1 by turns, so the tree of days is deep too.
+fn line_of_mixed_days() -> WallMap {
+  var map = WallMap.create()
+  map.record_dated([reading(0, 4000, 460)], 1)
+  map.record_dated(spots(2000), 2)
+  map
+}
+
+test "overdue reads only the header for a line that's all up to date, or all overdue" {
+  var map = line_of_mixed_days(), reads = PageDisk.counts.reads
+  expect map.overdue(Stretch(7, 3993), 1) == [] and PageDisk.counts.reads == reads + 1
+
+  // Older, undated and unsurveyed feet are all overdue, however they're mixed.
+  map.record(spots(2200)[1900..])
+  reads = PageDisk.counts.reads
+  expect map.overdue(Stretch(7, 5000), 3) == [Stretch(7, 5000)]
+  expect PageDisk.counts.reads == reads + 1
+}
+
+test "neither a long dated overwrite nor its refusal reads through what it covers" {
+  var map = line_of_mixed_days()
+  map.record_dated([reading(3000, 3001, 250)], 9)
+  var before = PageDisk.counts
+  expect map.record_dated([reading(101, 3901, 500)], 8) fails Late { position: 3000, day: 9 }
+  expect PageDisk.counts.reads - before.reads == 3
+
+  // It reads two headers, and the leaf at each end in each tree.
+  before = PageDisk.counts
+  map.record_dated([reading(101, 3901, 500)], 9)
+  expect PageDisk.counts.reads - before.reads == 6
+  expect PageDisk.counts.writes - before.writes <= 20
+  expect PageDisk.counts.syncs - before.syncs == 3
 }
