@@ -8,9 +8,11 @@ pub module
 
 import bitset { BitSet }
 import ./disk { PageDisk, PageNumber, PageSize }
-import ./tree/days
+import ./tree/days { are_days_of, are_overdue_of, is_first_late, is_late_at, is_redated }
 import ./tree/header { Header, Root }
-import ./tree/line { are_gaps_of, is_joined, is_overwrite, is_sound_root, is_thinner, line_of_root }
+import ./tree/line {
+  are_gaps_of, is_joined, is_overwrite, is_sound_root, is_surveyed, is_thinner, line_of_root,
+}
 import ./tree/node { Leaves, Node, disk_holds, times_used_by }
 import ./tree/overwrite
 import ./tree/problem
@@ -58,6 +60,17 @@ spec fn WallMap.scan(self, leaves: Leaves) -> [Reading] { line_of_root(@root, le
 // are joined. An empty map fits any, and `record` keeps a map fitting.
 spec fn WallMap.fits(self, leaves: Leaves) -> Bool {
   is_sound_root(@root, leaves) and is_joined(@scan(leaves))
+}
+
+// What a scan of the tree of days would find.
+spec fn WallMap.stamps(self, leaves: Leaves) -> [Reading] { line_of_root(@day_root, leaves) }
+
+// Whether they fit the tree of days too, and only surveyed positions have a day.
+spec fn WallMap.fits_days(self, leaves: Leaves) -> Bool {
+  @fits(leaves)
+    and is_sound_root(@day_root, leaves)
+    and is_joined(@stamps(leaves))
+    and are_days_of(@stamps(leaves), @scan(leaves))
 }
 
 // Whether this call has found that the disk's header still names this map's tree.
@@ -136,19 +149,26 @@ pub fn WallMap.record(edit self, take readings: List<Reading>) fails Overlap | P
     }
   }
 
-  // A survey is reported as saved, and the pages that it replaces are given up, only once its
-  // header is durable.
+  // Its positions are undated, and every other keeps its day.
+  claim every leaves: Leaves {
+    if succeeds and disk_holds(leaves) and (old self).fits_days(leaves) {
+      @fits_days(leaves) and is_redated(@stamps(leaves), readings, none, (old self).stamps(leaves))
+    }
+  }
+
+  // A survey is reported as saved only once its header is durable.
   claim if succeeds and not (old readings).is_empty() { header.commit returned _ }
+  claim if succeeds {
+    @survey_count == old @survey_count + Int(not readings.is_empty())
+  }
+
   claim if succeeds {
     every header.commit(saved, _) returned _ {
       saved == header_for(@root, @day_root, @survey_count)
     }
   }
 
-  claim if succeeds {
-    @survey_count == old @survey_count + Int(not readings.is_empty())
-  }
-
+  // The pages that a survey replaces are given up only once its header is durable.
   claim before Space.finish_commit(_) { header.commit returned _ }
 
   // A power cut may spoil the copy of the header that's being written, so both have to be whole.
@@ -158,11 +178,15 @@ pub fn WallMap.record(edit self, take readings: List<Reading>) fails Overlap | P
       and header.was_found_on(header.mirror_page, current)
   }
 
-  // It never writes a page of the committed tree.
-  claim before PageDisk.write(page, _) { times_used_by(old @root, page) == 0 }
+  // It never writes a page of a committed tree.
+  claim before PageDisk.write(page, _) {
+    times_used_by(old @root, page) == 0 and times_used_by(old @day_root, page) == 0
+  }
 
   claim if fails {
-    identical(@root, old @root) and @survey_count == old @survey_count
+    identical(@root, old @root)
+      and identical(@day_root, old @day_root)
+      and @survey_count == old @survey_count
   }
 
   // A survey that may be on the disk is never reported as refused.
@@ -182,6 +206,77 @@ pub fn WallMap.record(edit self, take readings: List<Reading>) fails Overlap | P
 // refused whole if any of them has a later day.
 pub fn WallMap.record_dated(edit self, take readings: List<Reading>, day: Day)
     fails Overlap | Late | Problem uses disk.PageDisk {
+  // Each position of the survey has its reading and its day, and every other is as it was.
+  claim every leaves: Leaves {
+    if succeeds and disk_holds(leaves) and (old self).fits(leaves) {
+      @fits(leaves) and is_overwrite(@scan(leaves), readings, (old self).scan(leaves))
+    }
+  }
+
+  claim every leaves: Leaves {
+    if succeeds and disk_holds(leaves) and (old self).fits_days(leaves) {
+      @fits_days(leaves) and is_redated(@stamps(leaves), readings, day, (old self).stamps(leaves))
+    }
+  }
+
+  // It never replaces a reading from a later day, and is called late only if it would.
+  claim every leaves: Leaves {
+    if succeeds and disk_holds(leaves) and (old self).fits_days(leaves) {
+      every position: Int {
+        not is_late_at(position, readings, day, (old self).stamps(leaves))
+      }
+    }
+  }
+
+  claim every leaves: Leaves {
+    if fails Late(late) and disk_holds(leaves) and (old self).fits_days(leaves) {
+      is_first_late(late, readings, day, (old self).stamps(leaves))
+    }
+  }
+
+  claim if fails Late(_) { PageDisk.write never called and not @is_stale }
+
+  // A survey is reported as saved only once its header is durable.
+  claim if succeeds and not (old readings).is_empty() { header.commit returned _ }
+  claim if succeeds {
+    @survey_count == old @survey_count + Int(not readings.is_empty())
+  }
+
+  claim if succeeds {
+    every header.commit(saved, _) returned _ {
+      saved == header_for(@root, @day_root, @survey_count)
+    }
+  }
+
+  // The pages that a survey replaces are given up only once its header is durable.
+  claim before Space.finish_commit(_) { header.commit returned _ }
+
+  // A power cut may spoil the copy of the header that's being written, so both have to be whole.
+  claim before header.commit(_, _) {
+    current = header_for(old @root, old @day_root, old @survey_count)
+    header.was_found_on(header.primary_page, current)
+      and header.was_found_on(header.mirror_page, current)
+  }
+
+  // It never writes a page of a committed tree.
+  claim before PageDisk.write(page, _) {
+    times_used_by(old @root, page) == 0 and times_used_by(old @day_root, page) == 0
+  }
+
+  claim if fails {
+    identical(@root, old @root)
+      and identical(@day_root, old @day_root)
+      and @survey_count == old @survey_count
+  }
+
+  // A survey that may be on the disk is never reported as refused.
+  claim if fails and (header.commit returned _ or header.commit failed :in_doubt) {
+    fails Problem.in_doubt
+  }
+
+  claim if fails Problem.in_doubt { @is_stale }
+  claim if old @is_stale { fails and @is_stale and PageDisk.write never called }
+
   checked = Survey(readings)
   @confirm_current()
   if days.lateness(checked, day, @day_root, @page_size) is some(late) { fail late }
@@ -241,6 +336,20 @@ pub fn WallMap.overdue(self, window: Stretch, day: Day) -> List<Stretch> fails P
     uses disk.PageDisk {
   claim if fails { @had_to_fail() }
   claim if succeeds { @was_confirmed() }
+  claim every leaves: Leaves {
+    if succeeds and disk_holds(leaves) and @fits_days(leaves) {
+      are_overdue_of(result, @stamps(leaves), window, day)
+    }
+  }
+
+  // Pipe that has never been surveyed never passes for inspected.
+  claim every leaves: Leaves {
+    if succeeds and disk_holds(leaves) and @fits_days(leaves) {
+      every position in window.start..window.end {
+        is_surveyed(@scan(leaves), position) or result.any(found => found.has(position))
+      }
+    }
+  }
 
   @check_current()
   day_root = @day_root else return [window]

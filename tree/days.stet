@@ -6,12 +6,13 @@
 // one. It starts with the first dated survey, so a surveyed position that it lacks is undated too.
 
 import ../disk { PageSize }
-import ./node { Node }
+import ./line { is_joined, is_overwrite, is_sound_root, is_surveyed, line_of_root, reaches, reads }
+import ./node { Leaves, Node, disk_holds }
 import ./overwrite
 import ./problem { Problem }
 import ./query
 import ./space { Space }
-import ./stretch { Stretch, Thickness }
+import ./stretch { Reading, Stretch, Thickness, are_apart }
 import ./survey { Survey }
 
 // Days are counted as the caller chooses.
@@ -26,6 +27,95 @@ pub data Late { position: Int, day: Day }
 pub Late is Shown {
   fn text(self) -> Text {
     "the survey is late: position {@position} has a reading from day {@day}"
+  }
+}
+
+// What stamps mean. These don't call `stamp_of`, so that a slip in it can't pass unnoticed.
+spec fn has_day(stamps: [Reading], position: Int, day: Day) -> Bool {
+  reads(stamps, position, u32(day + 1))
+}
+
+spec fn has_day_from(stamps: [Reading], position: Int, day: Day) -> Bool {
+  reaches(stamps, position, u32(day + 1))
+}
+
+spec fn has_day_after(stamps: [Reading], position: Int, day: Day) -> Bool {
+  reaches(stamps, position, u32(day + 2))
+}
+
+// A survey gives its own positions its day, or none, and leaves every other as it was.
+pub spec fn is_redated(later: [Reading], survey: [Reading], day: Day?, earlier: [Reading]) -> Bool {
+  every position: Int {
+    every stamp: Thickness {
+      is_due = if is_surveyed(survey, position) {
+        day is some(known) and stamp == known + 1
+      } else {
+        reads(earlier, position, stamp)
+      }
+
+      stamp == 0 or reads(later, position, stamp) == is_due
+    }
+  }
+}
+
+// No position has a day unless the line of thicknesses has a reading there.
+pub spec fn are_days_of(stamps: [Reading], line: [Reading]) -> Bool {
+  every position: Int {
+    if has_day_from(stamps, position, 0) { is_surveyed(line, position) }
+  }
+}
+
+pub spec fn is_late_at(position: Int, survey: [Reading], day: Day, stamps: [Reading]) -> Bool {
+  is_surveyed(survey, position) and has_day_after(stamps, position, day)
+}
+
+pub spec fn is_first_late(late: Late, survey: [Reading], day: Day, stamps: [Reading]) -> Bool {
+  is_surveyed(survey, late.position)
+    and has_day(stamps, late.position, late.day)
+    and late.day > day
+    and every position: Int {
+      if is_late_at(position, survey, day, stamps) { late.position <= position }
+    }
+}
+
+// They have just the window's positions that lack this day or a later one, in order, and each is as
+// long as it can be.
+pub spec fn are_overdue_of(found: [Stretch], stamps: [Reading], window: Stretch, day: Day) -> Bool {
+  are_apart(found) and every position: Int {
+    (any stretch in found { stretch.has(position) })
+      == (window.has(position) and not has_day_from(stamps, position, day))
+  }
+}
+
+// A survey erases no reading, so it leaves no day without one.
+pub proof fn days_keep_their_readings(
+  stamps: [Reading],
+  line: [Reading],
+  survey: [Reading],
+  day: Day?,
+  old_stamps: [Reading],
+  old_line: [Reading],
+) {
+  about is_redated(stamps, survey, day, old_stamps), is_overwrite(line, survey, old_line)
+
+  require is_redated(stamps, survey, day, old_stamps), is_overwrite(line, survey, old_line)
+  require are_days_of(old_stamps, old_line)
+
+  claim are_days_of(stamps, line)
+
+  prove every reading in survey + old_line {
+    every position in reading.stretch.start..reading.stretch.end { is_surveyed(line, position) }
+  } by {
+    newest = survey.first_where(each => each.stretch.has(position)) else reading
+    prove reads(line, position, newest.thickness)
+  }
+
+  prove every dated in stamps {
+    every position in dated.stretch.start..dated.stretch.end {
+      dated.thickness == 0 or is_surveyed(survey, position) or has_day_from(old_stamps, position, 0)
+    }
+  } by {
+    prove reads(stamps, position, dated.thickness)
   }
 }
 
@@ -56,6 +146,16 @@ pub fn apply(
   page_size: PageSize,
   edit space: Space,
 ) -> Node? fails Problem {
+  claim every leaves: Leaves {
+    earlier = line_of_root(day_root, leaves)
+    if succeeds and disk_holds(leaves) and is_sound_root(day_root, leaves) and is_joined(earlier) {
+      later = line_of_root(result, leaves)
+      is_sound_root(result, leaves)
+        and is_joined(later)
+        and is_redated(later, survey.readings, day, earlier)
+    }
+  }
+
   if day is none and day_root is none { return none }
   overwrite.apply(survey.filled_with(stamp_of(day)), day_root, :days, page_size, edit space)
 }

@@ -170,7 +170,13 @@ pub fn load(link: Link, height: Height, kind: Kind, shape: Shape, edit used: Bit
     children.push(load(child, height - 1, kind, shape, edit used))
   }
 
-  Node { link, height, children: Frozen.of(children) }
+  spec loaded = children
+  branch = Node { link, height, children: Frozen.of(children) }
+  prove every at: PageNumber {
+    branch.times_used(at) == Int(link.page == at) + times_used(loaded, at)
+  }
+
+  branch
 }
 
 fn write_linked(bytes: [u8], at: PageNumber, summary: Summary) -> Link fails Problem {

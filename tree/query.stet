@@ -68,12 +68,28 @@ pub fn first_reaching(
   least: Thickness,
   page_size: PageSize,
 ) -> Reading? fails Problem {
+  proved require are_apart(runs)
+  claim if fails { node.read_leaf failed _ and not (fails Problem.in_doubt) }
+  claim every leaves: Leaves {
+    if succeeds and disk_holds(leaves) and is_sound(subtree, leaves) {
+      is_first_reaching(result, line_of(subtree, leaves), runs, least)
+    }
+  }
+
   if subtree.link.summary.ceiling < least { return none }
   if first_overlapping(runs, subtree.extent()) is none { return none }
   children = subtree.children
     else return first_reaching_of(node.read_leaf(subtree, everywhere, page_size), runs, least)
 
-  for child in children.value {
+  for at, child in children.value {
+    invariant every leaves: Leaves {
+      if disk_holds(leaves) and is_sound(subtree, leaves) {
+        every done in children.value[..at] {
+          is_first_reaching(none, line_of(done, leaves), runs, least)
+        }
+      }
+    }
+
     // allow(may-not-terminate): each call is one level further down the tree.
     if first_reaching(child, runs, least, page_size) is some(found) { return found }
   }
@@ -81,8 +97,33 @@ pub fn first_reaching(
   none
 }
 
+// Whether `found` starts at the runs' first position where the line has `least` or more, and has
+// the line's thickness there. It's none if they have no such position.
+spec fn is_first_reaching(
+  found: Reading?,
+  line: [Reading],
+  runs: [Stretch],
+  least: Thickness,
+) -> Bool {
+  (every position: Int {
+    if runs.any(run => run.has(position)) and reaches(line, position, least) {
+      found is some(first) and first.stretch.start <= position
+    }
+  })
+    and if found is some(first) {
+      runs.any(run => run.has(first.stretch.start))
+        and reads(line, first.stretch.start, first.thickness)
+        and first.thickness >= least
+    }
+}
+
 fn first_reaching_of(readings: [Reading], runs: [Stretch], least: Thickness) -> Reading? {
-  for reading in readings {
+  proved require are_apart(runs)
+  claim if is_ordered(readings) { is_first_reaching(result, readings, runs, least) }
+
+  for at, reading in readings {
+    invariant is_first_reaching(none, readings[..at], runs, least)
+
     if reading.thickness >= least and first_overlapping(runs, reading.stretch) is some(run) {
       return reading.trimmed_to(run)
     }
@@ -92,6 +133,12 @@ fn first_reaching_of(readings: [Reading], runs: [Stretch], least: Thickness) -> 
 }
 
 fn first_overlapping(runs: [Stretch], stretch: Stretch) -> Stretch? {
+  proved require are_apart(runs)
+  claim if result is some(first) { runs.has(first) and first.overlaps(stretch) }
+  claim every other in runs {
+    if other.overlaps(stretch) { result is some(first) and first.start <= other.start }
+  }
+
   run = try runs.get(runs.partition_point(each => each.end <= stretch.start))
   if run.start < stretch.end { run } else { none }
 }

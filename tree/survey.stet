@@ -1,6 +1,6 @@
 // A caller's readings, checked and put in order.
 
-import ./line { is_surveyed }
+import ./line { is_surveyed, reads }
 import ./stretch { Reading, Stretch, Thickness, are_apart }
 
 // Two readings of one survey both have this position, so neither is the later one.
@@ -70,5 +70,12 @@ pub fn Survey.new(take readings: List<Reading>) -> Survey fails Overlap {
 
 // Returns a survey of the same positions, with one thickness for them all.
 pub fn Survey.filled_with(self, thickness: Thickness) -> Survey {
+  claim every position: Int {
+    every other: Thickness {
+      reads(result.readings, position, other)
+        == (is_surveyed(@readings, position) and other == thickness)
+    }
+  }
+
   Survey { readings: @runs.map(run => Reading { stretch: run, thickness }), runs: @runs }
 }
