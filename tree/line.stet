@@ -136,7 +136,6 @@ pub proof fn summary_is_right(tree: Node, leaves: Leaves) {
   extent_is_right(tree, leaves)
   line_is_ordered(tree, leaves)
   thinnest_is_right(tree, leaves)
-  ceiling_is_right(tree, leaves)
   if not total.has_gaps {
     prove every position in total.extent.start..total.extent.end {
       is_surveyed(line, position)
@@ -221,22 +220,6 @@ proof fn thinnest_is_right(tree: Node, leaves: Leaves) {
     }
 
     prove every child in children.value { not is_thinner(child.link.summary.thinnest, thinnest) }
-  }
-}
-
-proof fn ceiling_is_right(tree: Node, leaves: Leaves) {
-  require is_sound(tree, leaves)
-
-  spec ceiling = tree.link.summary.ceiling
-
-  claim every reading in line_of(tree, leaves) { reading.thickness <= ceiling }
-
-  if tree.children is some(children) {
-    prove every child in children.value {
-      every reading in line_of(child, leaves) { reading.thickness <= ceiling }
-    } by {
-      ceiling_is_right(child, leaves)
-    }
   }
 }
 

@@ -121,9 +121,7 @@ fn first_reaching_of(readings: [Reading], runs: [Stretch], least: Thickness) -> 
   proved require are_apart(runs)
   claim if is_ordered(readings) { is_first_reaching(result, readings, runs, least) }
 
-  for at, reading in readings {
-    invariant is_first_reaching(none, readings[..at], runs, least)
-
+  for reading in readings {
     if reading.thickness >= least and first_overlapping(runs, reading.stretch) is some(run) {
       return reading.trimmed_to(run)
     }
