@@ -1,7 +1,7 @@
 # Notes
 
 ## Open questions
-- **How many holes may a "full run" have?** The ticket allows a full run with a day a third more pages. That's taken to mean a run that misses little or nothing. Days take room for each unbroken stretch of a survey, and not for each reading, so a run without holes takes one more page, and the limit is met up to one hole for every four readings, counted after equal neighbors are joined. Spot readings that never touch take twice the pages. The alternative is a day in every reading, which costs every run a fifth more, and makes today's queries join readings across pages.
+- **How many holes may a "full run" have?** The ticket allows a full run with a day a third more pages. That's taken to mean a run that misses little or nothing. Days take room for each unbroken stretch of a survey, and not for each reading, so a run without holes takes one more page, and a long run meets the limit with up to one hole for every four readings, counted after equal neighbors are joined. Spot readings that never touch take twice the pages. The alternative is a day in every reading, which costs every run a fifth more, and makes today's queries join readings across pages.
 
 ## Rules that must always hold
 1. Every position has at most one reading, and it's from the last survey that was committed over it.
@@ -24,6 +24,8 @@
 - A position is any Int but the largest, and may be negative. A thickness of 0 is a reading, and not a gap.
 - A reading can be overwritten, but not erased.
 - A commit needs free pages for what it writes before it gives any up, so on a full disk even a survey that would shrink the map can fail with `disk_full`. A map's pages can be copied to a larger disk with the same page size, and opened there.
+- Once a map has had a dated survey, every survey writes pages for its days too, even an undated one.
+- The older version can open a map until its first dated survey, and reports `damaged(0)` after that.
 - A damaged map doesn't open in part: one damaged branch stops `open`, and so does a copy of the header that can't be read or mended at all.
 - A damaged leaf fails only the calls that read it, and a survey that covers the whole leaf replaces it. Days have leaves of their own, and one of those may span the whole line. No query about thickness reads them, but any survey may, dated or not.
 - Every query reads the header, so it fails with `disk_failed` while the disk is down.

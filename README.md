@@ -1,5 +1,5 @@
 # wallmap
-A crash-safe map from distance along a pipeline to wall thickness, as a Stet package. Each survey overwrites the stretches that it covers, trims those that it covers in part, and is joined with equal neighbors. You can then ask for the thinnest spot, or for what has never been surveyed.
+A crash-safe map from distance along a pipeline to wall thickness, as a Stet package. Each survey overwrites the stretches that it covers, trims those that it covers in part, and is joined with equal neighbors. A survey may have a day. You can then ask for the thinnest spot, for what has never been surveyed, or for what's overdue.
 
 Add it to a program with `stet add PATH/TO/wallmap pipeline/wallmap`.
 
@@ -11,77 +11,98 @@ import pipeline/wallmap/simulated_disk { SimulatedDisk }
 fn main() {
   with PageDisk = SimulatedDisk(page_count: 1000) {
     var map = WallMap.open() catch :no_map { WallMap.create() }
-    map.record([Reading { stretch: Stretch(0, 5280), thickness: 462 }])
-    map.record([Reading { stretch: Stretch(1200, 1260), thickness: 388 }])
+    map.record_dated([Reading { stretch: Stretch(0, 5280), thickness: 462 }], day: 100)
+    map.record_dated([Reading { stretch: Stretch(1200, 1260), thickness: 388 }], day: 200)
 
     if map.thinnest() is some(spot) { Console.print("{spot.thickness} at {spot.stretch}") }
     for gap in map.gaps(Stretch(0, 8000)) { Console.print("unsurveyed: {gap}") }
+    for due in map.overdue(Stretch(0, 8000), day: 150) { Console.print("overdue: {due}") }
   }
 }
 ```
-This prints `388 at 1200..1260` and `unsurveyed: 5280..8000`. demo/main.stet goes on to a power cut. Build it with `stet build demo/main.stet -o tmp/demo`.
+This prints `388 at 1200..1260`, `unsurveyed: 5280..8000`, `overdue: 0..1200` and `overdue: 1260..8000`. demo/main.stet goes on to a power cut. Build it with `stet build demo/main.stet -o tmp/demo`.
 
-Positions and thicknesses are whole numbers, in units that you choose. A stretch has its start and not its end. `Stretch(a, b)` panics unless `a < b`, so use `Stretch.checked` on numbers from outside.
+Positions and thicknesses are whole numbers, in units that you choose. A stretch has its start and not its end. `Stretch(a, b)` panics unless `a < b`, so use `Stretch.checked` on numbers from outside. A `Day` is from 0 to 2,147,483,647, counted as you choose, and `Day.of` checks one from outside.
 
 | Call | What it does |
 |-|-|
 | `WallMap.create()` | Makes an empty map on a blank disk. |
 | `WallMap.open()` | Opens the map as of its last commit. There's nothing more to do after a power cut. |
-| `record(readings)` | Commits a survey, all or nothing. Its readings may come in any order, but can't overlap. |
+| `record(readings)` | Commits a survey, all or nothing. Its readings may come in any order, but can't overlap. What it covers is left undated, which is how to clear a mistyped day. |
+| `record_dated(readings, day)` | Does the same, and gives what it covers that day. If any of that has a later day, it fails with `Late`, which has the lowest such position and its day. |
 | `thinnest(window)` | Returns the thinnest reading, trimmed to the window. Of equals, it's the first. |
 | `gaps(window)` | Lists the stretches that have no reading. |
+| `days(window)` | Lists the surveyed stretches in order, trimmed to the window, each with its day, or none if it's undated. Neighbors that touch and have the same day, or none, are one stretch. |
+| `overdue(window, day)` | Lists the stretches that have no reading from that day or later: older, undated or never surveyed. |
 | `readings(window)`, `each_reading(window, visit)` | List or visit the readings in order, trimmed to the window. |
 | `reading_at(position)` | Returns the whole reading that has that position. |
 | `free_detached(max_pages)` | Frees pages that long overwrites have detached. It's optional, since `record` frees what it needs. |
 | `survey_count`, `free_pages()`, `detached_subtrees()` | Say how things stand. |
 
-`thinnest` and `readings` take the whole line if you give no window.
+`thinnest`, `readings` and `days` take the whole line if you give no window. Equally thick neighbors are one reading, whatever their days.
 
-**If `record` fails,** the map is as it was and can still be used, with two exceptions. After `:in_doubt`, the disk failed as the commit was being made: open the map again, and `survey_count` says whether the survey was saved. After `:must_reopen`, just open it again.
+**If `record` or `record_dated` fails,** the map is as it was and can still be used, with two exceptions. After `:in_doubt`, the disk failed as the commit was being made: open the map again, and `survey_count` says whether the survey was saved. After `:must_reopen`, just open it again.
 
-**Keep one WallMap open on a disk at a time.** If another has committed since yours was opened, your queries and `record` fail with `:must_reopen`. That's checked as each call begins, and the disk isn't locked, so calls on two maps mustn't overlap. Two that record at the same moment can lose a survey, and recording during another's `each_reading` can make that report damage.
+**Keep one WallMap open on a disk at a time.** If another has committed since yours was opened, your queries and surveys fail with `:must_reopen`. That's checked as each call begins, and the disk isn't locked, so calls on two maps mustn't overlap. Two that record at the same moment can lose a survey, and recording during another's `each_reading` can make that report damage.
+
+**A disk from before surveys had days** opens with every reading undated, and keeps its format until its first dated survey. From then on, the older version's `open` fails with `:damaged(0)`, and its `create` with `:not_blank`.
 
 `SimulatedDisk` has `cut_power_after(operations)`, `restart(seed)`, `flip_bit(page, bit)` and `counts`, for your own tests. To use other storage, provide the `PageDisk` port in disk.stet.
 
 ## How it works
 The readings are the leaves of a copy-on-write B-tree. For each child, a branch holds its checksum, its extent, its thinnest reading and whether it has a gap. Branches stay in memory, at a few percent of the size of the leaves, so besides the header, `thinnest` reads at most two leaves, and `gaps` only those that have one.
 
-A survey is laid over the tree in one pass. Subtrees that it covers are detached unread, those that it doesn't touch are reused, and new pages go where the committed tree has none. Then come the header and its mirror, with a sync before, between and after them. Free pages aren't saved: `open` works them out from the branches, so a power cut can't leak any.
+Days are in a second tree, built by the same code, with one item for each unbroken stretch of one day. Its branches hold the earliest and latest day below each child. So `overdue` reads only the leaves that are partly overdue, and the check for a late survey only those that have a later day. A run without holes takes one more page with a day than without. A long run with a hole for every four readings takes under a third more, and spot readings that never touch take twice the pages. One header names both trees.
 
-These times are for an 800-mile line with a reading for each foot (4.2 million), on a simulated disk with 4 KB pages. Slower runs took two or three times as long. To measure your own machine, run `stet build bench/main.stet -o tmp/bench && tmp/bench`.
+A survey is laid over each tree in one pass. Subtrees that it covers are detached unread, those that it doesn't touch are reused, and new pages go where the committed tree has none. Then come the header and its mirror, with a sync before, between and after them. Free pages aren't saved: `open` works them out from the branches, so a power cut can't leak any.
+
+These times are for an 800-mile line with a reading for each foot (4.2 million), on a simulated disk with 4 KB pages. The last six are after 10,000 one-foot digs, each on a day of its own. Slower runs took two or three times as long. To measure your own machine, run `stet build bench/main.stet -o tmp/bench && tmp/bench`.
 
 | Call | Time |
 |-|-:|
-| `record`, the whole line | 100 ms |
-| `record`, one foot | 8 µs |
-| `record`, one reading over 100 miles | 13 µs |
-| `open` | 0.4 ms |
-| `thinnest`, over 1 to 400 miles | 0.5 µs |
-| `gaps`, the whole line | 23 µs |
+| `record`, the whole line | 45 ms |
+| `record`, one foot | 9 µs |
+| `record`, one reading over 100 miles | 14 µs |
+| `open` | 0.5 ms |
+| `thinnest`, over 1 to 400 miles | 0.4 µs |
+| `gaps`, the whole line | 32 µs |
 | `reading_at` | 1 µs |
+| `record_dated`, the whole line | 45 ms |
+| `record_dated`, one foot | 14 µs |
+| `record_dated`, one reading over 100 miles | 33 µs |
+| `record_dated`, the same refused as late | 1.5 µs |
+| `days`, the whole line (20,000 stretches) | 210 µs |
+| `overdue`, the whole line, when only its 42 gaps are | 18 µs |
+| `overdue`, when all but the digs are (10,000 stretches) | 74 µs |
+| `overdue`, when all of it is | 0.1 µs |
 
 ## What's proved
-The proofs are about one call at a time, and about calls that return.
+The proofs are about one call at a time, and about calls that return. Outside the part on days, what's said of `record` is proved of `record_dated` too.
 
 **Readings.** Leaves aren't in memory, so these assume that a leaf which passes its checksum is the one that was written there, and that the map's leaves are as `record` left them. tree/line.stet defines the scan that they refer to.
 - After a `record` succeeds, each position of the survey has the survey's thickness, every other position is as it was, and no two neighbors that touch are equally thick.
 - `thinnest` returns the first of the thinnest readings that a scan of the window would find, trimmed to it, or none if there's no reading there.
 - `gaps` returns just the window's unsurveyed positions, in order, with each gap as long as it can be.
 - Those two queries fail only if the map has to be reopened, or the header or a leaf can't be read.
-- Every query answers only after it has found the map's tree in a copy of the header on the disk.
+- Every query answers only after it has found the map's trees in a copy of the header on the disk.
 - Every summary has the first of the thinnest readings below it, and an extent that covers them all. If it says that there's no gap, there's none.
 
+**Days.** These assume the same of the leaves. tree/days.stet defines a position's day.
+- After a survey succeeds, each of its positions has its day, or none after `record`, and every other position keeps what it had. No position has a day without a reading.
+- `record_dated` never succeeds if a position that it covers has a later day. When it fails with `Late`, that names the lowest such position and its day, nothing has been written, and the map needn't be reopened.
+- `overdue` returns just the window's positions that lack that day or a later one, in order, with each stretch as long as it can be. That includes all that were never surveyed. It fails only if the map has to be reopened, or the header or a leaf can't be read.
+
 **Pages.**
-- Between calls, each page after the header's two is either in the tree or spare, and only once. So no page is handed out twice, and none that a survey detaches is lost. That holds after `open` and after a failed `record` too.
-- `record` never writes a page of the committed tree. It's refused a page only when none is spare, even in a detached subtree.
+- Between calls, each page after the header's two is either in one of the trees or spare, and only once. So no page is handed out twice, and none that a survey detaches is lost. That holds after `open` and after a failed `record` too.
+- `record` never writes a page of a committed tree. It's refused a page only when none is spare, even in a detached subtree.
 - A leaf, a branch, a link and a header each decode to what was encoded, and a leaf or a branch is written to its page in that encoding.
 
 **Surveys and commits.**
 - A survey is refused for an overlap exactly when it has one.
-- `record` commits only after it has found the map's tree in both copies of the header.
-- A commit writes each copy of the header only after a sync of its own has succeeded. `record` reports a survey with any readings as saved only after both copies are written and synced, and they name the map's new tree and count.
+- `record` commits only after it has found the map's trees in both copies of the header.
+- A commit writes each copy of the header only after a sync of its own has succeeded. `record` reports a survey with any readings as saved only after both copies are written and synced, and they name the map's new trees and count.
 - `open` takes the whole copy of the header that has counted the most surveys, and page 0 if they tie. It writes at most one copy, with the other's bytes, and syncs it before it succeeds. `create` writes only to a disk that it has found blank.
-- A `record` that fails leaves the open map's tree and count as they were. If it had begun to write the header, it fails with `:in_doubt`, and that map's `record` writes nothing more.
+- A `record` that fails leaves the open map's trees and count as they were. If it had begun to write the header, it fails with `:in_doubt`, and that map's `record` writes nothing more.
 
 ## What's checked on every call
 - That no position has two readings. A page's items are checked to be in order as it's written, with a panic if they aren't, and the proofs rest on that check. That it never fires is only tested.
@@ -89,8 +110,10 @@ The proofs are about one call at a time, and about calls that return.
 
 ## What's only tested
 - That `record` accepts a valid survey when there's room, and that `readings`, `each_reading` and `reading_at` match a full scan. They're compared, as `thinnest` and `gaps` are, with a model that has a cell for each position, on deep trees of pages from 256 to 440 bytes, on the largest pages, and at negative and huge positions. test/full_line.stet does the same for `record`, `readings`, `gaps` and `thinnest` on lines of 800 and 1,000 miles, with pages of 4,096, 4,099 and 65,536 bytes.
-- That `open` rebuilds the tree that was committed, so that the proofs above carry on from where they left off.
-- That a power cut leaves a survey whole or absent, and its neighbors alone. The power is cut at every write and sync of sample commits, at random in longer runs, and during recovery, with unsynced pages lost, torn or garbled.
+- That `record_dated` accepts a valid survey that isn't late, and that `days` matches a full scan. They're compared with the same model, as `overdue` is. One example shows that an overlap is reported before lateness.
+- That an undated map has the bytes that the older version wrote, and that a dated one has no header which that version knows.
+- That `open` rebuilds the trees that were committed, so that the proofs above carry on from where they left off.
+- That a power cut leaves a survey whole or absent, its day included, and its neighbors alone. The power is cut at every write and sync of sample commits, at random in longer runs, and during recovery, with unsynced pages lost, torn or garbled.
 - That damage is reported by its page, and never changes an answer or loses a saved survey unnoticed, even before or after a power cut on the same disk.
 - That a map whose headers are spoiled isn't taken for a blank disk.
-- That a long overwrite is a small commit, that the tree stays balanced, and that a query reads few pages.
+- That a long overwrite is a small commit, that the tree stays balanced, and that a query or a refusal reads few pages. test/dated_line.stet counts the pages that days cost on 800 miles.
