@@ -1,19 +1,21 @@
 # Notes
 
 ## Open questions
-- **How many holes may a "full run" have?** The ticket allows a full run with a day a third more pages. That's taken to mean a run that misses little or nothing. Days take room for each unbroken stretch of a survey, and not for each reading, so a run without holes takes one more page, and a long run meets the limit with up to one hole for every four readings, counted after equal neighbors are joined. Spot readings that never touch take twice the pages. The alternative is a day in every reading, which costs every run a fifth more, and makes today's queries join readings across pages.
+- **Should starting over let the version from before days back in?** The ticket says that a map whose whole line is erased is just like a new one, and that version can open a new one. But rule 10 shuts it out once a dated survey has been saved, and the ticket doesn't lift that. So the rule is kept, and the header goes on saying that the map has been dated. That takes no page, and this version behaves just as on a new map. The price is that the version with days but no erasures reports `damaged(0)` too, from an erasure that leaves no page of days until the next dated survey.
 
 ## Rules that must always hold
-1. Every position has at most one reading, and it's from the last survey that was committed over it.
+1. Every position has at most one reading, and it's from the last survey that was committed over it. If it has been erased since, it has none.
 2. The thinnest spot that's reported is the one that a full scan would find, and so are the gaps.
 3. After a power cut, a survey is all there or not there at all, the stretches beside it are as they were, and no survey that was reported as saved is lost.
 4. Neighbors that touch and are equally thick are one stretch.
-5. Overwriting many miles is one small commit, and every page that it detaches can be used again.
+5. Overwriting or erasing many miles is one small commit, and every page that it detaches can be used again.
 6. A damaged page is reported, and never read as a thickness or a day.
 7. A position's thickness and its day come from the same survey, the last committed over it, even after a power cut, a full disk or a refusal.
 8. The overdue stretches are exactly those that a full scan would find.
 9. A dated survey never replaces a reading from a later day.
 10. A map from before surveys had days opens with every reading undated. Once a dated survey has been reported as saved, that older version fails to open the disk, and doesn't take it for blank.
+11. After an erasure, no position in its stretch has a reading or a day, and every position outside it is as it was.
+12. A power cut leaves an erasure whole or absent, and never takes back one that was reported as saved.
 
 ## Other rules
 - A survey is a list of readings, which are committed together. Where it has a hole, the older readings stay, with their days.
@@ -22,14 +24,15 @@
 - Positions, thicknesses and days are whole numbers, in units that the caller chooses.
 - There's no disk lock, so two maps that record at the same moment can both report success while one survey is lost.
 - A position is any Int but the largest, and may be negative. A thickness of 0 is a reading, and not a gap.
-- A reading can be overwritten, but not erased.
-- A commit needs free pages for what it writes before it gives any up, so on a full disk even a survey that would shrink the map can fail with `disk_full`. A map's pages can be copied to a larger disk with the same page size, and opened there.
-- Once a map has had a dated survey, every survey writes pages for its days too, even an undated one.
+- An erasure has no day, so it's never late. It takes away readings of any day, and a survey of any day can follow it.
+- A full run is one that misses little. With a day it takes at most a third more pages, which a long run meets with up to one hole for every four readings, counted after equal neighbors are joined. Spot readings that never touch may take twice the pages.
+- A commit needs free pages for what it writes before it gives any up, so on a full disk even an erasure, or a survey that would shrink the map, can fail with `disk_full`. So can an erasure that finds nothing to erase. Erasing the whole line needs no free page. A map's pages can be copied to a larger disk with the same page size, and opened there.
+- Once a map has had a dated survey, every survey writes pages for its days too, even an undated one. That stops if all that was surveyed from then on is erased.
 - The older version can open a map until its first dated survey, and reports `damaged(0)` after that.
 - A damaged map doesn't open in part: one damaged branch stops `open`, and so does a copy of the header that can't be read or mended at all.
-- A damaged leaf fails only the calls that read it, and a survey that covers the whole leaf replaces it. Days have leaves of their own, and one of those may span the whole line. No query about thickness reads them, but any survey may, dated or not.
+- A damaged leaf fails only the calls that read it, and a survey or an erasure that covers the whole leaf gets rid of it. Days have leaves of their own, and one of those may span the whole line. No query about thickness reads them, but any survey may, dated or not, and so may any erasure.
 - Every query reads the header, so it fails with `disk_failed` while the disk is down.
 - `open` may write, to mend a copy of the header.
 - Damage to one copy of the header loses nothing. If the map is open, its next `record` fails with `must_reopen`. If both copies are spoiled, as when the power fails while one is being written and the other is damaged before the map is opened again, `open` fails with `damaged(0)`.
-- A disk counts as blank if pages 1 and 2 are all zeros and page 0 holds no header, since that's what a power cut during `create` can leave. No other page is looked at.
+- A disk counts as blank if pages 1 and 2 are all zeros and page 0 holds no header, since that's what a power cut during `create` can leave. No other page is looked at. So a map that has never had a reading passes for blank if both headers are wiped, even if it has counted erasures.
 - A `SimulatedDisk` keeps a copy of each write until the next sync, so its memory grows while surveys keep failing with `disk_full`.
