@@ -38,6 +38,8 @@ pub unique type WallMap {
   root: Node?,
   // The tree of days, once a dated survey has been committed.
   day_root: Node?,
+  // Whether one ever has, even if its days have been erased since.
+  is_dated: Bool,
   space: Space,
   // How many surveys have been committed. After `in_doubt`, the count in the reopened map says
   // whether that survey was.
@@ -52,6 +54,7 @@ pub unique type WallMap {
   }
 
   claim @space.is_idle()
+  claim @is_dated or @day_root is none
 
 // The map's readings, if these are the leaves on its disk.
 spec fn WallMap.scan(self, leaves: Leaves) -> [Reading] { line_of_root(@root, leaves) }
@@ -74,14 +77,12 @@ spec fn WallMap.fits_days(self, leaves: Leaves) -> Bool {
 }
 
 // Whether this call has found that the disk's header still names this map's tree.
-spec fn WallMap.was_confirmed(self) -> Bool {
-  header.was_found(header_for(@root, @day_root, @survey_count))
-}
+spec fn WallMap.was_confirmed(self) -> Bool { header.was_found(@as_header()) }
 
 // The only reasons for a query to fail.
 spec fn WallMap.had_to_fail(self) -> Bool {
   @is_stale
-    or header.is_current(header_for(@root, @day_root, @survey_count)) returned false
+    or header.is_current(@as_header()) returned false
     or header.is_current failed _
     or node.read_leaf failed _
 }
@@ -102,6 +103,7 @@ pub fn WallMap.create() -> WallMap fails Problem uses disk.PageDisk {
     page_size: shape.page_size,
     root: none,
     day_root: none,
+    is_dated: false,
     space: Space(shape.page_count, BitSet()),
     survey_count: 0,
   }
@@ -111,8 +113,7 @@ pub fn WallMap.create() -> WallMap fails Problem uses disk.PageDisk {
 // It reads every branch, and no leaf.
 pub fn WallMap.open() -> WallMap fails Problem uses disk.PageDisk {
   claim if succeeds {
-    last header.recover returned saved
-      and saved == header_for(result.root, result.day_root, result.survey_count)
+    last header.recover returned saved and saved == result.as_header()
   }
 
   shape = PageDisk.shape()
@@ -131,6 +132,7 @@ pub fn WallMap.open() -> WallMap fails Problem uses disk.PageDisk {
     page_size: shape.page_size,
     root,
     day_root,
+    is_dated: current.is_dated,
     space: Space(shape.page_count, used),
     survey_count: current.survey_count,
   }
@@ -163,9 +165,7 @@ pub fn WallMap.record(edit self, take readings: List<Reading>) fails Overlap | P
   }
 
   claim if succeeds {
-    every header.commit(saved, _) returned _ {
-      saved == header_for(@root, @day_root, @survey_count)
-    }
+    every header.commit(saved, _) returned _ { saved == @as_header() }
   }
 
   // The pages that a survey replaces are given up only once its header is durable.
@@ -173,7 +173,7 @@ pub fn WallMap.record(edit self, take readings: List<Reading>) fails Overlap | P
 
   // A power cut may spoil the copy of the header that's being written, so both have to be whole.
   claim before header.commit(_, _) {
-    current = header_for(old @root, old @day_root, old @survey_count)
+    current = (old self).as_header()
     header.was_found_on(header.primary_page, current)
       and header.was_found_on(header.mirror_page, current)
   }
@@ -186,6 +186,7 @@ pub fn WallMap.record(edit self, take readings: List<Reading>) fails Overlap | P
   claim if fails {
     identical(@root, old @root)
       and identical(@day_root, old @day_root)
+      and @is_dated == old @is_dated
       and @survey_count == old @survey_count
   }
 
@@ -243,9 +244,7 @@ pub fn WallMap.record_dated(edit self, take readings: List<Reading>, day: Day)
   }
 
   claim if succeeds {
-    every header.commit(saved, _) returned _ {
-      saved == header_for(@root, @day_root, @survey_count)
-    }
+    every header.commit(saved, _) returned _ { saved == @as_header() }
   }
 
   // The pages that a survey replaces are given up only once its header is durable.
@@ -253,7 +252,7 @@ pub fn WallMap.record_dated(edit self, take readings: List<Reading>, day: Day)
 
   // A power cut may spoil the copy of the header that's being written, so both have to be whole.
   claim before header.commit(_, _) {
-    current = header_for(old @root, old @day_root, old @survey_count)
+    current = (old self).as_header()
     header.was_found_on(header.primary_page, current)
       and header.was_found_on(header.mirror_page, current)
   }
@@ -266,6 +265,7 @@ pub fn WallMap.record_dated(edit self, take readings: List<Reading>, day: Day)
   claim if fails {
     identical(@root, old @root)
       and identical(@day_root, old @day_root)
+      and @is_dated == old @is_dated
       and @survey_count == old @survey_count
   }
 
@@ -403,15 +403,13 @@ fn WallMap.current_root(self) -> read Node? fails Problem {
 
 // If another WallMap has committed, our summaries are out of date, and our leaves may be gone.
 fn WallMap.check_current(self) fails Problem {
-  if @is_stale or not header.is_current(header_for(@root, @day_root, @survey_count), @page_size) {
-    fail :must_reopen
-  }
+  if @is_stale or not header.is_current(@as_header(), @page_size) { fail :must_reopen }
 }
 
 // If another WallMap has committed, or this is another disk, our free pages may be in use. If a
 // copy of the header is damaged, `open` has to mend it before a commit puts the other at risk.
 fn WallMap.confirm_current(edit self) fails Problem {
-  if @is_stale or not header.is_mirrored(header_for(@root, @day_root, @survey_count), @page_size) {
+  if @is_stale or not header.is_mirrored(@as_header(), @page_size) {
     @is_stale = true
     fail :must_reopen
   }
@@ -422,9 +420,11 @@ fn WallMap.commit(edit self, checked: Survey, day: Day?) fails Problem {
   {
     root = overwrite.apply(checked, @root, :thicknesses, @page_size, edit @space)
     day_root = days.apply(checked, day, @day_root, @page_size, edit @space)
-    header.commit(header_for(root, day_root, @survey_count + 1), @page_size)
+    is_dated = @is_dated or day is not none
+    header.commit(header_for(root, day_root, is_dated, @survey_count + 1), @page_size)
     @root = root
     @day_root = day_root
+    @is_dated = is_dated
     @survey_count += 1
     @space.finish_commit()
   } catch e {
@@ -434,8 +434,10 @@ fn WallMap.commit(edit self, checked: Survey, day: Day?) fails Problem {
   }
 }
 
-fn header_for(root: Node?, day_root: Node?, survey_count: u64) -> Header {
-  Header { survey_count, root: root.map(root_for), days: day_root.map(root_for) }
+fn WallMap.as_header(self) -> Header { header_for(@root, @day_root, @is_dated, @survey_count) }
+
+fn header_for(root: Node?, day_root: Node?, is_dated: Bool, survey_count: u64) -> Header {
+  Header { survey_count, root: root.map(root_for), days: day_root.map(root_for), is_dated }
 }
 
 fn root_for(top: Node) -> Root { Root { link: top.link, height: top.height } }

@@ -4,8 +4,9 @@
 //   "wallmap2", page_size: u32, survey_count: u64, thicknesses: root, days: root, checksum: u32
 //   root        levels: u8, link
 //
-// A map takes the second form with its first dated survey. The version from before there were days
-// finds no header in it, so it can't record a thickness and leave the old day standing.
+// An empty tree has no levels. A map takes the second form with its first dated survey, and keeps
+// it even if its days are erased. The version from before there were days finds no header in it, so
+// it can't record a thickness and leave the old day standing.
 //
 // Page 0 has the header, and page 1 has a mirror of it. Neither is written until the other is
 // durable, so a power cut can spoil only one. Between commits they're equal and both durable, so
@@ -33,7 +34,13 @@ const dated_checksum_at = days_at + 1 + Kind.days.link_size
 
 pub data Root { link: Link, height: Height }
 
-pub data Header { survey_count: u64 = 0, root: Root? = none, days: Root? = none }
+pub data Header {
+  survey_count: u64 = 0,
+  root: Root? = none,
+  days: Root? = none,
+  // Whether the map has ever had a dated survey.
+  is_dated: Bool = false,
+} where is_dated or days is none
 
 // Makes every page that has been written durable, and then makes `header` the current one.
 pub fn commit(header: Header, page_size: PageSize) fails Problem {
@@ -180,7 +187,7 @@ fn encode(header: Header, page_size: PageSize) -> List<u8> {
   claim result.size == page_size and decode(result) == header
 
   var bytes = List.filled(page_size, u8(0))
-  bytes[..page_size_at].copy_from(if header.days is none { magic } else { dated_magic })
+  bytes[..page_size_at].copy_from(if header.is_dated { dated_magic } else { magic })
   bytes.store_le32(page_size_at, u32(page_size))
   bytes.store_le64(survey_count_at, header.survey_count)
   if header.root is some(root) {
@@ -202,12 +209,16 @@ fn decode(bytes: [u8]) -> Header? fails Problem {
   page_size = bytes.load_le32(page_size_at)
   if page_size != bytes.size { fail :wrong_page_size(page_size) }
 
-  var header = Header { survey_count: bytes.load_le64(survey_count_at) }
+  var header = Header {
+    survey_count: bytes.load_le64(survey_count_at),
+    is_dated: bytes.starts_with(dated_magic),
+  }
+
   if bytes[levels_at] > 0 {
     header.root = try decode_root(bytes[levels_at..days_at], :thicknesses)
   }
 
-  if bytes.starts_with(dated_magic) {
+  if header.is_dated and bytes[days_at] > 0 {
     header.days = try decode_root(bytes[days_at..dated_checksum_at], :days)
   }
 

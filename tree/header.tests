@@ -38,16 +38,24 @@ fn dated_header() -> Header {
   summary = Summary { extent: Stretch(-1, 50), thinnest: reading(4, 6, 8), has_gaps: true }
   root = Root { link: Link { page: 9, checksum: 1, summary }, height: 2 }
   link = Link { page: 10, checksum: 2, summary: Summary { ..summary, ceiling: 0x8000_0000 } }
-  Header { survey_count: 7, root, days: Root { link, height: 1 } }
+  Header { survey_count: 7, root, days: Root { link, height: 1 }, is_dated: true }
 }
 
 test "a dated header's bytes are as the format says" {
   bytes = encode(dated_header(), 256)
   expect bytes.starts_with("wallmap2")
-  expect bytes[8..66] == encode(Header { ..dated_header(), days: none }, 256)[8..66]
+  expect bytes[8..66]
+    == encode(Header { ..dated_header(), days: none, is_dated: false }, 256)[8..66]
   expect codec.hex(bytes[66..91]) == "020a00000002000000ffffffffffffffff3200000000000000"
   expect codec.hex(bytes[91..116]) == "04000000000000000600000000000000080000000100000080"
   expect bytes.le32(116) == crc.crc32c(0, bytes[..116]) and bytes[120..].all(byte => byte == 0)
+}
+
+test "a dated header keeps its form when its trees are empty" {
+  emptied = Header { survey_count: 7, is_dated: true }
+  bytes = encode(emptied, 256)
+  expect bytes.starts_with("wallmap2") and bytes[20..116].all(byte => byte == 0)
+  expect decode(bytes) == emptied
 }
 
 test "a dated header is refused if any bit of it is flipped" {
