@@ -151,7 +151,7 @@ pub fn Builder.add_subtree(edit self, subtree: Node, edit space: Space) fails Pr
     }
   }
 
-  if @close_rows_below(subtree.height, edit space) {
+  if not @would_be_lone_root(subtree) and @close_rows_below(subtree.height, edit space) {
     proof empty_below(@rows, subtree.height)
     @add_node(subtree, edit space)
     proof empty_below(@rows, subtree.height)
@@ -192,6 +192,12 @@ pub fn Builder.add_subtree(edit self, subtree: Node, edit space: Space) fails Pr
       @add_reading(reading, edit space)
     }
   }
+}
+
+// A branch with one child is from the right edge, so nothing will follow it. If all that came
+// before it has been erased, it would be the root, and its child makes a better one.
+fn Builder.would_be_lone_root(self, subtree: Node) -> Bool {
+  @rows.is_empty() and @readings.is_empty() and subtree.children?.value.size == 1
 }
 
 // Writes what's still waiting, and returns the root. Here the pages are filled from the left, so

@@ -19,6 +19,13 @@ pub fn Model.record(edit self, survey: [Reading], day: Day? = none) {
   }
 }
 
+pub fn Model.erase(edit self, stretch: Stretch) {
+  for at in stretch.start..stretch.end {
+    @cells[at] = none
+    @cell_days[at] = none
+  }
+}
+
 pub fn Model.whole(self) -> Stretch { Stretch { start: 0, end: @cells.size } }
 
 pub fn Model.readings(self, window: Stretch) -> List<Reading> {
@@ -97,6 +104,14 @@ pub fn Model.any_window(self, edit rng: random.Rng) -> Stretch {
   length = 1 + rng.below(min(@cells.size, 2 << rng.below(12)))
   start = rng.below(@cells.size - length + 1)
   Stretch { start, end: start + length }
+}
+
+// Returns a stretch to erase, which often runs to one end of the model, or to both.
+pub fn Model.any_erasure(self, edit rng: random.Rng) -> Stretch {
+  window = @any_window(edit rng)
+  start = if rng.below(4) == 0 { 0 } else { window.start }
+  end = if rng.below(4) == 0 { @cells.size } else { window.end }
+  Stretch { start, end }
 }
 
 // Returns a survey in any order: one reading, or many that are short or long, and touch or don't.

@@ -8,8 +8,7 @@ part lemmas/overwrite
 import ../disk { PageDisk, PageNumber, PageSize }
 import ./builder { Builder }
 import ./line {
-  continues, is_joined, is_overwrite, is_sound, is_sound_root, is_surveyed, line_of, line_of_all,
-  line_of_root, reads, reads_after,
+  continues, is_joined, is_sound, is_sound_root, line_of, line_of_all, line_of_root, reads,
 }
 import ./node { Leaves, Node, disk_holds, times_used_by }
 import ./page { Kind }
@@ -33,7 +32,7 @@ type Pass {
   claim every reading in @readings { @survey.readings.has(reading) }
   claim @runs.size <= @survey.runs.size and @runs == @survey.runs[@survey.runs.size - @runs.size..]
 
-// Writes the new tree's pages, and returns its root.
+// Writes the new tree's pages, and returns its root, or none if no reading is left.
 pub fn apply(
   survey: Survey,
   root: Node?,
@@ -57,8 +56,7 @@ pub fn apply(
   claim every leaves: Leaves {
     earlier = line_of_root(root, leaves)
     if succeeds and disk_holds(leaves) and is_sound_root(root, leaves) and is_joined(earlier) {
-      is_sound_root(result, leaves)
-        and is_overwrite(line_of_root(result, leaves), survey.readings, earlier)
+      is_sound_root(result, leaves) and survey.makes(line_of_root(result, leaves), earlier)
     }
   }
 
@@ -199,7 +197,7 @@ fn Pass.keep_uncovered(edit self, reading: Reading, edit space: Space) fails Pro
     invariant every leaves: Leaves {
       if disk_holds(leaves) and (old self).is_ready_to_trim(reading, leaves) {
         @has_kept([], old self, leaves) and every position in reading.stretch.start..rest.start {
-          is_surveyed(@survey.readings, position) or @has(position, reading.thickness, leaves)
+          @survey.replaces(position) or @has(position, reading.thickness, leaves)
         }
       }
     }

@@ -86,3 +86,57 @@ fn audit_surveys(seed: Int, kind: Kind) {
     root = new_root
   }
 }
+
+fn erase(stretch: Stretch, root: Node?, edit space: Space, kind: Kind = :thicknesses) -> Node? {
+  new_root = apply(Survey.erasing(stretch), root, kind, PageDisk.shape().page_size, edit space)
+  space.finish_commit()
+  new_root
+}
+
+test "an erasure that leaves only the right edge leaves no root with one child" {
+  // The last reading has a leaf to itself, under two branches that have no other child.
+  last = reading(1000, 1001, 7)
+  var space = Space(page_count, BitSet())
+  root = lay(stripes(300) + [last], none, edit space)
+  expect erase(Stretch(0, 700), root, edit space) is some(left)
+    and audit(left) == [last]
+    and count_pages(left) == 1
+}
+
+type AnySmallPageSize = Int where 256 <= it <= 440
+
+test "erasures among the surveys keep it sound and in step with the model, and lose no page" (
+  seed: Int,
+  kind: Kind,
+  page_size: AnySmallPageSize,
+) {
+  with PageDisk = SimulatedDisk(page_count, page_size) { audit_erasures(seed, kind) }
+}
+
+fn audit_erasures(seed: Int, kind: Kind) {
+  var rng = random.new(seed), model = Model(3000), space = Space(page_count, BitSet())
+  var root: Node? = none
+  for round in 0..24 {
+    if round % 8 == 0 or rng.below(3) == 0 {
+      readings = if round % 8 == 0 {
+        stripes(1 + rng.below(1400))
+      } else {
+        model.any_survey(edit rng)
+      }
+
+      root = lay(readings, root, edit space, kind)
+      model.record(readings)
+    } else {
+      stretch = model.any_erasure(edit rng)
+      root = erase(stretch, root, edit space, kind)
+      model.erase(stretch)
+    }
+
+    found: List<Reading> = if root is some(top) { audit(top, kind) } else { [] }
+    expect found == model.readings(model.whole())
+
+    var emptied = copy space
+    _ = emptied.free_detached(page_count)
+    expect emptied.free_pages() + (root.map(count_pages) else 0) == page_count - 2
+  }
+}

@@ -6,7 +6,7 @@ spec fn Pass.old_line(self, leaves: Leaves) -> [Reading] { line_of_root(@old_roo
 
 // Whether the new line should have this thickness at this position.
 spec fn Pass.is_due(self, position: Int, thickness: Thickness, leaves: Leaves) -> Bool {
-  reads_after(@survey.readings, @old_line(leaves), position, thickness)
+  @survey.leaves_reading(@old_line(leaves), position, thickness)
 }
 
 spec fn Pass.are_due(self, readings: [Reading], leaves: Leaves) -> Bool {
@@ -44,7 +44,7 @@ spec fn Pass.has_kept(self, passed: [Reading], earlier: Pass, leaves: Leaves) ->
   @is_on_track(leaves) and every position: Int {
     every thickness: Thickness {
       if earlier.has(position, thickness, leaves)
-          or (reads(passed, position, thickness) and not is_surveyed(@survey.readings, position)) {
+          or (reads(passed, position, thickness) and not @survey.replaces(position)) {
         @has(position, thickness, leaves)
       }
     }
@@ -70,7 +70,7 @@ spec fn Pass.is_ready_to_trim(self, reading: Reading, leaves: Leaves) -> Bool {
 // Whether the survey has no position in the extent, or right beside it.
 spec fn is_clear_of(survey: Survey, extent: Stretch) -> Bool {
   every position: Int {
-    if extent.start - 1 <= position <= extent.end { not is_surveyed(survey.readings, position) }
+    if extent.start - 1 <= position <= extent.end { not survey.replaces(position) }
   }
 }
 
