@@ -36,13 +36,13 @@ pub const everywhere: Stretch = stretch.everywhere
 pub unique type WallMap {
   page_size: PageSize,
   root: Node?,
-  // The tree of days, once a dated survey has been committed.
+  // The tree of days, which a dated survey starts.
   day_root: Node?,
-  // Whether one ever has, even if its days have been erased since.
+  // Whether one has ever been committed, even if its days have been erased since.
   is_dated: Bool,
   space: Space,
-  // How many surveys have been committed. After `in_doubt`, the count in the reopened map says
-  // whether that survey was.
+  // How many surveys have been committed, erasures included. After `in_doubt`, the count in the
+  // reopened map says whether that survey was.
   pub readonly survey_count: u64,
   // The disk may hold a later tree than `root`.
   is_stale: Bool = false,
@@ -283,6 +283,13 @@ pub fn WallMap.record_dated(edit self, take readings: List<Reading>, day: Day)
   if not checked.readings.is_empty() { @commit(checked, day) }
 }
 
+// Removes the readings in `stretch`, and their days, and leaves a gap. It's committed as a survey
+// is, fails in the same ways, and counts as one even if there's nothing to remove.
+pub fn WallMap.erase(edit self, stretch: Stretch) fails Problem uses disk.PageDisk {
+  @confirm_current()
+  @commit(Survey.erasing(stretch), none)
+}
+
 // Returns the thinnest reading in `window`, trimmed to it, or none if it's all unsurveyed. Of
 // several that are equally thin, it's the first.
 pub fn WallMap.thinnest(self, window: Stretch = everywhere) -> Reading? fails Problem
@@ -307,7 +314,7 @@ pub fn WallMap.thinnest(self, window: Stretch = everywhere) -> Reading? fails Pr
   found.trimmed_to(window)
 }
 
-// Returns the stretches of `window` that no survey has covered, in order.
+// Returns the stretches of `window` that have no reading, in order.
 pub fn WallMap.gaps(self, window: Stretch) -> List<Stretch> fails Problem uses disk.PageDisk {
   claim if fails { @had_to_fail() }
   claim if succeeds { @was_confirmed() }
@@ -331,7 +338,7 @@ pub fn WallMap.days(self, window: Stretch = everywhere) -> List<Surveyed> fails 
 }
 
 // Returns the stretches of `window` that have no reading from `day` or later, in order: those that
-// are older, undated or never surveyed.
+// are older, undated, erased or never surveyed.
 pub fn WallMap.overdue(self, window: Stretch, day: Day) -> List<Stretch> fails Problem
     uses disk.PageDisk {
   claim if fails { @had_to_fail() }

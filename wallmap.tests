@@ -236,3 +236,44 @@ fn compare_days_with_model(seed: Int) {
   _ = map.free_detached(4000)
   expect map.free_pages() == WallMap.open().free_pages()
 }
+
+test "erasures among the surveys agree with the model, at any position and on any small page" (
+  seed: Int,
+  page_size: SmallPageSize,
+) {
+  with PageDisk = SimulatedDisk(4000, page_size) { compare_erasures_with_model(seed) }
+}
+
+fn compare_erasures_with_model(seed: Int) {
+  var rng = random.new(seed), model = Model(spread_length), map = WallMap.create()
+  for round in 0..24 {
+    readings = model.any_survey(edit rng)
+    day = rng.below(10)
+    if rng.below(3) == 0 {
+      erased = model.any_erasure(edit rng)
+      map.erase(spread(erased))
+      model.erase(erased)
+    } else if rng.below(4) == 0 or model.lateness(readings, day) is not none {
+      map.record(readings.map(spread_reading))
+      model.record(readings)
+    } else {
+      map.record_dated(readings.map(spread_reading), day)
+      model.record(readings, day)
+    }
+
+    if rng.below(4) == 0 { map = WallMap.open() }
+    expect map.survey_count == round + 1
+    for window in [model.whole(), model.any_window(edit rng)] {
+      expect map.readings(spread(window)) == model.readings(window).map(spread_reading)
+      expect map.thinnest(spread(window)) == model.thinnest(window).map(spread_reading)
+      expect map.gaps(spread(window)) == model.gaps(window).map(spread)
+      expect map.days(spread(window))
+        == model.days(window).map(small => Surveyed { ..small, stretch: spread(small.stretch) })
+      expect map.overdue(spread(window), day) == model.overdue(window, day).map(spread)
+    }
+  }
+
+  map.erase(everywhere)
+  _ = map.free_detached(4000)
+  expect map.free_pages() == 4000 - 2
+}

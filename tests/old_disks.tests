@@ -6,7 +6,7 @@ import ../disk { PageDisk }
 import ../simulated_disk { SimulatedDisk }
 import ../tree/device
 import ../tree/helpers { foot_by_foot, reading, surveyed }
-import ../wallmap { WallMap }
+import ../wallmap { Stretch, WallMap }
 
 const page_count = 600
 
@@ -50,6 +50,19 @@ test "a dated survey shuts the old version out for good, unless it's empty" {
   map.record([reading(0, 5000, 460)])
   expect do_headers_start_with("wallmap2")
   expect WallMap.create() fails :not_blank
+}
+
+test "an erasure neither shuts the old version out, nor lets it back in" {
+  var map = open_old_disk()
+  map.erase(Stretch(100, 200))
+  expect do_headers_start_with("wallmap1")
+  map.record_dated([reading(2000, 2100, 388)], 7)
+  map.erase(each(Stretch(2000, 2100), wallmap.everywhere))
+  expect do_headers_start_with("wallmap2")
+
+  if each(true, false) { map = WallMap.open() }
+  map.record([reading(0, 10, 460)])
+  expect do_headers_start_with("wallmap2")
 }
 
 fn do_headers_start_with(magic: Str) -> Bool {

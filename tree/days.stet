@@ -138,7 +138,8 @@ pub fn lateness(survey: Survey, day: Day, day_root: Node?, page_size: PageSize) 
   }
 }
 
-// Writes the pages that give a survey's positions its day, and returns the new root.
+// Writes the pages that give a survey's positions its day, or take an erasure's out of the tree,
+// and returns the new root.
 pub fn apply(
   survey: Survey,
   day: Day?,
