@@ -8,12 +8,12 @@ import ../tree/model { Model }
 import ../wallmap { Day, Late, Problem, Reading, WallMap }
 import ./faults { was_saved }
 
-fn record(edit map: WallMap, survey: [Reading], day: Day?) {
+pub fn record(edit map: WallMap, survey: [Reading], day: Day?) {
   if day is some(known) { map.record_dated(survey, known) } else { map.record(survey) }
 }
 
 // A query that fails passes its failure on.
-fn expect_as_model(map: WallMap, due: Day, model: Model) {
+pub fn expect_as_model(map: WallMap, due: Day, model: Model) {
   (readings, days, overdue) = (map.readings(), map.days(), map.overdue(model.whole(), due))
   expect readings == model.readings(model.whole())
   expect days == model.days(model.whole())
