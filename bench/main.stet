@@ -107,4 +107,11 @@ fn time_days(line: Int, mile: Int, edit rng: random.Rng) {
       map.detached_subtrees()
     })
   }
+
+  for (name, length, calls) in [("one foot", 1, 10_000), ("100 miles", 100 * mile, 4)] {
+    time("erase {name}", calls, () => {
+      map.erase(any_stretch(length, line, edit rng))
+      map.detached_subtrees()
+    })
+  }
 }

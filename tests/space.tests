@@ -125,3 +125,17 @@ test "neither a long dated overwrite nor its refusal reads through what it cover
   expect PageDisk.counts.writes - before.writes <= 20
   expect PageDisk.counts.syncs - before.syncs == 3
 }
+
+test "a long erasure doesn't read through what it covers, in either tree" {
+  var map = line_of_mixed_days()
+  before = PageDisk.counts
+  map.erase(Stretch(101, 3901))
+
+  // It reads two headers, and the leaf at each end in each tree.
+  expect PageDisk.counts.reads - before.reads == 6
+  expect PageDisk.counts.writes - before.writes <= 20
+  expect PageDisk.counts.syncs - before.syncs == 3
+
+  _ = map.free_detached(1100)
+  expect map.free_pages() == WallMap.open().free_pages() and map.free_pages() > 1000
+}
