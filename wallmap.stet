@@ -11,7 +11,8 @@ import ./disk { PageDisk, PageNumber, PageSize }
 import ./tree/days { are_days_of, are_overdue_of, is_first_late, is_late_at, is_redated }
 import ./tree/header { Header, Root }
 import ./tree/line {
-  are_gaps_of, is_joined, is_overwrite, is_sound_root, is_surveyed, is_thinner, line_of_root,
+  are_gaps_of, is_erasure, is_joined, is_overwrite, is_sound_root, is_surveyed, is_thinner,
+  line_of_root,
 }
 import ./tree/node { Leaves, Node, disk_holds, times_used_by }
 import ./tree/overwrite
@@ -55,6 +56,11 @@ pub unique type WallMap {
 
   claim @space.is_idle()
   claim @is_dated or @day_root is none
+
+  // Nothing lets the version from before there were days back in.
+  claim every pub method {
+    if old @is_dated { @is_dated }
+  }
 
 // The map's readings, if these are the leaves on its disk.
 spec fn WallMap.scan(self, leaves: Leaves) -> [Reading] { line_of_root(@root, leaves) }
@@ -236,6 +242,7 @@ pub fn WallMap.record_dated(edit self, take readings: List<Reading>, day: Day)
   }
 
   claim if fails Late(_) { PageDisk.write never called and not @is_stale }
+  claim if succeeds and not (old readings).is_empty() { @is_dated }
 
   // A survey is reported as saved only once its header is durable.
   claim if succeeds and not (old readings).is_empty() { header.commit returned _ }
@@ -286,8 +293,73 @@ pub fn WallMap.record_dated(edit self, take readings: List<Reading>, day: Day)
 // Removes the readings in `stretch`, and their days, and leaves a gap. It's committed as a survey
 // is, fails in the same ways, and counts as one even if there's nothing to remove.
 pub fn WallMap.erase(edit self, stretch: Stretch) fails Problem uses disk.PageDisk {
+  // No position of the stretch has a reading or a day, and every other is as it was.
+  claim every leaves: Leaves {
+    if succeeds and disk_holds(leaves) and (old self).fits(leaves) {
+      @fits(leaves) and is_erasure(@scan(leaves), stretch, (old self).scan(leaves))
+    }
+  }
+
+  claim every leaves: Leaves {
+    if succeeds and disk_holds(leaves) and (old self).fits_days(leaves) {
+      @fits_days(leaves) and is_erasure(@stamps(leaves), stretch, (old self).stamps(leaves))
+    }
+  }
+
+  // Starting over leaves no tree, so every page is spare.
+  claim every leaves: Leaves {
+    if succeeds and stretch == everywhere and disk_holds(leaves) and (old self).fits_days(leaves) {
+      @root is none and @day_root is none
+    }
+  }
+
+  // It's always counted, and is reported as saved only once its header is durable.
+  claim if succeeds {
+    header.commit returned _ and @survey_count == old @survey_count + 1
+  }
+
+  claim if succeeds {
+    every header.commit(saved, _) returned _ { saved == @as_header() }
+  }
+
+  // The pages that a survey replaces are given up only once its header is durable.
+  claim before Space.finish_commit(_) { header.commit returned _ }
+
+  // A power cut may spoil the copy of the header that's being written, so both have to be whole.
+  claim before header.commit(_, _) {
+    current = (old self).as_header()
+    header.was_found_on(header.primary_page, current)
+      and header.was_found_on(header.mirror_page, current)
+  }
+
+  // It never writes a page of a committed tree.
+  claim before PageDisk.write(page, _) {
+    times_used_by(old @root, page) == 0 and times_used_by(old @day_root, page) == 0
+  }
+
+  claim if fails {
+    identical(@root, old @root)
+      and identical(@day_root, old @day_root)
+      and @is_dated == old @is_dated
+      and @survey_count == old @survey_count
+  }
+
+  // A survey that may be on the disk is never reported as refused.
+  claim if fails and (header.commit returned _ or header.commit failed :in_doubt) {
+    fails Problem.in_doubt
+  }
+
+  claim if fails Problem.in_doubt { @is_stale }
+  claim if old @is_stale { fails and @is_stale and PageDisk.write never called }
+
   @confirm_current()
   @commit(Survey.erasing(stretch), none)
+  prove every leaves: Leaves {
+    if disk_holds(leaves) and (old self).fits_days(leaves) {
+      is_erasure(@scan(leaves), stretch, (old self).scan(leaves))
+        and is_erasure(@stamps(leaves), stretch, (old self).stamps(leaves))
+    }
+  }
 }
 
 // Returns the thinnest reading in `window`, trimmed to it, or none if it's all unsurveyed. Of

@@ -6,7 +6,9 @@
 // one. It starts with the first dated survey, so a surveyed position that it lacks is undated too.
 
 import ../disk { PageSize }
-import ./line { is_joined, is_overwrite, is_sound_root, is_surveyed, line_of_root, reaches, reads }
+import ./line {
+  is_erasure, is_joined, is_overwrite, is_sound_root, is_surveyed, line_of_root, reaches, reads,
+}
 import ./node { Leaves, Node, disk_holds }
 import ./overwrite
 import ./problem { Problem }
@@ -119,6 +121,40 @@ pub proof fn days_keep_their_readings(
   }
 }
 
+// An erasure takes the same stretch from both lines, so it leaves no day without a reading either.
+pub proof fn erasing_leaves_no_stray_day(
+  stamps: [Reading],
+  line: [Reading],
+  erased: Stretch,
+  old_stamps: [Reading],
+  old_line: [Reading],
+) {
+  about is_erasure(stamps, erased, old_stamps),
+    is_erasure(line, erased, old_line),
+    are_days_of(old_stamps, old_line)
+
+  require is_erasure(stamps, erased, old_stamps), is_erasure(line, erased, old_line)
+  require are_days_of(old_stamps, old_line)
+
+  claim are_days_of(stamps, line)
+
+  prove every reading in old_line {
+    every position in reading.stretch.start..reading.stretch.end {
+      erased.has(position) or is_surveyed(line, position)
+    }
+  } by {
+    prove erased.has(position) or reads(line, position, reading.thickness)
+  }
+
+  prove every dated in stamps {
+    every position in dated.stretch.start..dated.stretch.end {
+      dated.thickness == 0 or (not erased.has(position) and has_day_from(old_stamps, position, 0))
+    }
+  } by {
+    prove reads(stamps, position, dated.thickness)
+  }
+}
+
 // Later days have greater stamps, and every day's is greater than that of an undated survey.
 pub fn stamp_of(day: Day?) -> Thickness {
   if day is some(known) { u32(known + 1) } else { 0 }
@@ -153,7 +189,11 @@ pub fn apply(
       later = line_of_root(result, leaves)
       is_sound_root(result, leaves)
         and is_joined(later)
-        and is_redated(later, survey.readings, day, earlier)
+        and if survey.readings.is_empty() {
+          survey.makes(later, earlier)
+        } else {
+          is_redated(later, survey.readings, day, earlier)
+        }
     }
   }
 

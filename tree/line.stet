@@ -4,7 +4,7 @@
 // that the tree `is_sound` with those leaves and that the disk holds them (`node.disk_holds`).
 
 import ./node { Leaves, Node, stored_at }
-import ./stretch { Reading, Stretch, Thickness, are_apart, is_ordered }
+import ./stretch { Reading, Stretch, Thickness, are_apart, everywhere, is_ordered }
 import ./summary { Summary, are_in_order, sums_up }
 
 pub spec fn line_of(tree: Node, leaves: Leaves) -> [Reading] {
@@ -77,6 +77,16 @@ pub spec fn is_overwrite(later: [Reading], survey: [Reading], earlier: [Reading]
   }
 }
 
+// Whether `later` has no reading in the erased stretch, and is `earlier` everywhere else.
+pub spec fn is_erasure(later: [Reading], erased: Stretch, earlier: [Reading]) -> Bool {
+  is_ordered(later) and is_joined(later) and every position: Int {
+    every thickness: Thickness {
+      reads(later, position, thickness)
+        == (not erased.has(position) and reads(earlier, position, thickness))
+    }
+  }
+}
+
 // Whether `next` starts where `reading` ends, and is as thick.
 pub spec fn continues(reading: Reading, next: Reading) -> Bool {
   reading.stretch.end == next.stretch.start and reading.thickness == next.thickness
@@ -142,6 +152,21 @@ pub proof fn summary_is_right(tree: Node, leaves: Leaves) {
     } by {
       gapless_is_right(tree, leaves, position)
     }
+  }
+}
+
+// No reading fits outside `everywhere`, and every tree has one.
+pub proof fn erasing_everywhere_leaves_no_tree(root: Node?, earlier: [Reading], leaves: Leaves) {
+  about is_erasure(line_of_root(root, leaves), everywhere, earlier)
+
+  require is_sound_root(root, leaves), is_erasure(line_of_root(root, leaves), everywhere, earlier)
+
+  claim root is none
+
+  if root is some(tree) {
+    summary_is_right(tree, leaves)
+    thinnest = tree.link.summary.thinnest
+    prove reads(line_of(tree, leaves), thinnest.stretch.start, thinnest.thickness)
   }
 }
 

@@ -8,7 +8,8 @@ part lemmas/overwrite
 import ../disk { PageDisk, PageNumber, PageSize }
 import ./builder { Builder }
 import ./line {
-  continues, is_joined, is_sound, is_sound_root, line_of, line_of_all, line_of_root, reads,
+  continues, is_joined, is_sound, is_sound_root, is_surveyed, line_of, line_of_all, line_of_root,
+  reads,
 }
 import ./node { Leaves, Node, disk_holds, times_used_by }
 import ./page { Kind }

@@ -31,11 +31,8 @@ pub spec fn Survey.leaves_reading(
   position: Int,
   thickness: Thickness,
 ) -> Bool {
-  if @replaces(position) {
-    reads(@readings, position, thickness)
-  } else {
-    reads(earlier, position, thickness)
-  }
+  reads(@readings, position, thickness)
+    or (not @replaces(position) and reads(earlier, position, thickness))
 }
 
 // Whether `later` is the line that the survey makes of `earlier`.

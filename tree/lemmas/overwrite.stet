@@ -79,6 +79,13 @@ proof fn reuse_is_right(pass: Pass, subtree: Node, leaves: Leaves) {
   require pass.is_ready_for(subtree, leaves), is_clear_of(pass.survey, subtree.extent())
   claim pass.may_have(pass.builder.line(leaves) + line_of(subtree, leaves), false, leaves)
 
+  prove every reading in pass.survey.readings {
+    reading.stretch.end < subtree.extent().start or subtree.extent().end < reading.stretch.start
+  } by {
+    nearest = subtree.extent().start.clamp(reading.stretch.start, reading.stretch.end - 1)
+    prove is_surveyed(pass.survey.readings, nearest) and pass.survey.replaces(nearest)
+  }
+
   // No reading of the old line has its own thickness on either side of it.
   prove every reading in line_of(subtree, leaves) {
     not reads(pass.old_line(leaves), reading.stretch.start - 1, reading.thickness)
