@@ -143,7 +143,6 @@ pub proof fn summary_is_right(tree: Node, leaves: Leaves) {
   claim total.has_gaps
     or every position in total.extent.start..total.extent.end { is_surveyed(line, position) }
 
-  extent_is_right(tree, leaves)
   line_is_ordered(tree, leaves)
   thinnest_is_right(tree, leaves)
   if not total.has_gaps {
@@ -164,7 +163,6 @@ pub proof fn erasing_everywhere_leaves_no_tree(root: Node?, earlier: [Reading], 
   claim root is none
 
   if root is some(tree) {
-    summary_is_right(tree, leaves)
     thinnest = tree.link.summary.thinnest
     prove reads(line_of(tree, leaves), thinnest.stretch.start, thinnest.thickness)
   }
