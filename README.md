@@ -1,5 +1,5 @@
 # wallmap
-A crash-safe map from distance along a pipeline to wall thickness, as a Stet package. Each survey overwrites the stretches that it covers, trims those that it covers in part, and is joined with equal neighbors. A survey may have a day. You can then ask for the thinnest spot, for what has never been surveyed, or for what's overdue.
+A crash-safe map from distance along a pipeline to wall thickness, as a Stet package. Each survey overwrites the stretches that it covers, trims those that it covers in part, and is joined with equal neighbors. A survey may have a day, and a stretch can be erased. You can then ask for the thinnest spot, for what has no reading, or for what's overdue.
 
 Add it to a program with `stet add PATH/TO/wallmap pipeline/wallmap`.
 
@@ -30,22 +30,23 @@ Positions and thicknesses are whole numbers, in units that you choose. A stretch
 | `WallMap.open()` | Opens the map as of its last commit. There's nothing more to do after a power cut. |
 | `record(readings)` | Commits a survey, all or nothing. Its readings may come in any order, but can't overlap. What it covers is left undated, which is how to clear a mistyped day. |
 | `record_dated(readings, day)` | Does the same, and gives what it covers that day. If any of that has a later day, it fails with `Late`, which has the lowest such position and its day. |
+| `erase(stretch)` | Removes the readings there and their days, all or nothing, and leaves a gap that can be surveyed again. Readings that it covers in part are trimmed or split, and none that was overwritten comes back. It counts as one survey, even if there's nothing to erase. `erase(everywhere)` starts over. |
 | `thinnest(window)` | Returns the thinnest reading, trimmed to the window. Of equals, it's the first. |
 | `gaps(window)` | Lists the stretches that have no reading. |
 | `days(window)` | Lists the surveyed stretches in order, trimmed to the window, each with its day, or none if it's undated. Neighbors that touch and have the same day, or none, are one stretch. |
-| `overdue(window, day)` | Lists the stretches that have no reading from that day or later: older, undated or never surveyed. |
+| `overdue(window, day)` | Lists the stretches that have no reading from that day or later: older, undated, erased or never surveyed. |
 | `readings(window)`, `each_reading(window, visit)` | List or visit the readings in order, trimmed to the window. |
 | `reading_at(position)` | Returns the whole reading that has that position. |
-| `free_detached(max_pages)` | Frees pages that long overwrites have detached. It's optional, since `record` frees what it needs. |
+| `free_detached(max_pages)` | Frees pages that long overwrites and erasures have detached. It's optional, since a commit frees what it needs. |
 | `survey_count`, `free_pages()`, `detached_subtrees()` | Say how things stand. |
 
 `thinnest`, `readings` and `days` take the whole line if you give no window. Equally thick neighbors are one reading, whatever their days.
 
-**If `record` or `record_dated` fails,** the map is as it was and can still be used, with two exceptions. After `:in_doubt`, the disk failed as the commit was being made: open the map again, and `survey_count` says whether the survey was saved. After `:must_reopen`, just open it again.
+**If `record`, `record_dated` or `erase` fails,** the map is as it was and can still be used, with two exceptions. After `:in_doubt`, the disk failed as the commit was being made: open the map again, and `survey_count` says whether the survey or erasure was saved. After `:must_reopen`, just open it again.
 
-**Keep one WallMap open on a disk at a time.** If another has committed since yours was opened, your queries and surveys fail with `:must_reopen`. That's checked as each call begins, and the disk isn't locked, so calls on two maps mustn't overlap. Two that record at the same moment can lose a survey, and recording during another's `each_reading` can make that report damage.
+**Keep one WallMap open on a disk at a time.** If another has committed since yours was opened, your queries, surveys and erasures fail with `:must_reopen`. That's checked as each call begins, and the disk isn't locked, so calls on two maps mustn't overlap. Two that record at the same moment can lose a survey, and recording during another's `each_reading` can make that report damage.
 
-**A disk from before surveys had days** opens with every reading undated, and keeps its format until its first dated survey. From then on, the older version's `open` fails with `:damaged(0)`, and its `create` with `:not_blank`.
+**A disk from before surveys had days** opens with every reading undated, and keeps its format until its first dated survey. From then on, the older version's `open` fails with `:damaged(0)`, and its `create` with `:not_blank`, even after you start over. The version that had days but no `erase` fails in the same way while erasures have left a dated map with no page of days.
 
 `SimulatedDisk` has `cut_power_after(operations)`, `restart(seed)`, `flip_bit(page, bit)` and `counts`, for your own tests. To use other storage, provide the `PageDisk` port in disk.stet.
 
@@ -54,9 +55,9 @@ The readings are the leaves of a copy-on-write B-tree. For each child, a branch 
 
 Days are in a second tree, built by the same code, with one item for each unbroken stretch of one day. Its branches hold the earliest and latest day below each child. So `overdue` reads only the leaves that are partly overdue, and the check for a late survey only those that have a later day. A run without holes takes one more page with a day than without. A long run with a hole for every four readings takes under a third more, and spot readings that never touch take twice the pages. One header names both trees.
 
-A survey is laid over each tree in one pass. Subtrees that it covers are detached unread, those that it doesn't touch are reused, and new pages go where the committed tree has none. Then come the header and its mirror, with a sync before, between and after them. Free pages aren't saved: `open` works them out from the branches, so a power cut can't leak any.
+A survey is laid over each tree in one pass. Subtrees that it covers are detached unread, those that it doesn't touch are reused, and new pages go where the committed tree has none. An erasure is the same pass, with no readings to put in. Then come the header and its mirror, with a sync before, between and after them. Free pages aren't saved: `open` works them out from the branches, so a power cut can't leak any.
 
-These times are for an 800-mile line with a reading for each foot (4.2 million), on a simulated disk with 4 KB pages. The last six are after 10,000 one-foot digs, each on a day of its own. Slower runs took two or three times as long. To measure your own machine, run `stet build bench/main.stet -o tmp/bench && tmp/bench`.
+These times are for an 800-mile line with a reading for each foot (4.2 million), on a simulated disk with 4 KB pages. The last eight are after 10,000 one-foot digs, each on a day of its own. Slower runs took two or three times as long. To measure your own machine, run `stet build bench/main.stet -o tmp/bench && tmp/bench`.
 
 | Call | Time |
 |-|-:|
@@ -75,12 +76,15 @@ These times are for an 800-mile line with a reading for each foot (4.2 million),
 | `overdue`, the whole line, when only its 42 gaps are | 18 µs |
 | `overdue`, when all but the digs are (10,000 stretches) | 74 µs |
 | `overdue`, when all of it is | 0.1 µs |
+| `erase`, one foot | 13 µs |
+| `erase`, 100 miles | 19 µs |
 
 ## What's proved
-The proofs are about one call at a time, and about calls that return. Outside the part on days, what's said of `record` is proved of `record_dated` too.
+The proofs are about one call at a time, and about calls that return. Outside the part on days, what's said of `record` is proved of `record_dated` too. Under "Pages" and "Surveys and commits", it's also proved of `erase`.
 
-**Readings.** Leaves aren't in memory, so these assume that a leaf which passes its checksum is the one that was written there, and that the map's leaves are as `record` left them. tree/line.stet defines the scan that they refer to.
+**Readings.** Leaves aren't in memory, so these assume that a leaf which passes its checksum is the one that was written there, and that the map's leaves are as `record` or `erase` left them. tree/line.stet defines the scan that they refer to.
 - After a `record` succeeds, each position of the survey has the survey's thickness, every other position is as it was, and no two neighbors that touch are equally thick.
+- After an `erase` succeeds, no position in its stretch has a reading, every other position is as it was, and still no two neighbors that touch are equally thick.
 - `thinnest` returns the first of the thinnest readings that a scan of the window would find, trimmed to it, or none if there's no reading there.
 - `gaps` returns just the window's unsurveyed positions, in order, with each gap as long as it can be.
 - Those two queries fail only if the map has to be reopened, or the header or a leaf can't be read.
@@ -89,8 +93,9 @@ The proofs are about one call at a time, and about calls that return. Outside th
 
 **Days.** These assume the same of the leaves. tree/days.stet defines a position's day.
 - After a survey succeeds, each of its positions has its day, or none after `record`, and every other position keeps what it had. No position has a day without a reading.
+- After an `erase` succeeds, no position in its stretch has a day, and every other keeps what it had. After `erase(everywhere)`, neither tree has a page.
 - `record_dated` never succeeds if a position that it covers has a later day. When it fails with `Late`, that names the lowest such position and its day, nothing has been written, and the map needn't be reopened.
-- `overdue` returns just the window's positions that lack that day or a later one, in order, with each stretch as long as it can be. That includes all that were never surveyed. It fails only if the map has to be reopened, or the header or a leaf can't be read.
+- `overdue` returns just the window's positions that lack that day or a later one, in order, with each stretch as long as it can be. That includes all that have no reading. It fails only if the map has to be reopened, or the header or a leaf can't be read.
 
 **Pages.**
 - Between calls, each page after the header's two is either in one of the trees or spare, and only once. So no page is handed out twice, and none that a survey detaches is lost. That holds after `open` and after a failed `record` too.
@@ -101,6 +106,7 @@ The proofs are about one call at a time, and about calls that return. Outside th
 - A survey is refused for an overlap exactly when it has one.
 - `record` commits only after it has found the map's trees in both copies of the header.
 - A commit writes each copy of the header only after a sync of its own has succeeded. `record` reports a survey with any readings as saved only after both copies are written and synced, and they name the map's new trees and count.
+- An `erase` succeeds only after such a commit, even if there was nothing to erase, and adds one to the count.
 - `open` takes the whole copy of the header that has counted the most surveys, and page 0 if they tie. It writes at most one copy, with the other's bytes, and syncs it before it succeeds. `create` writes only to a disk that it has found blank.
 - A `record` that fails leaves the open map's trees and count as they were. If it had begun to write the header, it fails with `:in_doubt`, and that map's `record` writes nothing more.
 
@@ -111,9 +117,10 @@ The proofs are about one call at a time, and about calls that return. Outside th
 ## What's only tested
 - That `record` accepts a valid survey when there's room, and that `readings`, `each_reading` and `reading_at` match a full scan. They're compared, as `thinnest` and `gaps` are, with a model that has a cell for each position, on deep trees of pages from 256 to 440 bytes, on the largest pages, and at negative and huge positions. test/full_line.stet does the same for `record`, `readings`, `gaps` and `thinnest` on lines of 800 and 1,000 miles, with pages of 4,096, 4,099 and 65,536 bytes.
 - That `record_dated` accepts a valid survey that isn't late, and that `days` matches a full scan. They're compared with the same model, as `overdue` is. One example shows that an overlap is reported before lateness.
-- That an undated map has the bytes that the older version wrote, and that a dated one has no header which that version knows.
+- That `erase` succeeds when there's room, and that starting over needs no free page. Erasures are mixed with surveys and compared with the same model.
+- That an undated map has the bytes that the older version wrote, and that a dated one has no header which that version knows, even after it's erased.
 - That `open` rebuilds the trees that were committed, so that the proofs above carry on from where they left off.
-- That a power cut leaves a survey whole or absent, its day included, and its neighbors alone. The power is cut at every write and sync of sample commits, at random in longer runs, and during recovery, with unsynced pages lost, torn or garbled.
+- That a power cut leaves a survey or an erasure whole or absent, days included, and its neighbors alone. The power is cut at every write and sync of sample commits, at random in longer runs, and during recovery, with unsynced pages lost, torn or garbled.
 - That damage is reported by its page, and never changes an answer or loses a saved survey unnoticed, even before or after a power cut on the same disk.
 - That a map whose headers are spoiled isn't taken for a blank disk.
-- That a long overwrite is a small commit, that the tree stays balanced, and that a query or a refusal reads few pages. test/dated_line.stet counts the pages that days cost on 800 miles.
+- That a long overwrite or erasure is a small commit, that the tree stays balanced, and that a query or a refusal reads few pages. test/dated_line.stet counts the pages that days cost on 800 miles, and test/erased_line.stet those that erasing 500 of them costs.
