@@ -44,7 +44,7 @@ Positions and thicknesses are whole numbers, in units that you choose. A stretch
 
 **If `record`, `record_dated` or `erase` fails,** the map is as it was and can still be used, with two exceptions. After `:in_doubt`, the disk failed as the commit was being made: open the map again, and `survey_count` says whether the survey or erasure was saved. After `:must_reopen`, just open it again.
 
-**Keep one WallMap open on a disk at a time.** If another has committed since yours was opened, your queries, surveys and erasures fail with `:must_reopen`. That's checked as each call begins, and the disk isn't locked, so calls on two maps mustn't overlap. Two that record at the same moment can lose a survey, and recording during another's `each_reading` can make that report damage.
+**Keep one WallMap open on a disk at a time.** If another has committed since yours was opened, your queries, surveys and erasures fail with `:must_reopen`. That's checked as each call begins, and the disk isn't locked, so calls on two maps mustn't overlap. Two that record at the same moment can both report success, and yet lose a survey or leave the whole map unable to open. Recording during another's `each_reading` can make that report damage.
 
 **A disk from before surveys had days** opens with every reading undated, and keeps its format until its first dated survey. From then on, the older version's `open` fails with `:damaged(0)`, and its `create` with `:not_blank`, even after you start over. The version that had days but no `erase` fails in the same way while erasures have left a dated map with no page of days.
 
@@ -80,39 +80,47 @@ These times are for an 800-mile line with a reading for each foot (4.2 million),
 | `erase`, 100 miles | 19 µs |
 
 ## What's proved
-The proofs are about one call at a time, and about calls that return. Outside the part on days, what's said of `record` is proved of `record_dated` too. Under "Pages" and "Surveys and commits", it's also proved of `erase`.
+The proofs are about one call at a time, on a disk that nothing else is writing, and about calls that return. They allow a call to fail. So two things that you rely on are only tested: that a survey is saved and can be read back when nothing is wrong, and that a power cut leaves it whole or absent.
 
-**Readings.** Leaves aren't in memory, so these assume that a leaf which passes its checksum is the one that was written there, and that the map's leaves are as `record` or `erase` left them. tree/line.stet defines the scan that they refer to.
-- After a `record` succeeds, each position of the survey has the survey's thickness, every other position is as it was, and no two neighbors that touch are equally thick.
-- After an `erase` succeeds, no position in its stretch has a reading, every other position is as it was, and still no two neighbors that touch are equally thick.
-- `thinnest` returns the first of the thinnest readings that a scan of the window would find, trimmed to it, or none if there's no reading there.
-- `gaps` returns just the window's unsurveyed positions, in order, with each gap as long as it can be.
-- Those two queries fail only if the map has to be reopened, or the header or a leaf can't be read.
-- Every query answers only after it has found the map's trees in a copy of the header on the disk.
-- Every summary has the first of the thinnest readings below it, and an extent that covers them all. If it says that there's no gap, there's none.
+The rules on readings and days also assume that a page which passes its checksum is the one that was written there, and that the map is as its last survey or erasure left it. That `open` brings it back that way is only tested. A survey here is a call of `record` or `record_dated`. tree/line.stet defines a full scan, and tree/days.stet a position's day.
 
-**Days.** These assume the same of the leaves. tree/days.stet defines a position's day.
-- After a survey succeeds, each of its positions has its day, or none after `record`, and every other position keeps what it had. No position has a day without a reading.
-- After an `erase` succeeds, no position in its stretch has a day, and every other keeps what it had. After `erase(everywhere)`, neither tree has a page.
+**Readings.**
+- After a survey succeeds, each of its positions has the survey's thickness, and every other position is as it was.
+- After an erasure succeeds, no position in its stretch has a reading, and every other position is as it was.
+- After either, no two neighbors that touch are equally thick.
+- `thinnest` returns the first of the thinnest readings that a full scan of the window would find, trimmed to it, or none if there's no reading there.
+- `gaps` returns just the window's positions that have no reading, in order, with each gap as long as it can be.
+- What a branch remembers is right: it has the first of the thinnest readings below it, its extent covers them all, and if it says that there's no gap, there's none.
+- The check for overlaps refuses a survey exactly when it has one.
+
+**Days.**
+- After a survey succeeds, each of its positions has its day, or none after `record`, and every other position keeps what it had.
+- After an erasure succeeds, no position in its stretch has a day, and every other keeps what it had.
+- No position has a day without a reading.
 - `record_dated` never succeeds if a position that it covers has a later day. When it fails with `Late`, that names the lowest such position and its day, nothing has been written, and the map needn't be reopened.
-- `overdue` returns just the window's positions that lack that day or a later one, in order, with each stretch as long as it can be. That includes all that have no reading. It fails only if the map has to be reopened, or the header or a leaf can't be read.
+- `overdue` returns just the window's positions that have no reading from that day or later, in order, with each stretch as long as it can be. That includes all that have no reading at all.
+
+**Queries.**
+- `thinnest`, `gaps` and `overdue` fail only if the map has to be reopened, or the header or a leaf can't be read.
+- A query succeeds only if one of the header's two copies on the disk still matches the open map. The other copy may be newer, so this doesn't prove that the answer is up to date (bug 1 in REVIEWS.md).
 
 **Pages.**
-- Between calls, each page after the header's two is either in one of the trees or spare, and only once. So no page is handed out twice, and none that a survey detaches is lost. That holds after `open` and after a failed `record` too.
-- `record` never writes a page of a committed tree. It's refused a page only when none is spare, even in a detached subtree.
-- A leaf, a branch, a link and a header each decode to what was encoded, and a leaf or a branch is written to its page in that encoding.
+- Between calls, each page but the header's two is either in use or spare (free or detached), and only once. So no page is handed out twice, and none is lost, even after `open` or a call that fails. The number that `free_pages` reports is only tested.
+- A survey or an erasure never writes over a leaf or a branch that the saved map uses. It's refused a page only when none is spare.
+- After `erase(everywhere)`, every page but the header's is spare.
+- The bytes of a leaf, a branch or a header decode to what was encoded.
 
-**Surveys and commits.**
-- A survey is refused for an overlap exactly when it has one.
-- `record` commits only after it has found the map's trees in both copies of the header.
-- A commit writes each copy of the header only after a sync of its own has succeeded. `record` reports a survey with any readings as saved only after both copies are written and synced, and they name the map's new trees and count.
-- An `erase` succeeds only after such a commit, even if there was nothing to erase, and adds one to the count.
-- `open` takes the whole copy of the header that has counted the most surveys, and page 0 if they tie. It writes at most one copy, with the other's bytes, and syncs it before it succeeds. `create` writes only to a disk that it has found blank.
-- A `record` that fails leaves the open map's trees and count as they were. If it had begun to write the header, it fails with `:in_doubt`, and that map's `record` writes nothing more.
+**Commits.** What's said here of a survey holds for an erasure too.
+- A survey is committed only if both copies of the header on the disk still match the open map.
+- Each copy of the header is written only after a sync of its own has succeeded.
+- A survey is reported as saved only after both copies are written and synced, and they name the map's new trees and a count that's one higher. The exception is a survey with no readings, which isn't counted. An erasure is counted even if there was nothing to erase.
+- A survey that fails leaves the open map's readings, days and count as they were. If it had begun to write the header, it fails with `:in_doubt`, and that map writes nothing more.
+- Of the copies of the header that are intact, `open` takes the one with the higher count, or page 0 if they tie. It writes at most one copy, with the other's bytes, and syncs it before it succeeds.
+- `create` writes only after its check for a blank disk has passed. Whether that check is right is only tested.
 
 ## What's checked on every call
 - That no position has two readings. A page's items are checked to be in order as it's written, with a panic if they aren't, and the proofs rest on that check. That it never fires is only tested.
-- That a page isn't damaged. Each leaf or branch that's read has to match the CRC-32C in the link to it, and each header its own. Damage that leaves a CRC-32C unchanged isn't caught.
+- That the pages it reads aren't damaged. Each leaf or branch that's read has to match the CRC-32C in the link to it, and each header its own. Damage that leaves a CRC-32C unchanged isn't caught.
 
 ## What's only tested
 - That `record` accepts a valid survey when there's room, and that `readings`, `each_reading` and `reading_at` match a full scan. They're compared, as `thinnest` and `gaps` are, with a model that has a cell for each position, on deep trees of pages from 256 to 440 bytes, on the largest pages, and at negative and huge positions. test/full_line.stet does the same for `record`, `readings`, `gaps` and `thinnest` on lines of 800 and 1,000 miles, with pages of 4,096, 4,099 and 65,536 bytes.
@@ -121,6 +129,6 @@ The proofs are about one call at a time, and about calls that return. Outside th
 - That an undated map has the bytes that the older version wrote, and that a dated one has no header which that version knows, even after it's erased.
 - That `open` rebuilds the trees that were committed, so that the proofs above carry on from where they left off.
 - That a power cut leaves a survey or an erasure whole or absent, days included, and its neighbors alone. The power is cut at every write and sync of sample commits, at random in longer runs, and during recovery, with unsynced pages lost, torn or garbled.
-- That damage is reported by its page, and never changes an answer or loses a saved survey unnoticed, even before or after a power cut on the same disk.
-- That a map whose headers are spoiled isn't taken for a blank disk.
+- That damage is reported by its page, and never changes an answer or loses a saved survey unnoticed, even before or after a power cut on the same disk. Bug 1 in REVIEWS.md is an exception.
+- That a map whose headers are spoiled isn't taken for a blank disk. It can be, if it has never had a reading, or if its first survey was cut short (bug 2 in REVIEWS.md).
 - That a long overwrite or erasure is a small commit, that the tree stays balanced, and that a query or a refusal reads few pages. test/dated_line.stet counts the pages that days cost on 800 miles, and test/erased_line.stet those that erasing 500 of them costs.
