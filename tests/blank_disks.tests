@@ -1,10 +1,12 @@
 // Which disks a map may be created on.
 
+import random
 import ../disk { PageDisk, PageNumber }
 import ../simulated_disk { SimulatedDisk }
 import ../tree/device
 import ../tree/helpers { foot_by_foot, reading }
-import ../wallmap { WallMap }
+import ../wallmap { Day, Problem, WallMap, everywhere }
+import ./dated_faults { record }
 
 fn fill(pages: [PageNumber], byte: u8) {
   for page in pages {
@@ -51,4 +53,38 @@ test "so it is if that survey was long, and all its writes were lost" {
   }
 
   expect_refused(edit disk)
+}
+
+test "no failed surveys before its first saved one make a map pass for blank" (seed: Int) {
+  var rng = random.new(seed)
+  page_size = [256, 4096, 4099, 65_536][rng.below(4)]
+  page_count = [8, 2_400_000 / page_size][rng.below(2)]
+  too_long = foot_by_foot(page_count * page_size / 20)
+  var disk = SimulatedDisk(u32(page_count), page_size)
+  var map = with PageDisk = edit disk { WallMap.create() }
+  for _ in 0..=rng.below(3) {
+    // The power fails early or late, or else the disk fills up.
+    untouched = copy disk
+    disk.cut_power_after([rng.below(4), page_count - rng.below(8), page_count][rng.below(3)])
+    with PageDisk = edit disk {
+      expect record(edit map, too_long, any_day(edit rng)) fails Problem(_)
+    }
+
+    if rng.below(2) == 0 { disk = untouched } else { disk.restart(rng.below(1 << 30)) }
+    with PageDisk = edit disk {
+      if rng.below(6) == 0 { map.erase(everywhere) }
+      if rng.below(6) == 0 { map = WallMap.open() }
+    }
+  }
+
+  with PageDisk = edit disk {
+    record(edit map, foot_by_foot(1 + rng.below(30)), any_day(edit rng))
+    fill([0, 1], 0)
+  }
+
+  expect_refused(edit disk)
+}
+
+fn any_day(edit rng: random.Rng) -> Day? {
+  if rng.below(2) == 0 { none } else { rng.below(100) }
 }
