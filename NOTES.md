@@ -16,6 +16,7 @@
 10. A map from before surveys had days opens with every reading undated. Once a dated survey has been reported as saved, that older version fails to open the disk, and doesn't take it for blank.
 11. After an erasure, no position in its stretch has a reading or a day, and every position outside it is as it was.
 12. A power cut leaves an erasure whole or absent, and never takes back one that was reported as saved.
+13. Surveys that failed before a map's first saved one never make it pass for blank.
 
 ## Other rules
 - A survey is a list of readings, which are committed together. Where it has a hole, the older readings stay, with their days.

@@ -130,5 +130,5 @@ The rules on readings and days also assume that a page which passes its checksum
 - That `open` rebuilds the trees that were committed, so that the proofs above carry on from where they left off.
 - That a power cut leaves a survey or an erasure whole or absent, days included, and its neighbors alone. The power is cut at every write and sync of sample commits, at random in longer runs, and during recovery, with unsynced pages lost, torn or garbled.
 - That damage is reported by its page, and never changes an answer or loses a saved survey unnoticed, even before or after a power cut on the same disk. Bug 1 in REVIEWS.md is an exception.
-- That a map whose headers are spoiled isn't taken for a blank disk. It can be, if it has never had a reading, or if its first survey was cut short (bug 2 in REVIEWS.md).
+- That a map whose headers are spoiled isn't taken for a blank disk. That holds whatever surveys failed before its first saved one, but not if it has never had a reading.
 - That a long overwrite or erasure is a small commit, that the tree stays balanced, and that a query or a refusal reads few pages. test/dated_line.stet counts the pages that days cost on 800 miles, and test/erased_line.stet those that erasing 500 of them costs.

@@ -144,6 +144,8 @@ pub fn Space.finish_commit(edit self) {
   @detached.extend(pending.detached)
 }
 
+// Gives back the pages that were taken, to be handed out again in the same order. So a map's first
+// saved survey always starts at the first tree page, where `header.is_blank` will find it.
 pub fn Space.abandon_commit(edit self) {
   claim @page_count == old @page_count and @is_idle()
   claim every page: PageNumber {
@@ -151,7 +153,7 @@ pub fn Space.abandon_commit(edit self) {
   }
 
   pending = replace(edit @pending, Pending {})
-  @free.extend(pending.taken)
+  @free.extend(pending.taken.reversed())
 }
 
 // Frees up to `limit` pages of the detached subtrees, and returns how many it freed.
