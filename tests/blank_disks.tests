@@ -1,11 +1,11 @@
 // Which disks a map may be created on.
 
 import random
-import ../disk { PageDisk, PageNumber }
+import ../disk { PageDisk, PageNumber, PageSize }
 import ../simulated_disk { SimulatedDisk }
 import ../tree/device
 import ../tree/helpers { foot_by_foot, reading }
-import ../wallmap { Day, Problem, WallMap, everywhere }
+import ../wallmap { Day, Problem, Reading, WallMap, everywhere }
 import ./dated_faults { record }
 
 fn fill(pages: [PageNumber], byte: u8) {
@@ -24,6 +24,68 @@ fn expect_refused(edit disk: SimulatedDisk) {
   }
 
   expect disk.counts.writes == writes
+}
+
+fn disk_with_survey(survey: [Reading], page_count: u32) -> SimulatedDisk {
+  var disk = SimulatedDisk(page_count)
+  with PageDisk = edit disk {
+    var map = WallMap.create()
+    map.record(survey)
+  }
+
+  disk
+}
+
+// Returns the same bytes, as a file would show them with another page size. They're padded with
+// zeros to a whole page.
+fn repaged(edit disk: SimulatedDisk, page_size: PageSize) -> SimulatedDisk {
+  var bytes = List<u8>()
+  with PageDisk = edit disk {
+    shape = PageDisk.shape()
+    for page in u32(0)..shape.page_count { bytes.append(device.read_page(page, shape.page_size)) }
+  }
+
+  bytes.grow_to(bytes.size.round_up(page_size), 0)
+  var shown = SimulatedDisk(u32(bytes.size / page_size), page_size)
+  with PageDisk = edit shown {
+    for at in 0..bytes.size / page_size {
+      device.write_page(u32(at), bytes[at * page_size..(at + 1) * page_size])
+    }
+  }
+
+  shown
+}
+
+test "a map whose first three pages are zeroed is refused" {
+  var disk = disk_with_survey(foot_by_foot(100_000), 1000)
+  with PageDisk = edit disk { fill([0, 1, 2], 0) }
+  expect_refused(edit disk)
+}
+
+test "a drive with other data is refused" {
+  var disk = SimulatedDisk(1000)
+  with PageDisk = edit disk { fill([0, 3, 4, 256], 7) }
+  expect_refused(edit disk)
+}
+
+test "a map with a damaged page 0 is refused at the wrong page size, and opens at its own" {
+  var disk = disk_with_survey(foot_by_foot(100_000), 1000), shown = repaged(edit disk, 512)
+  with PageDisk = edit shown { expect WallMap.open() fails :wrong_page_size(4096) }
+  shown.flip_bit(0, 100)
+  expect_refused(edit shown)
+  with PageDisk = repaged(edit shown, 4096) {
+    expect WallMap.open().readings() == foot_by_foot(100_000)
+  }
+}
+
+test "so is a map of one reading, even if the whole disk is then one page" {
+  var disk = disk_with_survey([reading(0, 1000, 460)], each(1000, 16))
+  disk.flip_bit(0, 100)
+  var shown = repaged(edit disk, each(256, 512, 1024, 2048, 4099, 8192, 16_384, 65_536))
+  expect_refused(edit shown)
+  with PageDisk = repaged(edit shown, 4096) {
+    expect WallMap.open().readings() == [reading(0, 1000, 460)]
+  }
 }
 
 test "a map without headers is refused, though its first survey was cut short" {
