@@ -93,13 +93,17 @@ spec fn WallMap.had_to_fail(self) -> Bool {
     or node.read_leaf failed _
 }
 
+spec fn was_disk_found_blank() -> Bool {
+  any PageDisk.shape() returned shape { header.was_found_blank(shape) }
+}
+
 // Makes an empty map on a blank disk.
 pub fn WallMap.create() -> WallMap fails Problem uses disk.PageDisk {
   claim if succeeds {
     result.root is none and result.day_root is none and header.commit(Header {}) returned _
   }
 
-  claim before PageDisk.write(_, _) { header.is_blank returned true }
+  claim before PageDisk.write(_, _) { was_disk_found_blank() }
 
   shape = PageDisk.shape()
   if shape.page_count < header.first_tree_page { fail :disk_full }
@@ -121,6 +125,8 @@ pub fn WallMap.open() -> WallMap fails Problem uses disk.PageDisk {
   claim if succeeds {
     last header.recover returned saved and saved == result.as_header()
   }
+
+  claim if fails Problem.no_map { was_disk_found_blank() }
 
   shape = PageDisk.shape()
   if shape.page_count < header.first_tree_page { fail :no_map }

@@ -4,7 +4,7 @@ import random
 import ../disk { PageDisk, PageNumber, PageSize }
 import ../simulated_disk { SimulatedDisk }
 import ../tree/device
-import ../tree/helpers { foot_by_foot, reading }
+import ../tree/helpers { BadPage, foot_by_foot, reading }
 import ../wallmap { Day, Problem, Reading, WallMap, everywhere }
 import ./dated_faults { record }
 
@@ -24,6 +24,14 @@ fn expect_refused(edit disk: SimulatedDisk) {
   }
 
   expect disk.counts.writes == writes
+}
+
+fn expect_blank(edit disk: SimulatedDisk) {
+  with PageDisk = edit disk {
+    expect WallMap.open() fails :no_map
+    _ = WallMap.create()
+    expect WallMap.open().survey_count == 0
+  }
 }
 
 fn disk_with_survey(survey: [Reading], page_count: u32) -> SimulatedDisk {
@@ -85,6 +93,85 @@ test "so is a map of one reading, even if the whole disk is then one page" {
   expect_refused(edit shown)
   with PageDisk = repaged(edit shown, 4096) {
     expect WallMap.open().readings() == [reading(0, 1000, 460)]
+  }
+}
+
+test "the last page that has to be zeros is the last that starts in the first 2,097,152 bytes" {
+  (page_size, last_page) = each((4096, 511), (4099, 511), (256, 8191), (65_536, 31))
+  page = each(0, last_page, last_page + 1)
+  var disk = SimulatedDisk(10_000, page_size), bytes = List.filled(page_size, u8(0))
+  bytes[page_size - 1] = 7
+  with PageDisk = edit disk { device.write_page(u32(page), bytes) }
+  if page == last_page { expect_refused(edit disk) } else { expect_blank(edit disk) }
+}
+
+test "creating reads few pages of the largest disk" with PageDisk = SimulatedDisk(4_294_967_295) {
+  _ = WallMap.create()
+  expect PageDisk.counts.reads <= 520
+}
+
+test "a stray bit is refused wherever the rule looks, and nowhere else" (
+  seed: Int,
+  page_size: PageSize,
+) {
+  var rng = random.new(seed)
+  edge = 2_097_152 / page_size
+  page = [rng.below(4), rng.below(2 * edge), edge - 1 + rng.below(3)][rng.below(3)]
+  var disk = SimulatedDisk(u32(max(2, page + 1 + rng.below(3))), page_size)
+  disk.flip_bit(u32(page), rng.below(8 * page_size))
+  if 0 < page * page_size < 2_097_152 { expect_refused(edit disk) } else { expect_blank(edit disk) }
+}
+
+test "page 0 of a blank disk may hold anything but an intact header" (
+  seed: Int,
+  page_size: PageSize,
+  is_dated: Bool,
+) {
+  header = with PageDisk = SimulatedDisk(4) {
+    var map = WallMap.create()
+    if is_dated { map.record_dated([reading(0, 1000, 460)], 1) }
+    copy device.read_page(0, 4096)[..if is_dated { 120 } else { 70 }]
+  }
+
+  var rng = random.new(seed), disk = SimulatedDisk(4, page_size), bytes = rng.bytes(page_size)
+  room = page_size - header.size
+  at = [1, 1 + rng.below(room), room][rng.below(3)]
+  bytes[at..at + header.size].copy_from(header)
+  if at >= 8 { bytes[..8].copy_from("wallmap1") }
+  with PageDisk = edit disk { device.write_page(0, bytes) }
+  expect_refused(edit disk)
+
+  disk.flip_bit(0, 8 * at + rng.below(8 * header.size))
+  expect_blank(edit disk)
+}
+
+test "a page that can't be read doesn't count as zeros" with PageDisk = SimulatedDisk(1000) {
+  page = u32(each(1, 2, 3, 511))
+  with PageDisk = BadPage { page } {
+    // The mirror might be intact, and a copy of the header that can't be read always stops `open`.
+    problem: Problem = if page == 1 { :disk_failed } else { :damaged(0) }
+    expect WallMap.open() fails problem
+    expect WallMap.create() fails :not_blank
+  }
+
+  expect PageDisk.counts.writes == 0
+  with PageDisk = BadPage { page: 512 } { expect WallMap.create().survey_count == 0 }
+}
+
+test "a disk isn't judged if page 0 can't be read, or a read is interrupted" {
+  bad_page = each(
+    BadPage { page: 0 },
+    BadPage { page: 300, outcome: :canceled },
+    BadPage { page: 300, outcome: :timed_out },
+  )
+
+  with PageDisk = SimulatedDisk(1000) {
+    with PageDisk = bad_page {
+      expect WallMap.open() fails :disk_failed
+      expect WallMap.create() fails :disk_failed
+    }
+
+    expect PageDisk.counts.writes == 0
   }
 }
 

@@ -114,7 +114,7 @@ test "a map survives one power cut after another, even while it recovers" (seed:
 }
 
 test "a power cut while a map is created leaves an empty map or a blank disk" {
-  var disk = SimulatedDisk(4, 256)
+  var disk = SimulatedDisk(4, each(256, 4096, 65_536))
   disk.cut_power_after(each(0..5))
   was_created = with PageDisk = edit disk {
     (WallMap.create().survey_count == 0) catch _ { false }
@@ -127,7 +127,7 @@ test "a power cut while a map is created leaves an empty map or a blank disk" {
       WallMap.create()
     }
 
-    expect map.readings() == []
+    expect map.readings() == [] and map.survey_count == 0
   }
 }
 

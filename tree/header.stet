@@ -174,6 +174,18 @@ pub spec fn was_found(header: Header) -> Bool {
   was_found_on(primary_page, header) or was_found_on(mirror_page, header)
 }
 
+// Whether the pages that have been read show that a disk of this shape is blank.
+pub spec fn was_found_blank(shape: Shape) -> Bool {
+  every at in 0..shape.page_count {
+    at * shape.page_size >= 2_097_152
+      or any PageDisk.read(from, bytes) returned :done {
+        from == at and every i in 0..bytes.size {
+          if at == 0 { not is_intact(bytes[i..]) } else { bytes[i] == 0 }
+        }
+      }
+  }
+}
+
 spec fn is_copy_of(bytes: [u8], header: Header) -> Bool {
   decode(bytes) returns some(found) and found == header
 }

@@ -1,5 +1,5 @@
 import bitset { BitSet }
-import ../disk { PageDisk }
+import ../disk { PageDisk, PageNumber }
 import ./days { Day, Surveyed }
 import ./node { Node }
 import ./page { Kind }
@@ -34,6 +34,17 @@ pub fn foot_by_foot(feet: Size) -> List<Reading> {
 // Readings of every other foot, from position 0.
 pub fn spots(count: Size) -> List<Reading> {
   List.filled_by(count, i => reading(2 * i, 2 * i + 1, 300))
+}
+
+// The disk around it, except that each read of one page ends in `outcome`.
+pub data BadPage { page: PageNumber, outcome: PageDisk.read = :failed }
+
+pub BadPage is PageDisk {
+  forward shape, write, sync
+
+  fn read(self, page: PageNumber, edit into: [u8]) -> PageDisk.read {
+    if page == @page { @outcome } else { PageDisk.read(page, edit into) }
+  }
 }
 
 // Returns every reading in a tree, after checking that it's balanced, that the disk has the same
