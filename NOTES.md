@@ -16,7 +16,8 @@
 10. A map from before surveys had days opens with every reading undated. Once a dated survey has been reported as saved, that older version fails to open the disk, and doesn't take it for blank.
 11. After an erasure, no position in its stretch has a reading or a day, and every position outside it is as it was.
 12. A power cut leaves an erasure whole or absent, and never takes back one that was reported as saved.
-13. Surveys that failed before a map's first saved one never make it pass for blank.
+13. A map is created only on a disk that's blank by the rule in README.md, and surveys that failed before its first saved one never make it pass for blank.
+14. A power cut while a map is created leaves an empty map or a blank disk.
 
 ## Other rules
 - A survey is a list of readings, which are committed together. Where it has a hole, the older readings stay, with their days.
@@ -35,5 +36,7 @@
 - Every query reads the header, so it fails with `disk_failed` while the disk is down.
 - `open` may write, to mend a copy of the header.
 - Damage to one copy of the header loses nothing. If the map is open, its next `record` fails with `must_reopen`. If both copies are spoiled, as when the power fails while one is being written and the other is damaged before the map is opened again, `open` fails with `damaged(0)`.
-- A disk counts as blank if pages 1 and 2 are all zeros and page 0 holds no header, since that's what a power cut during `create` can leave. No other page is looked at. So a map that has never had a reading passes for blank if both headers are wiped, even if it has counted erasures.
+- A map that has never had a reading can pass for blank if both headers are wiped, even if it has counted erasures.
+- A page can't be read if the disk answers `failed`, so a blank disk that goes down partway through the check is refused that time as not blank. If page 0 can't be read, or any read is canceled or times out, `open` and `create` fail with `disk_failed`. If page 1 can't be read, `open` does too, and `create` fails with `not_blank`.
+- A disk of fewer than two pages has no room for a map. If it's blank, `open` fails with `no_map` and `create` with `disk_full`. Otherwise they fail with `damaged(0)` and `not_blank`, whatever it holds.
 - A `SimulatedDisk` keeps a copy of each write until the next sync, so its memory grows while surveys keep failing with `disk_full`.

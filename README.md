@@ -46,6 +46,10 @@ Positions and thicknesses are whole numbers, in units that you choose. A stretch
 
 **Keep one WallMap open on a disk at a time.** If another has committed since yours was opened, your queries, surveys and erasures fail with `:must_reopen`. That's checked as each call begins, and the disk isn't locked, so calls on two maps mustn't overlap. Two that record at the same moment can both report success, and yet lose a survey or leave the whole map unable to open. Recording during another's `each_reading` can make that report damage.
 
+**A disk is blank** exactly when no intact header lies anywhere within page 0, and every other page that starts in its first 2,097,152 bytes is all zeros. A page that can't be read doesn't count as zeros. Only a blank disk makes `open` fail with `:no_map`, or lets `create` succeed. If a disk isn't blank and neither page 0 nor page 1 begins with an intact header, `open` fails with `:damaged(0)`, `create` fails with `:not_blank`, and neither writes.
+
+The rule can't see other data that's only on page 0, since a power cut during `create` may leave anything there, or only on pages that start after those bytes. So a map passes for blank if all of those pages are zeroed, or if it has never had a reading and both of its headers are.
+
 **A disk from before surveys had days** opens with every reading undated, and keeps its format until its first dated survey. From then on, the older version's `open` fails with `:damaged(0)`, and its `create` with `:not_blank`, even after you start over. The version that had days but no `erase` fails in the same way while erasures have left a dated map with no page of days.
 
 `SimulatedDisk` has `cut_power_after(operations)`, `restart(seed)`, `flip_bit(page, bit)` and `counts`, for your own tests. To use other storage, provide the `PageDisk` port in disk.stet.
@@ -116,7 +120,9 @@ The rules on readings and days also assume that a page which passes its checksum
 - A survey is reported as saved only after both copies are written and synced, and they name the map's new trees and a count that's one higher. The exception is a survey with no readings, which isn't counted. An erasure is counted even if there was nothing to erase.
 - A survey that fails leaves the open map's readings, days and count as they were. If it had begun to write the header, it fails with `:in_doubt`, and that map writes nothing more.
 - Of the copies of the header that are intact, `open` takes the one with the higher count, or page 0 if they tie. It writes at most one copy, with the other's bytes, and syncs it before it succeeds.
-- `create` writes only after its check for a blank disk has passed. Whether that check is right is only tested.
+
+**Blank disks.**
+- `create` writes, and `open` fails with `:no_map`, only after reading every page that the rule covers and finding the disk blank. An intact header here is one that passes the same check of its magic and checksum as `open` makes.
 
 ## What's checked on every call
 - That no position has two readings. A page's items are checked to be in order as it's written, with a panic if they aren't, and the proofs rest on that check. That it never fires is only tested.
@@ -130,5 +136,6 @@ The rules on readings and days also assume that a page which passes its checksum
 - That `open` rebuilds the trees that were committed, so that the proofs above carry on from where they left off.
 - That a power cut leaves a survey or an erasure whole or absent, days included, and its neighbors alone. The power is cut at every write and sync of sample commits, at random in longer runs, and during recovery, with unsynced pages lost, torn or garbled.
 - That damage is reported by its page, and never changes an answer or loses a saved survey unnoticed, even before or after a power cut on the same disk. Bug 1 in REVIEWS.md is an exception.
-- That a map whose headers are spoiled isn't taken for a blank disk. That holds whatever surveys failed before its first saved one, but not if it has never had a reading.
+- That `create` succeeds on a blank disk, that a power cut during it leaves an empty map or a blank disk, and that a disk which isn't blank is refused with the failures above.
+- That a map which has saved a reading isn't blank once its headers are spoiled, whatever surveys failed before its first saved one, and that one with a damaged page 0 isn't blank at the wrong page size.
 - That a long overwrite or erasure is a small commit, that the tree stays balanced, and that a query or a refusal reads few pages. test/dated_line.stet counts the pages that days cost on 800 miles, and test/erased_line.stet those that erasing 500 of them costs.

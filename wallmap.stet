@@ -106,8 +106,8 @@ pub fn WallMap.create() -> WallMap fails Problem uses disk.PageDisk {
   claim before PageDisk.write(_, _) { was_disk_found_blank() }
 
   shape = PageDisk.shape()
-  if shape.page_count < header.first_tree_page { fail :disk_full }
   if not header.is_blank(shape) { fail :not_blank }
+  if shape.page_count < header.first_tree_page { fail :disk_full }
   header.commit(Header {}, shape.page_size)
   WallMap {
     page_size: shape.page_size,
@@ -129,7 +129,6 @@ pub fn WallMap.open() -> WallMap fails Problem uses disk.PageDisk {
   claim if fails Problem.no_map { was_disk_found_blank() }
 
   shape = PageDisk.shape()
-  if shape.page_count < header.first_tree_page { fail :no_map }
   current = header.recover(shape)
   var used = BitSet(), root: Node? = none, day_root: Node? = none
   if current.root is some(top) {
@@ -138,6 +137,10 @@ pub fn WallMap.open() -> WallMap fails Problem uses disk.PageDisk {
 
   if current.days is some(top) {
     day_root = node.load(top.link, top.height, :days, shape, edit used)
+  }
+
+  prove every page: Int {
+    not used.has(page) or header.first_tree_page <= page < shape.page_count
   }
 
   WallMap {

@@ -22,6 +22,9 @@ pub const primary_page: PageNumber = 0
 pub const mirror_page: PageNumber = 1
 pub const first_tree_page: PageNumber = 2
 
+// The check for a blank disk reads each page that starts within this many bytes.
+const blank_size = 2_097_152
+
 const magic = "wallmap1"
 const dated_magic = "wallmap2"
 const page_size_at = 8
@@ -75,6 +78,7 @@ pub fn commit(header: Header, page_size: PageSize) fails Problem {
 // Returns the current header, after mending a copy that's spoiled or behind.
 pub fn recover(shape: Shape) -> Header fails Problem {
   claim if succeeds { are_writes_durable() }
+  claim if fails Problem.no_map { was_found_blank(shape) }
 
   // It takes back no survey that a whole copy of the header has counted.
   claim if succeeds {
@@ -106,6 +110,8 @@ pub fn recover(shape: Shape) -> Header fails Problem {
     }
   }
 
+  if shape.page_count < first_tree_page { fail why_no_header(shape) }
+
   // An earlier run may have stopped with a header in the disk's cache. Nothing may be built on it,
   // or shown from it, while a power cut could still take it back.
   device.sync()
@@ -122,16 +128,28 @@ pub fn recover(shape: Shape) -> Header fails Problem {
     return header
   }
 
-  fail if is_blank(shape) { :no_map } else { :damaged(primary_page) }
+  fail why_no_header(shape)
 }
 
-// Whether the disk has neither a map nor the remains of one. A power cut while a map is being
-// created may leave anything on page 0. The first survey writes the first tree page, so that gives
-// away a map that has lost both copies of its header.
+fn why_no_header(shape: Shape) -> Problem fails Problem {
+  if is_blank(shape) { :no_map } else { :damaged(primary_page) }
+}
+
+// Whether the start of the disk shows no map, no remains of one and no other data. A power cut
+// while a map is being created may leave anything on page 0, so only a header counts there.
 pub fn is_blank(shape: Shape) -> Bool fails Problem {
-  not is_intact(device.read_page(primary_page, shape.page_size))
-    and is_unwritten(mirror_page, shape)
-    and is_unwritten(first_tree_page, shape)
+  claim if succeeds { result == was_found_blank(shape) }
+
+  if shape.page_count == 0 { return true }
+  if has_header_anywhere(device.read_page(primary_page, shape.page_size)) { return false }
+  for at in mirror_page..shape.page_count {
+    invariant every PageDisk.read(from, _) returned _ { from < at }
+
+    if Int(at) * shape.page_size >= blank_size { break }
+    if not is_unwritten(at, shape.page_size) { return false }
+  }
+
+  true
 }
 
 // Whether `header` is the one on page 0, or on the mirror if page 0 is spoiled.
@@ -147,8 +165,17 @@ pub fn is_mirrored(header: Header, page_size: PageSize) -> Bool fails Problem {
   read_copy(primary_page, page_size) == header and read_copy(mirror_page, page_size) == header
 }
 
-fn is_unwritten(at: PageNumber, shape: Shape) -> Bool fails Problem {
-  at >= shape.page_count or device.read_page(at, shape.page_size).all(byte => byte == 0)
+// If a map was made with smaller pages than the disk now shows, its mirror is inside page 0.
+fn has_header_anywhere(bytes: [u8]) -> Bool {
+  for at in 0..bytes.size {
+    if is_intact(bytes[at..]) { return true }
+  }
+
+  false
+}
+
+fn is_unwritten(at: PageNumber, page_size: PageSize) -> Bool fails Problem {
+  device.read_if_readable(at, page_size) is some(bytes) and bytes.all(byte => byte == 0)
 }
 
 fn read_copy(at: PageNumber, page_size: PageSize) -> Header? fails Problem {

@@ -109,6 +109,7 @@ pub fn write_branch(
 // Returns a leaf's readings that overlap `window`, untrimmed.
 pub fn read_leaf(leaf: Node, window: Stretch, page_size: PageSize) -> List<Reading> fails Problem {
   claim never uses PageDisk except [read_linked]
+  claim succeeds or (fails Problem.disk_failed) or (fails Problem.damaged(_))
   claim every leaves: Leaves {
     stored = stored_at(leaf.link.page, leaves)
     if succeeds and disk_holds(leaves) and is_ordered(stored) {
@@ -144,12 +145,17 @@ pub fn load(link: Link, height: Height, kind: Kind, shape: Shape, edit used: Bit
     fails Problem {
   decreases height
   claim never uses PageDisk except [read_linked]
+  claim succeeds or (fails Problem.disk_failed) or (fails Problem.damaged(_))
   claim if succeeds { result.link == link and result.height == height }
   claim if succeeds {
     every at: PageNumber {
       result.times_used(at) == Int(used.has(at)) - Int((old used).has(at))
         and (result.times_used(at) == 0 or first_tree_page <= at < shape.page_count)
     }
+  }
+
+  claim every at: Int {
+    if used.has(at) and not (old used).has(at) { first_tree_page <= at < shape.page_count }
   }
 
   if not first_tree_page <= link.page < shape.page_count { fail :damaged(link.page) }
