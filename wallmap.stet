@@ -82,8 +82,13 @@ spec fn WallMap.fits_days(self, leaves: Leaves) -> Bool {
     and are_days_of(@stamps(leaves), @scan(leaves))
 }
 
-// Whether this call has found that the disk's header still names this map's tree.
-spec fn WallMap.was_confirmed(self) -> Bool { header.was_found(@as_header()) }
+// Whether this call has found that a copy of the header still names this map's tree, and that
+// neither shows a later survey.
+spec fn WallMap.was_confirmed(self) -> Bool {
+  header.was_found(@as_header())
+    and header.showed_no_more_than(header.primary_page, @survey_count)
+    and header.showed_no_more_than(header.mirror_page, @survey_count)
+}
 
 // The only reasons for a query to fail.
 spec fn WallMap.had_to_fail(self) -> Bool {

@@ -4,18 +4,18 @@ import ../disk { PageDisk }
 import ../simulated_disk { SimulatedDisk }
 import ../tree/device
 import ../tree/helpers { BadPage, reading }
-import ../wallmap { WallMap, everywhere }
+import ../wallmap { Problem, Stretch, WallMap, everywhere }
 
 with PageDisk = SimulatedDisk(100)
 
-fn expect_must_reopen(map: WallMap) {
-  expect map.thinnest() fails :must_reopen
-  expect map.gaps(everywhere) fails :must_reopen
-  expect map.readings() fails :must_reopen
-  expect map.each_reading(everywhere, _ => panic("a reading was visited")) fails :must_reopen
-  expect map.reading_at(450) fails :must_reopen
-  expect map.days() fails :must_reopen
-  expect map.overdue(everywhere, 0) fails :must_reopen
+fn expect_queries_fail(map: WallMap, problem: Problem) {
+  expect map.thinnest() fails problem
+  expect map.gaps(everywhere) fails problem
+  expect map.readings() fails problem
+  expect map.each_reading(everywhere, _ => panic("a reading was visited")) fails problem
+  expect map.reading_at(450) fails problem
+  expect map.days() fails problem
+  expect map.overdue(everywhere, 0) fails problem
 }
 
 test "an overtaken map has to be reopened, though one copy of the header has gone back" {
@@ -27,7 +27,7 @@ test "an overtaken map has to be reopened, though one copy of the header has gon
   second.record([reading(400, 500, 301)])
   device.write_page(page, older)
 
-  expect_must_reopen(first)
+  expect_queries_fail(first, :must_reopen)
   if page == 1 { expect second.thinnest() == reading(400, 500, 301) }
   first = WallMap.open()
   expect first.thinnest() == reading(400, 500, 301) and first.survey_count == 2
@@ -42,4 +42,67 @@ test "an up-to-date map answers if one copy is damaged, or the mirror can't be r
   with PageDisk = BadPage { page: 1 } { expect second.thinnest() == reading(400, 500, 301) }
   PageDisk.flip_bit(each(0, 1), 100)
   expect second.thinnest() == reading(400, 500, 301)
+}
+
+// What has become of a copy of the header, as the open map sees it.
+type Fate = own | newer | older | flipped | other_page_size | unreadable
+
+// Why a query fails, or none if it answers.
+table outcome(primary: Fate, mirror: Fate) -> Problem? {
+  :newer           | _                => :must_reopen
+  _                | :newer           => :must_reopen
+  :own             | _                => none
+  :flipped         | :own             => none
+  :unreadable      | _                => :disk_failed
+  :flipped         | :unreadable      => :disk_failed
+  :other_page_size | _                => :wrong_page_size(8192)
+  :flipped         | :other_page_size => :wrong_page_size(8192)
+  _                | _                => :must_reopen
+}
+
+test "whatever becomes of the two copies, no query answers while one shows a later survey" {
+  (primary, mirror) = (each(Fate.all), each(Fate.all))
+  var map = WallMap.create()
+  older = device.read_page(0, 4096)
+  has_reading = each(true, false)
+  if has_reading { map.record_dated([reading(0, 1000, 460)], 1) } else { map.erase(everywhere) }
+  own = device.read_page(0, 4096)
+  var other = WallMap.open()
+  if each(true, false) { other.record([reading(400, 500, 301)]) } else { other.erase(everywhere) }
+  foreign = with PageDisk = SimulatedDisk(2, 8192) {
+    _ = WallMap.create()
+    copy device.read_page(0, 8192)[..4096]
+  }
+
+  // Nothing reads page 99.
+  var bad_pages: List<u32> = [99, 99]
+  for at, fate in [primary, mirror] {
+    page = u32(at)
+    match fate {
+      :own => device.write_page(page, own)
+      :newer => {}
+      :older => device.write_page(page, older)
+      :flipped => PageDisk.flip_bit(page, 100)
+      :other_page_size => device.write_page(page, foreign)
+      :unreadable => bad_pages[at] = page
+    }
+  }
+
+  with PageDisk = BadPage { page: bad_pages[0] } {
+    with PageDisk = BadPage { page: bad_pages[1] } {
+      if outcome(primary, mirror) is some(problem) {
+        expect_queries_fail(map, problem)
+      } else {
+        expect map.thinnest() == if has_reading { reading(0, 1000, 460) } else { none }
+        expect map.overdue(Stretch(0, 1000), 1).is_empty() == has_reading
+      }
+    }
+  }
+}
+
+test "a query doesn't answer if its read of the mirror is interrupted" {
+  map = WallMap.create()
+  with PageDisk = BadPage { page: 1, outcome: each(:canceled, :timed_out, :malformed) } {
+    expect_queries_fail(map, :disk_failed)
+  }
 }

@@ -201,6 +201,15 @@ pub spec fn was_found(header: Header) -> Bool {
   was_found_on(primary_page, header) or was_found_on(mirror_page, header)
 }
 
+// Whether this page has been asked for, and either couldn't be read or held no header that has
+// counted more surveys.
+pub spec fn showed_no_more_than(at: PageNumber, survey_count: u64) -> Bool {
+  any PageDisk.read(from, bytes) returned outcome {
+    from == at
+      and (outcome is :failed or (outcome is :done and not counts_more_than(bytes, survey_count)))
+  }
+}
+
 // Whether the pages that have been read show that a disk of this shape is blank.
 pub spec fn was_found_blank(shape: Shape) -> Bool {
   every at in 0..shape.page_count {
@@ -215,6 +224,10 @@ pub spec fn was_found_blank(shape: Shape) -> Bool {
 
 spec fn is_copy_of(bytes: [u8], header: Header) -> Bool {
   decode(bytes) returns some(found) and found == header
+}
+
+spec fn counts_more_than(bytes: [u8], survey_count: u64) -> Bool {
+  decode(bytes) returns some(found) and found.survey_count > survey_count
 }
 
 // Every write so far has worked, and so has a sync after it.
