@@ -18,6 +18,7 @@
 12. A power cut leaves an erasure whole or absent, and never takes back one that was reported as saved.
 13. A map is created only on a disk that's blank by the rule in README.md, and surveys that failed before its first saved one never make it pass for blank.
 14. A power cut while a map is created leaves an empty map or a blank disk.
+15. No query gives an answer while a readable, intact header shows that the map has been overtaken.
 
 ## Other rules
 - A survey is a list of readings, which are committed together. Where it has a hole, the older readings stay, with their days.
@@ -33,7 +34,8 @@
 - The older version can open a map until its first dated survey, and reports `damaged(0)` after that.
 - A damaged map doesn't open in part: one damaged branch stops `open`, and so does a copy of the header that can't be read or mended at all.
 - A damaged leaf fails only the calls that read it, and a survey or an erasure that covers the whole leaf gets rid of it. Days have leaves of their own, and one of those may span the whole line. No query about thickness reads them, but any survey may, dated or not, and so may any erasure.
-- Every query reads the header, so it fails with `disk_failed` while the disk is down.
+- A query fails with `disk_failed` if page 0 can't be read, as while the disk is down, unless the mirror shows that the map has to be reopened. It does too if its read of the mirror is canceled or times out, since that mirror might show a later survey.
+- A mirror that was written for another page size counts as spoiled.
 - `open` may write, to mend a copy of the header.
 - Damage to one copy of the header loses nothing. If the map is open, its next `record` fails with `must_reopen`. If both copies are spoiled, as when the power fails while one is being written and the other is damaged before the map is opened again, `open` fails with `damaged(0)`.
 - A map that has never had a reading can pass for blank if both headers are wiped, even if it has counted erasures.

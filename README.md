@@ -46,6 +46,8 @@ Positions and thicknesses are whole numbers, in units that you choose. A stretch
 
 **Keep one WallMap open on a disk at a time.** If another has committed since yours was opened, your queries, surveys and erasures fail with `:must_reopen`. That's checked as each call begins, and the disk isn't locked, so calls on two maps mustn't overlap. Two that record at the same moment can both report success, and yet lose a survey or leave the whole map unable to open. Recording during another's `each_reading` can make that report damage.
 
+**Every query reads both copies of the header,** and fails with `:must_reopen` if either is intact and has counted more surveys than your map. So an overtaken map gives no old answer, even if one copy has gone back to what it held before. A mirror that's spoiled, unreadable or older doesn't stop an up-to-date map's queries. Nothing can tell if both copies go back, or if page 0 does while the mirror is spoiled or unreadable.
+
 **A disk is blank** exactly when no intact header lies anywhere within page 0, and every other page that starts in its first 2,097,152 bytes is all zeros. A page that can't be read doesn't count as zeros. Only a blank disk makes `open` fail with `:no_map`, or lets `create` succeed. If a disk isn't blank and neither page 0 nor page 1 begins with an intact header, `open` fails with `:damaged(0)`, `create` fails with `:not_blank`, and neither writes.
 
 The rule can't see other data that's only on page 0, since a power cut during `create` may leave anything there, or only on pages that start after those bytes. So a map passes for blank if all of those pages are zeroed, or if it has never had a reading and both of its headers are.
@@ -55,7 +57,7 @@ The rule can't see other data that's only on page 0, since a power cut during `c
 `SimulatedDisk` has `cut_power_after(operations)`, `restart(seed)`, `flip_bit(page, bit)` and `counts`, for your own tests. To use other storage, provide the `PageDisk` port in disk.stet.
 
 ## How it works
-The readings are the leaves of a copy-on-write B-tree. For each child, a branch holds its checksum, its extent, its thinnest reading and whether it has a gap. Branches stay in memory, at a few percent of the size of the leaves, so besides the header, `thinnest` reads at most two leaves, and `gaps` only those that have one.
+The readings are the leaves of a copy-on-write B-tree. For each child, a branch holds its checksum, its extent, its thinnest reading and whether it has a gap. Branches stay in memory, at a few percent of the size of the leaves, so besides the header and its mirror, `thinnest` reads at most two leaves, and `gaps` only those that have one.
 
 Days are in a second tree, built by the same code, with one item for each unbroken stretch of one day. Its branches hold the earliest and latest day below each child. So `overdue` reads only the leaves that are partly overdue, and the check for a late survey only those that have a later day. A run without holes takes one more page with a day than without. A long run with a hole for every four readings takes under a third more, and spot readings that never touch take twice the pages. One header names both trees.
 
@@ -69,7 +71,7 @@ These times are for an 800-mile line with a reading for each foot (4.2 million),
 | `record`, one foot | 9 µs |
 | `record`, one reading over 100 miles | 14 µs |
 | `open` | 0.5 ms |
-| `thinnest`, over 1 to 400 miles | 0.4 µs |
+| `thinnest`, over 1 to 400 miles | 0.5 µs |
 | `gaps`, the whole line | 32 µs |
 | `reading_at` | 1 µs |
 | `record_dated`, the whole line | 45 ms |
@@ -79,7 +81,7 @@ These times are for an 800-mile line with a reading for each foot (4.2 million),
 | `days`, the whole line (20,000 stretches) | 210 µs |
 | `overdue`, the whole line, when only its 42 gaps are | 18 µs |
 | `overdue`, when all but the digs are (10,000 stretches) | 74 µs |
-| `overdue`, when all of it is | 0.1 µs |
+| `overdue`, when all of it is | 0.2 µs |
 | `erase`, one foot | 13 µs |
 | `erase`, 100 miles | 19 µs |
 
@@ -106,7 +108,7 @@ The rules on readings and days also assume that a page which passes its checksum
 
 **Queries.**
 - `thinnest`, `gaps` and `overdue` fail only if the map has to be reopened, or the header or a leaf can't be read.
-- A query succeeds only if one of the header's two copies on the disk still matches the open map. The other copy may be newer, so this doesn't prove that the answer is up to date (bug 1 in REVIEWS.md).
+- A query succeeds only if one of the header's two copies on the disk still matches the open map. It has tried to read both, and neither is an intact header, for this page size, that has counted more surveys.
 
 **Pages.**
 - Between calls, each page but the header's two is either in use or spare (free or detached), and only once. So no page is handed out twice, and none is lost, even after `open` or a call that fails. The number that `free_pages` reports is only tested.
@@ -135,7 +137,8 @@ The rules on readings and days also assume that a page which passes its checksum
 - That an undated map has the bytes that the older version wrote, and that a dated one has no header which that version knows, even after it's erased.
 - That `open` rebuilds the trees that were committed, so that the proofs above carry on from where they left off.
 - That a power cut leaves a survey or an erasure whole or absent, days included, and its neighbors alone. The power is cut at every write and sync of sample commits, at random in longer runs, and during recovery, with unsynced pages lost, torn or garbled.
-- That damage is reported by its page, and never changes an answer or loses a saved survey unnoticed, even before or after a power cut on the same disk. Bug 1 in REVIEWS.md is an exception.
+- That damage is reported by its page, and never changes an answer or loses a saved survey unnoticed, even before or after a power cut on the same disk.
+- That an overtaken map's queries fail with `:must_reopen` and not in some other way, and that an up-to-date map's still answer when the mirror is spoiled, unreadable or older. Every pair of such mishaps to the two copies is tried.
 - That `create` succeeds on a blank disk, that a power cut during it leaves an empty map or a blank disk, and that a disk which isn't blank is refused with the failures above.
 - That a map which has saved a reading isn't blank once its headers are spoiled, whatever surveys failed before its first saved one, and that one with a damaged page 0 isn't blank at the wrong page size.
 - That a long overwrite or erasure is a small commit, that the tree stays balanced, and that a query or a refusal reads few pages. test/dated_line.stet counts the pages that days cost on 800 miles, and test/erased_line.stet those that erasing 500 of them costs.

@@ -17,7 +17,8 @@ pub data Shape { page_size: PageSize, page_count: u32 }
 pub port PageDisk {
   shape() readonly -> Shape
 
-  // Fills `into`, which is one page long. A page that was never written is all zeros.
+  // Fills `into`, which is one page long. A page that was never written is all zeros, and one that
+  // can't be read is `failed`.
   read(page: PageNumber, edit into: [u8]) within forever -> done | failed
 
   write(page: PageNumber, bytes: [u8]) within forever -> done | failed

@@ -48,12 +48,12 @@ test "the thinnest spot is the first of its equals, and is forgotten when it's s
   expect map.thinnest() == reading(0, 10, 5)
 }
 
-test "a query about the whole line reads the header, and no leaf that has no gap" {
+test "a query about the whole line reads the headers, and no leaf that has no gap" {
   var map = WallMap.create()
   map.record(stripes(1000) + [reading(2001, 2002, 7)])
   reads = PageDisk.counts.reads
-  expect map.thinnest() == reading(2001, 2002, 7) and PageDisk.counts.reads == reads + 1
-  expect map.gaps(Stretch(1, 2002)) == [Stretch(2000, 2001)] and PageDisk.counts.reads == reads + 3
+  expect map.thinnest() == reading(2001, 2002, 7) and PageDisk.counts.reads == reads + 2
+  expect map.gaps(Stretch(1, 2002)) == [Stretch(2000, 2001)] and PageDisk.counts.reads == reads + 5
 }
 
 test "a survey that's empty or overlaps itself writes nothing" {
@@ -152,7 +152,7 @@ fn compare_with_model(seed: Int, length: Size, first_survey: [Reading]) {
 
       reads = PageDisk.counts.reads
       expect map.thinnest(window) == model.thinnest(window)
-      expect PageDisk.counts.reads - reads <= 3  // The header and two leaves.
+      expect PageDisk.counts.reads - reads <= 4  // Two headers and two leaves.
       expect map.reading_at(window.start)
         == all.first_where(found => found.stretch.start <= window.start < found.stretch.end)
     }

@@ -100,15 +100,15 @@ fn line_of_mixed_days() -> WallMap {
   map
 }
 
-test "overdue reads only the header for a line that's all up to date, or all overdue" {
+test "overdue reads only the headers for a line that's all up to date, or all overdue" {
   var map = line_of_mixed_days(), reads = PageDisk.counts.reads
-  expect map.overdue(Stretch(7, 3993), 1) == [] and PageDisk.counts.reads == reads + 1
+  expect map.overdue(Stretch(7, 3993), 1) == [] and PageDisk.counts.reads == reads + 2
 
   // Older, undated and unsurveyed feet are all overdue, however they're mixed.
   map.record(spots(2200)[1900..])
   reads = PageDisk.counts.reads
   expect map.overdue(Stretch(7, 5000), 3) == [Stretch(7, 5000)]
-  expect PageDisk.counts.reads == reads + 1
+  expect PageDisk.counts.reads == reads + 2
 }
 
 test "neither a long dated overwrite nor its refusal reads through what it covers" {

@@ -152,12 +152,22 @@ pub fn is_blank(shape: Shape) -> Bool fails Problem {
   true
 }
 
-// Whether `header` is the one on page 0, or on the mirror if page 0 is spoiled.
+// Whether `header` is the one on page 0, or on the mirror if page 0 is spoiled, and the mirror
+// shows no later survey.
 pub fn is_current(header: Header, page_size: PageSize) -> Bool fails Problem {
-  claim device.read_page(primary_page) called
-  claim if was_found_on(primary_page, header) { succeeds and result }
+  claim PageDisk.read(primary_page) called
+  claim PageDisk.read.calls.size <= 2
 
-  (read_copy(primary_page, page_size) else read_copy(mirror_page, page_size)) == header
+  // A mirror that's spoiled, unreadable or older doesn't count against it.
+  claim if was_found_on(primary_page, header)
+      and showed_no_more_than(mirror_page, header.survey_count) {
+    succeeds and result
+  }
+
+  primary = device.read_if_readable(primary_page, page_size)
+  mirror = device.read_if_readable(mirror_page, page_size)
+  if mirror is some(bytes) and is_ahead_of(bytes, header) { return false }
+  (decode(primary else fail :disk_failed) else decode(mirror else fail :disk_failed)) == header
 }
 
 // Whether both copies are `header`, so that either can be written while the other stands in for it.
@@ -182,9 +192,9 @@ fn read_copy(at: PageNumber, page_size: PageSize) -> Header? fails Problem {
   decode(device.read_page(at, page_size))
 }
 
-// Page 0 is written first, so the mirror is ahead of it only if the disk has dropped that write.
-fn is_ahead_of(mirror: [u8], primary: Header) -> Bool {
-  (decode(mirror) catch _ { none }) is some(found) and found.survey_count > primary.survey_count
+// Page 0 is written first, but the mirror is ahead of it if the disk has dropped that write.
+fn is_ahead_of(mirror: [u8], header: Header) -> Bool {
+  (decode(mirror) catch _ { none }) is some(found) and found.survey_count > header.survey_count
 }
 
 fn mend(at: PageNumber, sound_copy: [u8]) fails Problem {
@@ -194,7 +204,7 @@ fn mend(at: PageNumber, sound_copy: [u8]) fails Problem {
 
 // Whether this page has been read, and held a whole copy of `header`.
 pub spec fn was_found_on(at: PageNumber, header: Header) -> Bool {
-  any device.read_page(from, _) returned bytes { from == at and is_copy_of(bytes, header) }
+  any PageDisk.read(from, bytes) returned :done { from == at and is_copy_of(bytes, header) }
 }
 
 pub spec fn was_found(header: Header) -> Bool {
