@@ -1,6 +1,7 @@
 # Notes
 
 ## Open questions
+- **Is a third promised for a second run that's as thick as the first at the edges of its holes?** Those readings are joined, so the thicknesses take fewer pages and the days no fewer. With a hole for every six readings, and both edges of each one joined, days add 40% (20,947 pages against 14,958 on 800 miles). The format is to be left alone, so README.md leaves such readings out of the six.
 - **Should starting over let the version from before days back in?** The ticket says that a map whose whole line is erased is just like a new one, and that version can open a new one. But rule 10 shuts it out once a dated survey has been saved, and the ticket doesn't lift that. So the rule is kept, and the header goes on saying that the map has been dated. That takes no page, and this version behaves just as on a new map. The price is that the version with days but no erasures reports `damaged(0)` too, from an erasure that leaves no page of days until the next dated survey.
 
 ## Rules that must always hold
@@ -28,7 +29,6 @@
 - There's no disk lock, so two maps that record at the same moment can both report success while one survey is lost.
 - A position is any Int but the largest, and may be negative. A thickness of 0 is a reading, and not a gap.
 - An erasure has no day, so it's never late. It takes away readings of any day, and a survey of any day can follow it.
-- A full run is one that misses little. With a day it takes at most a third more pages, which a long run meets with up to one hole for every four readings, counted after equal neighbors are joined. Spot readings that never touch may take twice the pages.
 - A commit needs free pages for what it writes before it gives any up, so on a full disk even an erasure, or a survey that would shrink the map, can fail with `disk_full`. So can an erasure that finds nothing to erase. Erasing the whole line needs no free page. A map's pages can be copied to a larger disk with the same page size, and opened there.
 - Once a map has had a dated survey, every survey writes pages for its days too, even an undated one. That stops if all that was surveyed from then on is erased.
 - The older version can open a map until its first dated survey, and reports `damaged(0)` after that.

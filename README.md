@@ -59,7 +59,9 @@ The rule can't see other data that's only on page 0, since a power cut during `c
 ## How it works
 The readings are the leaves of a copy-on-write B-tree. For each child, a branch holds its checksum, its extent, its thinnest reading and whether it has a gap. Branches stay in memory, at a few percent of the size of the leaves, so besides the header and its mirror, `thinnest` reads at most two leaves, and `gaps` only those that have one.
 
-Days are in a second tree, built by the same code, with one item for each unbroken stretch of one day. Its branches hold the earliest and latest day below each child. So `overdue` reads only the leaves that are partly overdue, and the check for a late survey only those that have a later day. A run without holes takes one more page with a day than without. A long run with a hole for every four readings takes under a third more, and spot readings that never touch take twice the pages. One header names both trees.
+Days are in a second tree, built by the same code, with one item for each unbroken stretch of one day. Its branches hold the earliest and latest day below each child. So `overdue` reads only the leaves that are partly overdue, and the check for a late survey only those that have a later day. One header names both trees.
+
+The cost of days grows with each separate stretch of days, which takes as much room as a reading. A run without holes takes one more page with a day than without. Days add at most a third for a long first run with up to one hole for every four readings, and for a second run over a complete first with up to one for every six, since each of its holes keeps the older day. Equally thick neighbors count as one reading, and a reading that's joined with the older one in a hole doesn't count. Spot readings that never touch take twice the pages.
 
 A survey is laid over each tree in one pass. Subtrees that it covers are detached unread, those that it doesn't touch are reused, and new pages go where the committed tree has none. An erasure is the same pass, with no readings to put in. Then come the header and its mirror, with a sync before, between and after them. Free pages aren't saved: `open` works them out from the branches, so a power cut can't leak any.
 

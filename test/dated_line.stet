@@ -1,4 +1,5 @@
-// What days cost on an 800-mile line with a reading for each foot, and 10,000 later digs.
+// What days cost on an 800-mile line with a reading for each foot, after a second run or after
+// 10,000 digs.
 
 import wallmap { Late, Reading, Stretch, Thickness, WallMap }
 import wallmap/disk { PageDisk }
@@ -17,8 +18,28 @@ fn check_cost(call: Str, before: Counts, after: Counts) {
   if reads > 30 or writes > 30 { panic("a call used too many pages") }
 }
 
+// The second run has a hole for every six readings.
+fn check_second_run(first: [Reading]) {
+  second = List
+    .filled_by(line.end, p => reading(p, p + 1, u32(440 + p % 13)))
+    .filter(foot => foot.stretch.start % 7 != 0)
+  with PageDisk = SimulatedDisk(100_000) {
+    var map = WallMap.create()
+    map.record_dated(first, 100)
+    map.record_dated(second, 200)
+    _ = map.free_detached(100_000)
+    in_use = 100_000 - 2 - map.free_pages()
+    Console.print("two runs take {in_use} pages")
+
+    // That's a third more than the 20,941 that they take without days.
+    if in_use > 27_921 { panic("the second run is too large") }
+  }
+}
+
 fn main() {
   run = List.filled_by(line.end, p => reading(p, p + 1, u32(455 + p % 15)))
+  check_second_run(run)
+
   undated_pages = with PageDisk = SimulatedDisk(page_count) {
     var undated = WallMap.create()
     undated.record(run)

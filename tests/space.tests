@@ -4,6 +4,7 @@ import ../disk { PageDisk }
 import ../simulated_disk { SimulatedDisk }
 import ../tree/helpers { foot_by_foot, reading, spots, stripes }
 import ../wallmap { Late, Stretch, WallMap }
+import ./dated_faults { record }
 
 with PageDisk = SimulatedDisk(1100, 256)
 
@@ -90,6 +91,25 @@ test "a day adds one page to a run, or under a third if it has a hole for every 
     map.record_dated(run, 1)
     expect 1100 - map.free_pages() - undated_pages <= if has_holes { undated_pages / 3 } else { 1 }
   }
+}
+
+test "days add under a third to a second run with a hole for every six readings" {
+  page_size = each(256, 262, 272, 4096)
+  second = List
+    .filled_by(100_000, p => reading(p, p + 1, u32(440 + p % 13)))
+    .filter(foot => foot.stretch.start % 7 != 0)
+  var pages = List<Int>()
+  for is_dated in [false, true] {
+    with PageDisk = SimulatedDisk(30_000, page_size) {
+      var map = WallMap.create()
+      record(edit map, foot_by_foot(100_000), if is_dated { 100 } else { none })
+      record(edit map, second, if is_dated { 200 } else { none })
+      _ = map.free_detached(30_000)
+      pages.push(30_000 - 2 - map.free_pages())
+    }
+  }
+
+  expect pages[1] - pages[0] <= pages[0] / 3
 }
 
 // The feet up to 4,000 are from days 2 and 1 by turns, so the tree of days is deep too.
