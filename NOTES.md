@@ -2,7 +2,6 @@
 
 ## Open questions
 - **Is a third promised for a second run that's as thick as the first at the edges of its holes?** Those readings are joined, so the thicknesses take fewer pages and the days no fewer. With a hole for every six readings, and both edges of each one joined, days add 40% (20,947 pages against 14,958 on 800 miles). The format is to be left alone, so README.md leaves such readings out of the six.
-- **Should starting over let the version from before days back in?** The ticket says that a map whose whole line is erased is just like a new one, and that version can open a new one. But rule 10 shuts it out once a dated survey has been saved, and the ticket doesn't lift that. So the rule is kept, and the header goes on saying that the map has been dated. That takes no page, and this version behaves just as on a new map. The price is that the version with days but no erasures reports `damaged(0)` too, from an erasure that leaves no page of days until the next dated survey.
 
 ## Rules that must always hold
 1. Every position has at most one reading, and it's from the last survey that was committed over it. If it has been erased since, it has none.
@@ -14,7 +13,7 @@
 7. A position's thickness and its day come from the same survey, the last committed over it, even after a power cut, a full disk or a refusal.
 8. The overdue stretches are exactly those that a full scan would find.
 9. A dated survey never replaces a reading from a later day.
-10. A map from before surveys had days opens with every reading undated. Once a dated survey has been reported as saved, that older version fails to open the disk, and doesn't take it for blank.
+10. A map from before surveys had days opens with every reading undated. Once a dated survey has been reported as saved, that older version fails to open the disk, and doesn't take it for blank. Starting over doesn't let it back in.
 11. After an erasure, no position in its stretch has a reading or a day, and every position outside it is as it was.
 12. A power cut leaves an erasure whole or absent, and never takes back one that was reported as saved.
 13. A map is created only on a disk that's blank by the rule in README.md, and surveys that failed before its first saved one never make it pass for blank.
@@ -36,6 +35,7 @@
 - A damaged leaf fails only the calls that read it, and a survey or an erasure that covers the whole leaf gets rid of it. Days have leaves of their own, and one of those may span the whole line. No query about thickness reads them, but any survey may, dated or not, and so may any erasure.
 - A query fails with `disk_failed` if page 0 can't be read, as while the disk is down, unless the mirror shows that the map has to be reopened. It does too if its read of the mirror is canceled or times out, since that mirror might show a later survey.
 - A mirror that was written for another page size counts as spoiled.
+- A free page that can't be written fails each survey or erasure that takes it with `disk_failed`, even after reopening, however many others are free.
 - `open` may write, to mend a copy of the header.
 - Damage to one copy of the header loses nothing. If the map is open, its next `record` fails with `must_reopen`. If both copies are spoiled, as when the power fails while one is being written and the other is damaged before the map is opened again, `open` fails with `damaged(0)`.
 - A map that has never had a reading can pass for blank if both headers are wiped, even if it has counted erasures.

@@ -1,4 +1,5 @@
 # Reviews
+Each review describes the commit that it names. Bugs 1 to 3 have since been fixed, and the promise in bug 4 corrected. The owner has settled the rest: README.md has a new rule for blank disks, and the other gaps remain as limits.
 
 ## 2027-01-07, at 87489b1
 Two bugs, each of which takes two unusual events together. I found no wrong answer from surveys, erasures, power cuts or a full disk alone.
