@@ -144,10 +144,6 @@ pub fn WallMap.open() -> WallMap fails Problem uses disk.PageDisk {
     day_root = node.load(top.link, top.height, :days, shape, edit used)
   }
 
-  prove every page: Int {
-    not used.has(page) or header.first_tree_page <= page < shape.page_count
-  }
-
   WallMap {
     page_size: shape.page_size,
     root,
