@@ -125,14 +125,9 @@ test "a stray bit is refused wherever the rule looks, and nowhere else" (
 test "page 0 of a blank disk may hold anything but an intact header" (
   seed: Int,
   page_size: PageSize,
-  is_dated: Bool,
+  day: Day?,
 ) {
-  header = with PageDisk = SimulatedDisk(4) {
-    var map = WallMap.create()
-    if is_dated { map.record_dated([reading(0, 1000, 460)], 1) }
-    copy device.read_page(0, 4096)[..if is_dated { 120 } else { 70 }]
-  }
-
+  header = header_of_one_reading(day, 4096)
   var rng = random.new(seed), disk = SimulatedDisk(4, page_size), bytes = rng.bytes(page_size)
   room = page_size - header.size
   at = [1, 1 + rng.below(room), room][rng.below(3)]
@@ -173,6 +168,42 @@ test "a disk isn't judged if page 0 can't be read, or a read is interrupted" {
 
     expect PageDisk.counts.writes == 0
   }
+}
+
+// Cuts the power at each step of creating a map on a blank disk with these bytes on page 0.
+fn expect_cuts_leave_empty_or_blank(first_page: [u8]) {
+  var disk = SimulatedDisk(3, 256)
+  with PageDisk = edit disk {
+    device.write_page(0, first_page)
+    device.sync()
+  }
+
+  for cut in 0..7 {
+    for seed in 0..400 {
+      with PageDisk = copy disk {
+        PageDisk.cut_power_after(cut)
+        _ = WallMap.create() catch problem { expect problem is :disk_failed | :in_doubt }
+        PageDisk.restart(seed)
+        map = WallMap.open() catch :no_map { WallMap.create() }
+        expect map.survey_count == 0 and map.readings() == []
+      }
+    }
+  }
+}
+
+fn header_of_one_reading(day: Day?, page_size: PageSize) -> List<u8> {
+  with PageDisk = SimulatedDisk(4, page_size) {
+    var map = WallMap.create()
+    record(edit map, [reading(0, 1000, 460)], day)
+    copy device.read_page(0, page_size)[..if day is none { 70 } else { 120 }]
+  }
+}
+
+test "a power cut while a map is created doesn't bring back a header whose magic was wiped" {
+  var bytes = header_of_one_reading(none, 256)
+  bytes[..8].fill(0)
+  bytes.grow_to(256, 0)
+  expect_cuts_leave_empty_or_blank(bytes)
 }
 
 test "a map without headers is refused, though its first survey was cut short" {
