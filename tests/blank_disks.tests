@@ -171,7 +171,7 @@ test "a disk isn't judged if page 0 can't be read, or a read is interrupted" {
 }
 
 // Cuts the power at each step of creating a map on a blank disk with these bytes on page 0.
-fn expect_cuts_leave_empty_or_blank(first_page: [u8]) {
+fn expect_cuts_leave_empty_or_blank(first_page: [u8], seeds: [Int]) {
   var disk = SimulatedDisk(3, 256)
   with PageDisk = edit disk {
     device.write_page(0, first_page)
@@ -179,7 +179,7 @@ fn expect_cuts_leave_empty_or_blank(first_page: [u8]) {
   }
 
   for cut in 0..7 {
-    for seed in 0..400 {
+    for seed in seeds {
       with PageDisk = copy disk {
         PageDisk.cut_power_after(cut)
         _ = WallMap.create() catch problem { expect problem is :disk_failed | :in_doubt }
@@ -203,7 +203,19 @@ test "a power cut while a map is created doesn't bring back a header whose magic
   var bytes = header_of_one_reading(none, 256)
   bytes[..8].fill(0)
   bytes.grow_to(256, 0)
-  expect_cuts_leave_empty_or_blank(bytes)
+  expect_cuts_leave_empty_or_blank(bytes, List.filled_by(400, seed => seed))
+}
+
+test "nor one that's spoiled anywhere else, from a map of any page size" (
+  seed: Int,
+  page_size: PageSize,
+  day: Day?,
+) {
+  var rng = random.new(seed), bytes = header_of_one_reading(day, page_size)
+  at = rng.below([20, bytes.size][rng.below(2)])
+  bytes[at] ^= u8(1 + rng.below(255))
+  bytes.grow_to(256, 0)
+  expect_cuts_leave_empty_or_blank(bytes, List.filled_by(40, _ => rng.below(1 << 30)))
 }
 
 test "a map without headers is refused, though its first survey was cut short" {
