@@ -113,6 +113,7 @@ pub fn WallMap.create() -> WallMap fails Problem uses disk.PageDisk {
   shape = PageDisk.shape()
   if not header.is_blank(shape) { fail :not_blank }
   if shape.page_count < header.first_tree_page { fail :disk_full }
+  header.clear_primary(shape.page_size)
   header.commit(Header {}, shape.page_size)
   WallMap {
     page_size: shape.page_size,

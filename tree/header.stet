@@ -152,6 +152,14 @@ pub fn is_blank(shape: Shape) -> Bool fails Problem {
   true
 }
 
+// Zeroes page 0 of a blank disk, ahead of its first commit. It may hold a spoiled header, which a
+// torn write of the new one could make whole again.
+pub fn clear_primary(page_size: PageSize) fails Problem {
+  if not is_unwritten(primary_page, page_size) {
+    device.write_page(primary_page, List.filled(page_size, u8(0)))
+  }
+}
+
 // Whether `header` is the one on page 0, or on the mirror if page 0 is spoiled, and the mirror
 // shows no later survey.
 pub fn is_current(header: Header, page_size: PageSize) -> Bool fails Problem {
