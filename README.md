@@ -48,9 +48,9 @@ Positions and thicknesses are whole numbers, in units that you choose. A stretch
 
 **Every query reads both copies of the header,** and fails with `:must_reopen` if either is intact and has counted more surveys than your map. So an overtaken map gives no old answer, even if one copy has gone back to what it held before. A mirror that's spoiled, unreadable or older doesn't stop an up-to-date map's queries. Nothing can tell if both copies go back, or if page 0 does while the mirror is spoiled or unreadable.
 
-**A disk is blank** exactly when no intact header lies anywhere within page 0, and every other page that starts in its first 2,097,152 bytes is all zeros. A page that can't be read doesn't count as zeros. Only a blank disk makes `open` fail with `:no_map`, or lets `create` succeed. If a disk isn't blank and neither page 0 nor page 1 begins with an intact header, `open` fails with `:damaged(0)`, `create` fails with `:not_blank`, and neither writes.
+**A disk is blank** exactly when no intact header lies anywhere within page 0, and every other page that starts in its first 2,097,152 bytes is all zeros. A page that can't be read doesn't count as zeros. Only a blank disk makes `open` fail with `:no_map`, or lets `create` succeed. If a disk isn't blank and neither page 0 nor page 1 begins with an intact header, `open` fails with `:damaged(0)`, `create` fails with `:not_blank`, and neither writes. A copy of the header that can't be read at all stops `open` with `:disk_failed`.
 
-The rule can't see other data that's only on page 0, since a power cut during `create` may leave anything there, or only on pages that start after those bytes. So a map passes for blank if all of those pages are zeroed, or if it has never had a reading and both of its headers are.
+The rule can't see other data that's only on page 0, since a power cut during `create` may leave anything there, or only on pages that start after the first 2,097,152 bytes. So a map passes for blank if every page that starts in those bytes is zeroed, and one that has never had a reading can if just its two headers are.
 
 **A disk from before surveys had days** opens with every reading undated, and keeps its format until its first dated survey. From then on, the older version's `open` fails with `:damaged(0)`, and its `create` with `:not_blank`, even after you start over. The version that had days but no `erase` fails in the same way while erasures have left a dated map with no page of days.
 
