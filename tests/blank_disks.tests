@@ -6,7 +6,7 @@ import ../simulated_disk { SimulatedDisk }
 import ../tree/device
 import ../tree/helpers { BadPage, foot_by_foot, reading }
 import ../wallmap { Day, Problem, Reading, WallMap, everywhere }
-import ./dated_faults { record }
+import ./map_helpers { record }
 
 fn fill(pages: [PageNumber], byte: u8) {
   for page in pages {

@@ -6,19 +6,7 @@ import ../simulated_disk { SimulatedDisk }
 import ../tree/helpers { foot_by_foot, reading, spots }
 import ../tree/model { Model }
 import ../wallmap { Day, Late, Problem, Reading, WallMap }
-import ./faults { was_saved }
-
-pub fn record(edit map: WallMap, survey: [Reading], day: Day?) {
-  if day is some(known) { map.record_dated(survey, known) } else { map.record(survey) }
-}
-
-// A query that fails passes its failure on.
-pub fn expect_as_model(map: WallMap, due: Day, model: Model) {
-  (readings, days, overdue) = (map.readings(), map.days(), map.overdue(model.whole(), due))
-  expect readings == model.readings(model.whole())
-  expect days == model.days(model.whole())
-  expect overdue == model.overdue(model.whole(), due)
-}
+import ./map_helpers { expect_all_as_model, record, was_saved }
 
 data TwoSurveys { first: List<Reading>, first_day: Day?, second: Reading, day: Day }
 
@@ -52,7 +40,7 @@ test "a power cut at any step leaves the count, readings and days all old or all
         map.record_dated([second], day) catch Problem(found) { problem = found }
         PageDisk.restart(100 * cut + seed)
         map = WallMap.open()
-        expect_as_model(map, day, if was_saved(map, problem, 1) { after } else { before })
+        expect_all_as_model(map, if was_saved(map, problem, 1) { after } else { before }, due: day)
         outcomes.add((problem, map.survey_count))
       }
     }
@@ -90,7 +78,7 @@ test "days are right through outages, header damage, refusals and a full disk" (
         model.record(survey, day)
       }
 
-      expect_as_model(map, rng.below(round + 6), model)
+      expect_all_as_model(map, model, due: rng.below(round + 6))
       _ = map.free_detached(rng.below(3))
     }
 
@@ -106,8 +94,8 @@ test "a survey whose thickness fits, but not its day, changes nothing" {
     model.record([reading(0, 100, 460)], 1)
     expect record(edit map, [reading(40, 50, 301)], each(some(2), none)) fails :disk_full
     expect map.free_pages() == 1 and map.survey_count == 1
-    expect_as_model(map, 1, model)
-    expect_as_model(WallMap.open(), 1, model)
+    expect_all_as_model(map, model, due: 1)
+    expect_all_as_model(WallMap.open(), model, due: 1)
   }
 }
 
@@ -135,7 +123,7 @@ test "a damaged page of either tree is reported by its number, and never changes
   for page in u32(0)..100 {
     with PageDisk = copy sound {
       PageDisk.flip_bit(page, 150)
-      expect_as_model(WallMap.open(), 1, model) catch :damaged(at) {
+      expect_all_as_model(WallMap.open(), model, due: 1) catch :damaged(at) {
         expect at == page
         reported += 1
       }

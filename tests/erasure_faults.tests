@@ -6,8 +6,7 @@ import ../simulated_disk { SimulatedDisk }
 import ../tree/helpers { foot_by_foot, reading, stripes }
 import ../tree/model { Model }
 import ../wallmap { Day, Problem, Reading, Stretch, WallMap, everywhere }
-import ./dated_faults { expect_as_model, record }
-import ./faults { was_saved }
+import ./map_helpers { expect_all_as_model, record, was_saved }
 
 data Scenario { surveys: List<List<Reading>>, erased: Stretch }
 
@@ -43,7 +42,7 @@ test "a power cut at any step leaves the count, readings and days all old or all
         PageDisk.restart(100 * cut + seed)
         map = WallMap.open()
         is_saved = was_saved(map, problem, u64(surveys.size))
-        expect_as_model(map, 7, if is_saved { after } else { before })
+        expect_all_as_model(map, if is_saved { after } else { before }, due: 7)
         outcomes.add((problem, is_saved))
       }
     }
@@ -98,7 +97,7 @@ test "erasures and surveys are right through outages, header damage and a full d
         if is_erasure { model.erase(erased) } else { model.record(survey, day) }
       }
 
-      expect_as_model(map, rng.below(round + 1), model)
+      expect_all_as_model(map, model, due: rng.below(round + 1))
       _ = map.free_detached(rng.below(3))
     }
 
@@ -117,8 +116,8 @@ test "on a full disk, an erasure that has to write changes nothing, but starting
     model.record([reading(0, 100, 460)], 1)
     expect map.erase(Stretch(40, 50)) fails :disk_full
     expect map.free_pages() == spare and map.survey_count == 1
-    expect_as_model(map, 1, model)
-    expect_as_model(WallMap.open(), 1, model)
+    expect_all_as_model(map, model, due: 1)
+    expect_all_as_model(WallMap.open(), model, due: 1)
 
     map.erase(everywhere)
     map.record_dated([reading(0, 50, 455)], 0)

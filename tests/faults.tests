@@ -6,7 +6,8 @@ import ../simulated_disk { SimulatedDisk }
 import ../tree/device
 import ../tree/helpers { reading, stripes }
 import ../tree/model { Model }
-import ../wallmap { Problem, Reading, Stretch, WallMap }
+import ../wallmap { Problem, Reading, WallMap }
+import ./map_helpers { expect_all_as_model, expect_as_model, was_saved }
 
 const length = 800
 
@@ -47,27 +48,7 @@ fn expect_whole(
   edit model: Model,
 ) {
   if was_saved(map, problem, count_before) { model.record(survey) }
-  expect_as_model(map, model.whole(), model)
-  expect map.readings() == model.readings(model.whole())
-  expect map.thinnest() == model.thinnest(model.whole())
-}
-
-// Whether the map has counted the last survey, which has to be what `record` reported.
-pub fn was_saved(map: WallMap, problem: Problem?, count_before: u64) -> Bool {
-  is_saved = map.survey_count == count_before + 1
-  expect is_saved or map.survey_count == count_before
-  expect problem == :in_doubt or is_saved == (problem is none)
-  is_saved
-}
-
-// A query that fails passes its failure on.
-fn expect_as_model(map: WallMap, window: Stretch, model: Model) {
-  thinnest = map.thinnest(window)
-  expect thinnest == model.thinnest(window)
-  gaps = map.gaps(window)
-  expect gaps == model.gaps(window)
-  readings = map.readings(window)
-  expect readings == model.readings(window)
+  expect_all_as_model(map, model)
 }
 
 test "a power cut at any step leaves a survey whole or absent" {
@@ -271,7 +252,7 @@ test "damage to the header of an open map costs only a reopening" {
     var map = WallMap.open()
     for page in u32(0)..2 {
       PageDisk.flip_bit(page, 100)
-      expect_as_model(map, model.whole(), model)
+      expect_all_as_model(map, model)
       expect map.record(survey) fails :must_reopen
       map = WallMap.open()
       map.record(survey)
@@ -350,7 +331,7 @@ test "however its headers are spoiled, a map with a survey is opened or reported
         spoil(1, mirror)
         expect WallMap.create() fails :not_blank
         if primary == :sound or mirror == :sound {
-          expect_as_model(WallMap.open(), model.whole(), model)
+          expect_all_as_model(WallMap.open(), model)
         } else {
           expect WallMap.open() fails :damaged(0)
         }
@@ -427,7 +408,7 @@ test "a map is right or reports damage, through power cuts and damage in any ord
       count = map.survey_count
 
       for _ in 0..10 {
-        expect_as_model(map, model.any_window(edit rng), model) catch :damaged(at) {
+        expect_as_model(map, model, model.any_window(edit rng), due: 0) catch :damaged(at) {
           expect at >= 2 and damaged.has(at)
         }
       }

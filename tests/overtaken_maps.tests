@@ -5,18 +5,9 @@ import ../simulated_disk { SimulatedDisk }
 import ../tree/device
 import ../tree/helpers { BadPage, reading }
 import ../wallmap { Problem, Stretch, WallMap, everywhere }
+import ./map_helpers { expect_queries_fail }
 
 with PageDisk = SimulatedDisk(100)
-
-fn expect_queries_fail(map: WallMap, problem: Problem) {
-  expect map.thinnest() fails problem
-  expect map.gaps(everywhere) fails problem
-  expect map.readings() fails problem
-  expect map.each_reading(everywhere, _ => panic("a reading was visited")) fails problem
-  expect map.reading_at(450) fails problem
-  expect map.days() fails problem
-  expect map.overdue(everywhere, 0) fails problem
-}
 
 test "an overtaken map has to be reopened, though one copy of the header has gone back" {
   page = u32(each(0, 1))

@@ -4,7 +4,7 @@ import ../disk { PageDisk }
 import ../simulated_disk { SimulatedDisk }
 import ../tree/helpers { foot_by_foot, reading, spots, stripes }
 import ../wallmap { Late, Stretch, WallMap }
-import ./dated_faults { record }
+import ./map_helpers { record }
 
 with PageDisk = SimulatedDisk(1100, 256)
 

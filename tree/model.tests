@@ -32,6 +32,14 @@ pub fn Model.readings(self, window: Stretch) -> List<Reading> {
   @equal_runs(window).filter_map(((stretch, cell)) => Reading { stretch, thickness: try cell })
 }
 
+pub fn Model.reading_at(self, position: Int) -> Reading? {
+  thickness = try @cells[position]
+  var start = position, end = position + 1
+  while start > 0 and @cells[start - 1] == thickness { start -= 1 }
+  while end < @cells.size and @cells[end] == thickness { end += 1 }
+  Reading { stretch: Stretch { start, end }, thickness }
+}
+
 pub fn Model.thinnest(self, window: Stretch) -> Reading? {
   var thinnest: Reading? = none
   for reading in @readings(window) {
