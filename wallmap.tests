@@ -211,7 +211,7 @@ fn compare_days_with_model(seed: Int) {
     if rng.below(3) == 0 {
       map.record(readings.map(spread_reading))
       model.record(readings)
-    } else if model.lateness(readings, day) is some(late) {
+    } else if model.lateness(:survey(readings, day)) is some(late) {
       position = spread(Stretch(late.position, spread_length)).start
       writes = PageDisk.counts.writes
       var refusal: Late? = none
@@ -253,7 +253,7 @@ fn compare_erasures_with_model(seed: Int) {
       erased = model.any_erasure(edit rng)
       map.erase(spread(erased))
       model.erase(erased)
-    } else if rng.below(4) == 0 or model.lateness(readings, day) is not none {
+    } else if rng.below(4) == 0 or model.lateness(:survey(readings, day)) is not none {
       map.record(readings.map(spread_reading))
       model.record(readings)
     } else {

@@ -7,91 +7,8 @@ import ../tree/device
 import ../tree/helpers { reading, stripes }
 import ../tree/model { Model }
 import ../wallmap { Problem, Reading, WallMap }
-import ./map_helpers { expect_all_as_model, expect_as_model, was_saved }
-
-const length = 800
-
-// A map of four levels, on a disk where a commit has to use pages that the last one gave up.
-fn surveyed_disk(edit model: Model) -> SimulatedDisk {
-  var disk = SimulatedDisk(400, 256)
-  with PageDisk = edit disk {
-    var map = WallMap.create()
-    for survey in [stripes(length / 2), [reading(101, 141, 9)]] {
-      map.record(survey)
-      model.record(survey)
-    }
-  }
-
-  disk
-}
-
-// Opens the map and records a survey. Returns the failure, if there is one.
-fn attempt(survey: [Reading], edit disk: SimulatedDisk) -> Problem? {
-  with PageDisk = edit disk {
-    {
-      var map = WallMap.open()
-      map.record(survey)
-      none
-    } catch Problem(problem) {
-      problem
-    }
-  }
-}
-
-// Checks that a survey is all there or not there at all, in line with what `record` reported, and
-// brings the model up to date.
-fn expect_whole(
-  map: WallMap,
-  survey: [Reading],
-  problem: Problem?,
-  count_before: u64,
-  edit model: Model,
-) {
-  if was_saved(map, problem, count_before) { model.record(survey) }
-  expect_all_as_model(map, model)
-}
-
-test "a power cut at any step leaves a survey whole or absent" {
-  survey: List<Reading> = each([reading(301, 303, 1)], [reading(33, 777, 1)], stripes(90))
-  var first_model = Model(length), outcomes = Set<(Problem?, u64)>()
-  first_disk = surveyed_disk(edit first_model)
-  for cut in 0..22 {
-    for seed in 0..10 {
-      var disk = copy first_disk, model = copy first_model
-      disk.cut_power_after(cut)
-      problem = attempt(survey, edit disk)
-      disk.restart(100 * cut + seed)
-      with PageDisk = edit disk {
-        map = WallMap.open()
-        expect_whole(map, survey, problem, 2, edit model)
-        outcomes.add((problem, map.survey_count))
-      }
-    }
-  }
-
-  // The cuts reached every way that a commit can end.
-  expect outcomes
-    == Set.of<(Problem?, u64)>([(:disk_failed, 2), (:in_doubt, 2), (:in_doubt, 3), (none, 3)])
-}
-
-test "a map survives one power cut after another, even while it recovers" (seed: Int) {
-  var rng = random.new(seed), model = Model(length), count: u64 = 2
-  var disk = surveyed_disk(edit model)
-  for _ in 0..12 {
-    survey = model.any_survey(edit rng)
-    disk.cut_power_after(rng.below(16))
-    problem = attempt(survey, edit disk)
-    if problem is not none or rng.below(2) == 0 { disk.restart(rng.below(1 << 30)) }
-
-    // A copy is checked, so that the next round has to do the recovery again.
-    var spare = copy disk
-    spare.restart(rng.below(1 << 30))
-    with PageDisk = edit spare {
-      map = WallMap.open()
-      expect_whole(map, survey, problem, count, edit model)
-      count = map.survey_count
-    }
-  }
+import ./map_helpers {
+  attempt, expect_all_as_model, expect_as_model, expect_whole, surveyed_disk, was_saved,
 }
 
 test "a power cut while a map is created leaves an empty map or a blank disk" {
@@ -113,7 +30,7 @@ test "a power cut while a map is created leaves an empty map or a blank disk" {
 }
 
 test "a survey in doubt stops the map, and what reopening shows stays true" {
-  var model = Model(length), disk = surveyed_disk(edit model)
+  var (disk, model) = surveyed_disk()
   survey = [reading(33, 777, 1)]
   with PageDisk = edit disk {
     var map = WallMap.open()
@@ -126,7 +43,9 @@ test "a survey in doubt stops the map, and what reopening shows stays true" {
   }
 
   disk.restart(each(0..10))
-  with PageDisk = edit disk { expect_whole(WallMap.open(), survey, none, 2, edit model) }
+  with PageDisk = edit disk {
+    expect_whole(WallMap.open(), :survey(survey, none), none, 2, edit model)
+  }
 }
 
 type FailingSync { syncs_left: Size }
@@ -142,7 +61,7 @@ FailingSync is PageDisk {
 }
 
 test "a map carries on after a read, a write or a sync fails" {
-  var model = Model(length), disk = surveyed_disk(edit model)
+  var (disk, model) = surveyed_disk()
   (lost, saved) = ([reading(33, 777, 1)], [reading(500, 503, 2)])
   with PageDisk = edit disk {
     var map = WallMap.open()
@@ -155,38 +74,16 @@ test "a map carries on after a read, a write or a sync fails" {
 
     expect map.record(lost) fails :disk_failed
     expect map.free_pages() == free_pages and map.detached_subtrees() == 0
-    expect_whole(map, lost, :disk_failed, 2, edit model)
+    expect_whole(map, :survey(lost, none), :disk_failed, 2, edit model)
 
     map.record(saved)
-    expect_whole(WallMap.open(), saved, none, 2, edit model)
-  }
-}
-
-test "a map that's kept open is right through outages and a full disk" (seed: Int) {
-  var rng = random.new(seed), model = Model(length)
-  with PageDisk = SimulatedDisk(u32(4 + rng.below(40)), 256) {
-    var map = WallMap.create()
-    for _ in 0..40 {
-      survey = model.any_survey(edit rng)
-      count = map.survey_count
-      if rng.below(8) == 0 { PageDisk.flip_bit(u32(rng.below(2)), rng.below(8 * 70)) }
-      PageDisk.cut_power_after(rng.below(30))
-      var problem: Problem? = none
-      map.record(survey) catch Problem(found) { problem = found }
-      PageDisk.restart(rng.below(1 << 30))
-      if problem == :in_doubt or problem == :must_reopen { map = WallMap.open() }
-      expect_whole(map, survey, problem, count, edit model)
-      _ = map.free_detached(rng.below(3))
-    }
-
-    _ = map.free_detached(100)
-    expect map.free_pages() == WallMap.open().free_pages()
+    expect_whole(WallMap.open(), :survey(saved, none), none, 2, edit model)
   }
 }
 
 test "a damaged page is reported by its number, and never changes an answer" {
-  var model = Model(length), reported = 0, in_use = 0
-  sound = surveyed_disk(edit model)
+  var reported = 0, in_use = 0
+  (sound, model) = surveyed_disk()
   expected = model.readings(model.whole())
   bit = each(0, 150, 2047)
   for page in u32(0)..60 {
@@ -223,16 +120,18 @@ test "a survey can replace a damaged leaf by covering it, but can't build on it"
 }
 
 test "a saved survey outlives a power cut and then damage to a copy of the header" {
-  var model = Model(length), disk = surveyed_disk(edit model)
+  var (disk, model) = surveyed_disk()
   survey = [reading(301, 303, 1)]
-  expect attempt(survey, edit disk) is none
+  expect attempt(:survey(survey, none), edit disk) is none
   disk.restart(each(0..20))
   disk.flip_bit(each(0, 1), 100)
-  with PageDisk = edit disk { expect_whole(WallMap.open(), survey, none, 2, edit model) }
+  with PageDisk = edit disk {
+    expect_whole(WallMap.open(), :survey(survey, none), none, 2, edit model)
+  }
 }
 
 test "a survey that reopening has shown outlives them too" {
-  var model = Model(length), disk = surveyed_disk(edit model)
+  var (disk, model) = surveyed_disk()
   survey = [reading(301, 303, 1)]
   with PageDisk = edit disk {
     var map = WallMap.open()
@@ -242,11 +141,13 @@ test "a survey that reopening has shown outlives them too" {
 
   disk.restart(each(0..20))
   disk.flip_bit(each(0, 1), 100)
-  with PageDisk = edit disk { expect_whole(WallMap.open(), survey, none, 2, edit model) }
+  with PageDisk = edit disk {
+    expect_whole(WallMap.open(), :survey(survey, none), none, 2, edit model)
+  }
 }
 
 test "damage to the header of an open map costs only a reopening" {
-  var model = Model(length), disk = surveyed_disk(edit model)
+  var (disk, model) = surveyed_disk()
   survey = [reading(301, 303, 1)]
   with PageDisk = edit disk {
     var map = WallMap.open()
@@ -261,12 +162,12 @@ test "damage to the header of an open map costs only a reopening" {
 
     // There are two good copies again.
     PageDisk.flip_bit(0, 100)
-    expect_whole(WallMap.open(), survey, none, 3, edit model)
+    expect_whole(WallMap.open(), :survey(survey, none), none, 3, edit model)
   }
 }
 
 test "a map outlives damage to its mirror while it's open, and then a power cut" {
-  var model = Model(length), disk = surveyed_disk(edit model)
+  var (disk, model) = surveyed_disk()
   survey = [reading(301, 303, 1)]
   with PageDisk = edit disk {
     var map = WallMap.open(), problem: Problem? = none
@@ -274,23 +175,23 @@ test "a map outlives damage to its mirror while it's open, and then a power cut"
     PageDisk.cut_power_after(each(0..12))
     map.record(survey) catch Problem(found) { problem = found }
     PageDisk.restart(each(0..10))
-    expect_whole(WallMap.open(), survey, problem, 2, edit model)
+    expect_whole(WallMap.open(), :survey(survey, none), problem, 2, edit model)
   }
 }
 
 test "a saved survey outlives a page 0 that has gone back to an older header" {
-  var model = Model(length), disk = surveyed_disk(edit model)
+  var (disk, model) = surveyed_disk()
   survey = [reading(301, 303, 1)]
   older = with PageDisk = edit disk { device.read_page(0, 256) }
-  expect attempt(survey, edit disk) is none
+  expect attempt(:survey(survey, none), edit disk) is none
   with PageDisk = edit disk {
     device.write_page(0, older)
-    expect_whole(WallMap.open(), survey, none, 2, edit model)
+    expect_whole(WallMap.open(), :survey(survey, none), none, 2, edit model)
   }
 }
 
 test "a map whose headers have been wiped isn't taken for a blank disk" {
-  var model = Model(length), disk = surveyed_disk(edit model)
+  var (disk, model) = surveyed_disk()
   with PageDisk = edit disk {
     for page in u32(0)..2 { device.write_page(page, [u8(0); 256]) }
     expect WallMap.open() fails :damaged(0)
@@ -314,7 +215,7 @@ fn spoil(page: PageNumber, fate: Fate) {
 }
 
 test "however its headers are spoiled, a map with a survey is opened or reported" (seed: Int) {
-  var rng = random.new(seed), model = Model(length), sound = SimulatedDisk(400, 256)
+  var rng = random.new(seed), model = Model(800), sound = SimulatedDisk(400, 256)
   with PageDisk = edit sound {
     var map = WallMap.create()
     for _ in 0..=rng.below(4) {
@@ -351,7 +252,7 @@ fn expect_whole_or_damage(
 ) -> PageNumber? {
   with PageDisk = edit disk {
     {
-      expect_whole(WallMap.open(), survey, problem, count_before, edit model)
+      expect_whole(WallMap.open(), :survey(survey, none), problem, count_before, edit model)
       none
     } catch :damaged(page) {
       page
@@ -362,9 +263,9 @@ fn expect_whole_or_damage(
 test "a power cut at any step, and then damage to any page, never changes an answer" {
   survey: List<Reading> = each([reading(301, 303, 1)], [reading(33, 777, 1)])
   cut = each(0..18)
-  var first_model = Model(length), cut_disk = surveyed_disk(edit first_model)
+  var (cut_disk, first_model) = surveyed_disk()
   cut_disk.cut_power_after(cut)
-  problem = attempt(survey, edit cut_disk)
+  problem = attempt(:survey(survey, none), edit cut_disk)
   expect cut < 17 or problem is none
 
   for page in u32(0)..60 {
@@ -385,8 +286,8 @@ test "a power cut at any step, and then damage to any page, never changes an ans
 }
 
 test "a map is right or reports damage, through power cuts and damage in any order" (seed: Int) {
-  var rng = random.new(seed), model = Model(length), count: u64 = 2
-  var disk = surveyed_disk(edit model), damaged = Set<PageNumber>()
+  var rng = random.new(seed), count: u64 = 2, damaged = Set<PageNumber>()
+  var (disk, model) = surveyed_disk()
   for _ in 0..12 {
     // Half of the damage is to the header, and the survey meets it unmended.
     page = u32(rng.below(if rng.below(2) == 0 { 2 } else { 120 }))
@@ -395,7 +296,7 @@ test "a map is right or reports damage, through power cuts and damage in any ord
 
     survey = model.any_survey(edit rng)
     disk.cut_power_after(rng.below(30))
-    problem = attempt(survey, edit disk)
+    problem = attempt(:survey(survey, none), edit disk)
     disk.restart(rng.below(1 << 30))
     with PageDisk = edit disk {
       // The header was mended before the commit began, so only a branch can stop this.

@@ -1,11 +1,68 @@
 // Helpers for the tests of a whole map. Those that the tree's tests need too are in
 // tree/helpers.tests.
 
-import ../tree/model { Model }
-import ../wallmap { Day, Problem, Reading, Stretch, WallMap, everywhere }
+import ../disk { PageDisk }
+import ../simulated_disk { SimulatedDisk }
+import ../tree/helpers { reading, stripes }
+import ../tree/model { Model, Step }
+import ../wallmap { Day, Late, Problem, Reading, Stretch, WallMap, everywhere }
 
 pub fn record(edit map: WallMap, survey: [Reading], day: Day?) {
   if day is some(known) { map.record_dated(survey, known) } else { map.record(survey) }
+}
+
+pub fn take_step(edit map: WallMap, step: Step) {
+  match step {
+    :survey(readings, day) => record(edit map, readings, day)
+    :erasure(stretch) => map.erase(stretch)
+  }
+}
+
+// Returns why the step was refused as late, or none if it was taken. Any other failure is passed
+// on.
+pub fn take_step_unless_late(edit map: WallMap, step: Step) -> Late? {
+  take_step(edit map, step) catch Late(late) { return late }
+  none
+}
+
+// Opens the map and takes a step. Returns the failure, if there is one.
+pub fn attempt(step: Step, edit disk: SimulatedDisk) -> Problem? {
+  with PageDisk = edit disk {
+    {
+      var map = WallMap.open()
+      take_step(edit map, step)
+      none
+    } catch Problem(problem) {
+      problem
+    }
+  }
+}
+
+// Returns a disk of 256-byte pages whose map has taken these steps, which the model takes too.
+pub fn disk_after(steps: [Step], page_count: u32, edit model: Model) -> SimulatedDisk {
+  var disk = SimulatedDisk(page_count, 256)
+  with PageDisk = edit disk {
+    var map = WallMap.create()
+    for step in steps {
+      take_step(edit map, step)
+      model.apply(step)
+    }
+  }
+
+  disk
+}
+
+// Two surveys that make a map of four levels, whose next commit has to use pages that the last one
+// gave up.
+pub fn run_and_repair() -> List<Step> {
+  [:survey(stripes(400), none), :survey([reading(101, 141, 9)], none)]
+}
+
+// Returns a disk that has had those two surveys, and its model.
+pub fn surveyed_disk() -> (SimulatedDisk, Model) {
+  var model = Model(800)
+  disk = disk_after(run_and_repair(), 400, edit model)
+  (disk, model)
 }
 
 // Whether the map has counted the last survey or erasure, which has to be what the call reported.
@@ -14,6 +71,20 @@ pub fn was_saved(map: WallMap, problem: Problem?, count_before: u64) -> Bool {
   expect is_saved or map.survey_count == count_before
   expect problem == :in_doubt or is_saved == (problem is none)
   is_saved
+}
+
+// Checks that a step is all there or not there at all, in line with what the call reported, and
+// brings the model up to date.
+pub fn expect_whole(
+  map: WallMap,
+  step: Step,
+  problem: Problem?,
+  count_before: u64,
+  edit model: Model,
+  due: Day = 0,
+) {
+  if was_saved(map, problem, count_before) { model.apply(step) }
+  expect_all_as_model(map, model, due)
 }
 
 // Compares every query with the model, asking what's overdue for the day `due`. A query that fails
@@ -40,6 +111,18 @@ pub fn expect_all_as_model(map: WallMap, model: Model, due: Day = 0) {
   expect thinnest == model.thinnest(model.whole())
   expect readings == model.readings(model.whole())
   expect days == model.days(model.whole())
+}
+
+// Checks that every page which isn't in use can be freed, and then that starting over frees the
+// rest.
+pub fn expect_no_page_lost(edit map: WallMap) {
+  page_count = PageDisk.shape().page_count
+  _ = map.free_detached(page_count)
+  expect map.free_pages() == WallMap.open().free_pages()
+
+  map.erase(everywhere)
+  _ = map.free_detached(page_count)
+  expect map.free_pages() == page_count - 2
 }
 
 pub fn expect_queries_fail(map: WallMap, problem: Problem) {

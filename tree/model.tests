@@ -6,6 +6,12 @@ import ./stretch { Reading, Stretch, Thickness }
 
 pub type Model { pub readonly cells: List<Thickness?>, cell_days: List<Day?> }
 
+// One call that changes a map.
+pub type Step = survey(List<Reading>, Day?) | erasure(Stretch)
+
+// Which kinds of step a random run takes. Each has those of the one before it too.
+pub type Mix = undated_surveys | dated_surveys | erasures
+
 pub fn Model.new(length: Size) -> Model {
   Model { cells: List.filled<Thickness?>(length, none), cell_days: List.filled<Day?>(length, none) }
 }
@@ -20,9 +26,16 @@ pub fn Model.record(edit self, survey: [Reading], day: Day? = none) {
 }
 
 pub fn Model.erase(edit self, stretch: Stretch) {
-  for at in stretch.start..stretch.end {
+  for at in max(stretch.start, 0)..min(stretch.end, @cells.size) {
     @cells[at] = none
     @cell_days[at] = none
+  }
+}
+
+pub fn Model.apply(edit self, step: Step) {
+  match step {
+    :survey(readings, day) => @record(readings, day)
+    :erasure(stretch) => @erase(stretch)
   }
 }
 
@@ -82,7 +95,8 @@ pub fn Model.overdue(self, window: Stretch, day: Day) -> List<Stretch> {
   found
 }
 
-pub fn Model.lateness(self, survey: [Reading], day: Day) -> Late? {
+pub fn Model.lateness(self, step: Step) -> Late? {
+  :survey(survey, some(day)) = step else return none
   var later = List<Late>()
   for reading in survey {
     for position in reading.stretch.start..reading.stretch.end {
@@ -112,6 +126,13 @@ pub fn Model.any_window(self, edit rng: random.Rng) -> Stretch {
   length = 1 + rng.below(min(@cells.size, 2 << rng.below(12)))
   start = rng.below(@cells.size - length + 1)
   Stretch { start, end: start + length }
+}
+
+// Returns a step of this mix. If it's a dated survey, it's on `day`.
+pub fn Model.any_step(self, mix: Mix, day: Day, edit rng: random.Rng) -> Step {
+  if mix is :erasures and rng.below(5) < 2 { return :erasure(@any_erasure(edit rng)) }
+  is_dated = mix is not :undated_surveys and rng.below(4) > 0
+  :survey(@any_survey(edit rng), if is_dated { day } else { none })
 }
 
 // Returns a stretch to erase, which often runs to one end of the model, or to both.
