@@ -18,11 +18,6 @@ test "a map is created once, and opened from then on" {
   expect map.survey_count == 2
 }
 
-test "a disk needs room for the header" with PageDisk = SimulatedDisk(1, 256) {
-  expect WallMap.create() fails :disk_full
-  expect WallMap.open() fails :no_map
-}
-
 test "a list of readings is trimmed to its window, and a reading at a position isn't" {
   var map = WallMap.create()
   map.record([reading(0, 10, 5), reading(20, 30, 6)])
@@ -90,29 +85,6 @@ test "a visit stops when the visitor fails" {
   }) fails Enough {}
 
   expect seen == 30
-}
-
-test "a map that another has overtaken refuses to write" {
-  var first = WallMap.create(), second = WallMap.open()
-  first.record([reading(0, 10, 5)])
-  expect second.record([reading(20, 30, 6)]) fails :must_reopen
-  expect second.readings() fails :must_reopen
-  expect WallMap.open().readings() == [reading(0, 10, 5)]
-}
-
-test "a map that another has overtaken gives no old answer, and reports no damage" {
-  var first = WallMap.create()
-  if each(true, false) { first.record([reading(0, 100, 462)]) }
-  second = WallMap.open()
-
-  // The second of these surveys uses the old leaf's page again.
-  for i in 0..each(1, 2) { first.record([reading(10, 20 + i, 301)]) }
-  expect second.thinnest() fails :must_reopen
-  expect second.gaps(everywhere) fails :must_reopen
-  expect second.readings() fails :must_reopen
-  expect second.reading_at(15) fails :must_reopen
-  expect second.days() fails :must_reopen
-  expect second.overdue(everywhere, 0) fails :must_reopen
 }
 
 test "every query agrees with the model, through surveys and reopenings" (seed: Int) {

@@ -6,7 +6,7 @@ import ../simulated_disk { SimulatedDisk }
 import ../tree/device
 import ../tree/helpers { BadPage, foot_by_foot, reading }
 import ../wallmap { Day, Problem, Reading, WallMap, everywhere }
-import ./map_helpers { record }
+import ./map_helpers { record, surveyed_disk }
 
 fn fill(pages: [PageNumber], byte: u8) {
   for page in pages {
@@ -64,6 +64,17 @@ fn repaged(edit disk: SimulatedDisk, page_size: PageSize) -> SimulatedDisk {
   shown
 }
 
+test "a disk needs room for the header" with PageDisk = SimulatedDisk(1, 256) {
+  expect WallMap.create() fails :disk_full
+  expect WallMap.open() fails :no_map
+}
+
+test "a map whose headers have been wiped isn't taken for a blank disk" {
+  var (disk, _) = surveyed_disk()
+  with PageDisk = edit disk { fill([0, 1], 0) }
+  expect_refused(edit disk)
+}
+
 test "a map whose first three pages are zeroed is refused" {
   var disk = disk_with_survey(foot_by_foot(100_000), 1000)
   with PageDisk = edit disk { fill([0, 1, 2], 0) }
@@ -86,7 +97,7 @@ test "a map with a damaged page 0 is refused at the wrong page size, and opens a
   }
 }
 
-test "so is a map of one reading, even if the whole disk is then one page" {
+test "a one-reading map with a damaged page 0 is refused at any wrong page size, even as one page" {
   var disk = disk_with_survey([reading(0, 1000, 460)], each(1000, 16))
   disk.flip_bit(0, 100)
   var shown = repaged(edit disk, each(256, 512, 1024, 2048, 4099, 8192, 16_384, 65_536))
@@ -170,6 +181,24 @@ test "a disk isn't judged if page 0 can't be read, or a read is interrupted" {
   }
 }
 
+test "a power cut while a map is created leaves an empty map or a blank disk" {
+  var disk = SimulatedDisk(4, each(256, 4096, 65_536))
+  disk.cut_power_after(each(0..5))
+  was_created = with PageDisk = edit disk {
+    (WallMap.create().survey_count == 0) catch _ { false }
+  }
+
+  disk.restart(each(0..20))
+  with PageDisk = edit disk {
+    map = WallMap.open() catch :no_map {
+      expect not was_created
+      WallMap.create()
+    }
+
+    expect map.readings() == [] and map.survey_count == 0
+  }
+}
+
 // Cuts the power at each step of creating a map on a blank disk with these bytes on page 0.
 fn expect_cuts_leave_empty_or_blank(first_page: [u8], seeds: [Int]) {
   var disk = SimulatedDisk(3, 256)
@@ -206,7 +235,7 @@ test "a power cut while a map is created doesn't bring back a header whose magic
   expect_cuts_leave_empty_or_blank(bytes, List.filled_by(400, seed => seed))
 }
 
-test "nor one that's spoiled anywhere else, from a map of any page size" (
+test "a power cut while a map is created brings back no spoiled header, of any page size" (
   seed: Int,
   page_size: PageSize,
   day: Day?,
@@ -232,7 +261,7 @@ test "a map without headers is refused, though its first survey was cut short" {
   expect_refused(edit disk)
 }
 
-test "so it is if that survey was long, and all its writes were lost" {
+test "a map without headers is refused, though a long first survey lost all its writes" {
   var disk = SimulatedDisk(2000)
   with PageDisk = edit disk {
     var map = WallMap.create()

@@ -73,12 +73,6 @@ test "a late report is refused whole, and the map carries on" {
   expect map.days() == [surveyed(0, 400, 150), surveyed(400, 500, 200), surveyed(500, 1000, 150)]
 }
 
-test "a map that another has overtaken doesn't judge a survey by its old days" {
-  var first = run_and_dig(), second = WallMap.open()
-  first.record([reading(400, 500, 301)])
-  expect second.record_dated([reading(450, 470, 456)], each(150, 250)) fails :must_reopen
-}
-
 test "undated differs from the first day, and the last day works like any other" {
   var map = run_and_dig()
   map.record([reading(450, 600, 301)])

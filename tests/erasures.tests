@@ -66,30 +66,6 @@ test "erasing the whole line starts over" {
   expect map.readings() == [reading(10, 20, 400)]
 }
 
-test "an erasure overtakes another map, which then can't erase" {
-  var first = WallMap.create()
-  first.record([reading(0, 1000, 460)])
-  var second = WallMap.open()
-  second.erase(Stretch(400, 500))
-  expect first.readings() fails :must_reopen
-  expect first.thinnest() fails :must_reopen
-  expect first.gaps(everywhere) fails :must_reopen
-  expect first.reading_at(450) fails :must_reopen
-  expect first.days() fails :must_reopen
-  expect first.overdue(everywhere, 0) fails :must_reopen
-  expect first.erase(Stretch(0, 100)) fails :must_reopen
-
-  first = WallMap.open()
-  expect first.readings() == [reading(0, 400, 460), reading(500, 1000, 460)]
-  expect first.survey_count == 2
-}
-
-test "so does an erasure of nothing" {
-  var first = WallMap.create(), second = WallMap.open()
-  second.erase(Stretch(400, 500))
-  expect first.erase(Stretch(0, 100)) fails :must_reopen
-}
-
 test "an erased stretch loses its day, is overdue, and takes a survey of any day" {
   var map = WallMap.create()
   map.record_dated([reading(0, 1000, 460)], 100)

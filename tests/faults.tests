@@ -11,24 +11,6 @@ import ./map_helpers {
   attempt, expect_all_as_model, expect_as_model, expect_whole, surveyed_disk, was_saved,
 }
 
-test "a power cut while a map is created leaves an empty map or a blank disk" {
-  var disk = SimulatedDisk(4, each(256, 4096, 65_536))
-  disk.cut_power_after(each(0..5))
-  was_created = with PageDisk = edit disk {
-    (WallMap.create().survey_count == 0) catch _ { false }
-  }
-
-  disk.restart(each(0..20))
-  with PageDisk = edit disk {
-    map = WallMap.open() catch :no_map {
-      expect not was_created
-      WallMap.create()
-    }
-
-    expect map.readings() == [] and map.survey_count == 0
-  }
-}
-
 test "a survey in doubt stops the map, and what reopening shows stays true" {
   var (disk, model) = surveyed_disk()
   survey = [reading(33, 777, 1)]
@@ -187,15 +169,6 @@ test "a saved survey outlives a page 0 that has gone back to an older header" {
   with PageDisk = edit disk {
     device.write_page(0, older)
     expect_whole(WallMap.open(), :survey(survey, none), none, 2, edit model)
-  }
-}
-
-test "a map whose headers have been wiped isn't taken for a blank disk" {
-  var (disk, model) = surveyed_disk()
-  with PageDisk = edit disk {
-    for page in u32(0)..2 { device.write_page(page, [u8(0); 256]) }
-    expect WallMap.open() fails :damaged(0)
-    expect WallMap.create() fails :not_blank
   }
 }
 

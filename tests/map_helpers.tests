@@ -130,7 +130,7 @@ pub fn expect_queries_fail(map: WallMap, problem: Problem) {
   expect map.gaps(everywhere) fails problem
   expect map.readings() fails problem
   expect map.each_reading(everywhere, _ => panic("a reading was visited")) fails problem
-  expect map.reading_at(450) fails problem
+  for position in [15, 450] { expect map.reading_at(position) fails problem }
   expect map.days() fails problem
   expect map.overdue(everywhere, 0) fails problem
 }

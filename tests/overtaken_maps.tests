@@ -1,4 +1,4 @@
-// What a map's queries say when the two copies of the header disagree.
+// What a map says once another has committed, or when the two copies of the header disagree.
 
 import ../disk { PageDisk }
 import ../simulated_disk { SimulatedDisk }
@@ -8,6 +8,52 @@ import ../wallmap { Problem, Stretch, WallMap, everywhere }
 import ./map_helpers { expect_queries_fail }
 
 with PageDisk = SimulatedDisk(100)
+
+test "a map that another has overtaken refuses to write" {
+  var first = WallMap.create(), second = WallMap.open()
+  first.record([reading(0, 10, 5)])
+  expect second.record([reading(20, 30, 6)]) fails :must_reopen
+  expect second.readings() fails :must_reopen
+  expect WallMap.open().readings() == [reading(0, 10, 5)]
+}
+
+test "a map that another has overtaken gives no old answer, and reports no damage" {
+  var first = WallMap.create()
+  if each(true, false) { first.record([reading(0, 100, 462)]) }
+  second = WallMap.open()
+
+  // The second of these surveys uses the old leaf's page again.
+  for i in 0..each(1, 2) { first.record([reading(10, 20 + i, 301)]) }
+  expect_queries_fail(second, :must_reopen)
+}
+
+test "a map that another has overtaken doesn't judge a survey by its old days" {
+  var first = WallMap.create()
+  first.record_dated([reading(0, 1000, 460)], 100)
+  first.record_dated([reading(400, 500, 301)], 200)
+  var second = WallMap.open()
+  first.record([reading(400, 500, 301)])
+  expect second.record_dated([reading(450, 470, 456)], each(150, 250)) fails :must_reopen
+}
+
+test "an erasure overtakes another map, which then can't erase" {
+  var first = WallMap.create()
+  first.record([reading(0, 1000, 460)])
+  var second = WallMap.open()
+  second.erase(Stretch(400, 500))
+  expect_queries_fail(first, :must_reopen)
+  expect first.erase(Stretch(0, 100)) fails :must_reopen
+
+  first = WallMap.open()
+  expect first.readings() == [reading(0, 400, 460), reading(500, 1000, 460)]
+  expect first.survey_count == 2
+}
+
+test "an erasure of nothing overtakes another map" {
+  var first = WallMap.create(), second = WallMap.open()
+  second.erase(Stretch(400, 500))
+  expect first.erase(Stretch(0, 100)) fails :must_reopen
+}
 
 test "an overtaken map has to be reopened, though one copy of the header has gone back" {
   page = u32(each(0, 1))
