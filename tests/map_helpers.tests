@@ -7,6 +7,19 @@ import ../tree/helpers { reading, stripes }
 import ../tree/model { Model, Step }
 import ../wallmap { Day, Late, Problem, Reading, Stretch, WallMap, everywhere }
 
+// The disk around it, except that each sync fails once `syncs_left` have gone through.
+pub data FailingSync { syncs_left: Size }
+
+pub FailingSync is PageDisk {
+  forward shape, read, write
+
+  fn sync(edit self) -> PageDisk.sync {
+    if @syncs_left == 0 { return :failed }
+    @syncs_left -= 1
+    PageDisk.sync()
+  }
+}
+
 pub fn record(edit map: WallMap, survey: [Reading], day: Day?) {
   if day is some(known) { map.record_dated(survey, known) } else { map.record(survey) }
 }

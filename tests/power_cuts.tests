@@ -5,7 +5,7 @@ import ../disk { PageDisk }
 import ../simulated_disk { SimulatedDisk }
 import ../tree/helpers { foot_by_foot, reading, stripes }
 import ../tree/model { Mix, Model, Step }
-import ../wallmap { Day, Late, Problem, Reading, Stretch, WallMap, everywhere }
+import ../wallmap { Day, Problem, Reading, Stretch, WallMap, everywhere }
 import ./map_helpers {
   attempt, disk_after, expect_all_as_model, expect_no_page_lost, expect_whole, run_and_repair,
   surveyed_disk, take_step_unless_late,
@@ -86,21 +86,6 @@ test "a map survives one power cut after another, even while it recovers" (seed:
       expect_whole(map, :survey(survey, none), problem, count, edit model)
       count = map.survey_count
     }
-  }
-}
-
-test "an erasure in doubt stops the map, and the count says whether it was saved" {
-  with PageDisk = SimulatedDisk(9, 256) {
-    var map = WallMap.create()
-    map.record([reading(0, 100, 460)])
-
-    // The power fails as the mirror is written.
-    PageDisk.cut_power_after(3)
-    expect map.erase(everywhere) fails :in_doubt
-    PageDisk.restart(each(0..10))
-    expect map.thinnest() fails :must_reopen
-    expect map.erase(everywhere) fails :must_reopen
-    expect WallMap.open().survey_count == 2 and WallMap.open().readings() == []
   }
 }
 

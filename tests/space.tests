@@ -1,10 +1,11 @@
-// What a commit costs, and what becomes of the pages that it gives up.
+// What a call costs, what becomes of the pages that a commit gives up, and what a full disk does.
 
 import ../disk { PageDisk }
 import ../simulated_disk { SimulatedDisk }
 import ../tree/helpers { foot_by_foot, reading, spots, stripes }
-import ../wallmap { Late, Stretch, WallMap }
-import ./map_helpers { record }
+import ../tree/model { Model }
+import ../wallmap { Late, Stretch, WallMap, everywhere }
+import ./map_helpers { expect_all_as_model, record }
 
 with PageDisk = SimulatedDisk(1100, 256)
 
@@ -59,6 +60,36 @@ test "a survey that doesn't fit changes nothing, and a smaller one still can" {
 
   map.record([reading(7, 9, 1)])
   expect WallMap.open().thinnest() == reading(7, 9, 1)
+}
+
+test "a survey whose thickness fits, but not its day, changes nothing" {
+  with PageDisk = SimulatedDisk(5, 256) {
+    var map = WallMap.create(), model = Model(100)
+    map.record_dated([reading(0, 100, 460)], 1)
+    model.record([reading(0, 100, 460)], 1)
+    expect record(edit map, [reading(40, 50, 301)], each(some(2), none)) fails :disk_full
+    expect map.free_pages() == 1 and map.survey_count == 1
+    expect_all_as_model(map, model, due: 1)
+    expect_all_as_model(WallMap.open(), model, due: 1)
+  }
+}
+
+test "on a full disk, an erasure that has to write changes nothing, but starting over works" {
+  // With one spare page the thicknesses fit, but not the days.
+  spare = each(0, 1)
+  with PageDisk = SimulatedDisk(u32(4 + spare), 256) {
+    var map = WallMap.create(), model = Model(100)
+    map.record_dated([reading(0, 100, 460)], 1)
+    model.record([reading(0, 100, 460)], 1)
+    expect map.erase(Stretch(40, 50)) fails :disk_full
+    expect map.free_pages() == spare and map.survey_count == 1
+    expect_all_as_model(map, model, due: 1)
+    expect_all_as_model(WallMap.open(), model, due: 1)
+
+    map.erase(everywhere)
+    map.record_dated([reading(0, 50, 455)], 0)
+    expect WallMap.open().readings() == [reading(0, 50, 455)]
+  }
 }
 
 test "a full map can be copied to a larger disk" {
