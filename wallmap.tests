@@ -1,7 +1,5 @@
-import random
 import ./simulated_disk { SimulatedDisk }
 import ./tree/helpers { reading, stripes }
-import ./tree/model { Model }
 
 with PageDisk = SimulatedDisk(4000, 256)
 
@@ -85,167 +83,4 @@ test "a visit stops when the visitor fails" {
   }) fails Enough {}
 
   expect seen == 30
-}
-
-test "every query agrees with the model, through surveys and reopenings" (seed: Int) {
-  compare_with_model(seed, 3000, [])
-}
-
-// These sizes have every remainder by the size of a reading or a link, and odd and even capacities.
-type SmallPageSize = Int where 257 <= it <= 440
-
-test "so it does on pages of any small size" (seed: Int, page_size: SmallPageSize) {
-  with PageDisk = SimulatedDisk(4000, page_size) { compare_with_model(seed, 3000, stripes(1400)) }
-}
-
-// A leaf ends on the last byte of a page of 65,522, and a branch does too.
-test "so it does on the largest pages" {
-  with PageDisk = SimulatedDisk(40, each(65_521, 65_522, 65_535, 65_536)) {
-    compare_with_model(1, 20_000, stripes(10_000))
-  }
-}
-
-fn compare_with_model(seed: Int, length: Size, first_survey: [Reading]) {
-  var rng = random.new(seed), model = Model(length), map = WallMap.create()
-  map.record(first_survey)
-  model.record(first_survey)
-  for _ in 0..15 {
-    readings = model.any_survey(edit rng)
-    map.record(readings)
-    model.record(readings)
-    if rng.below(4) == 0 { map = WallMap.open() }
-
-    all = model.readings(model.whole())
-    expect map.readings() == all
-    for _ in 0..10 {
-      window = model.any_window(edit rng)
-      expect map.readings(window) == model.readings(window)
-      expect map.gaps(window) == model.gaps(window)
-
-      reads = PageDisk.counts.reads
-      expect map.thinnest(window) == model.thinnest(window)
-      expect PageDisk.counts.reads - reads <= 4  // Two headers and two leaves.
-      expect map.reading_at(window.start)
-        == all.first_where(found => found.stretch.start <= window.start < found.stretch.end)
-    }
-  }
-}
-
-// The model's 1,285 cells, spread evenly over every position that there is.
-const spread_length = 1285
-
-fn spread(stretch: Stretch) -> Stretch {
-  step = i128(u64.max_value()) / spread_length
-  Stretch(Int(everywhere.start + step * stretch.start), Int(everywhere.start + step * stretch.end))
-}
-
-// The model's thicknesses are under 24, so these lie on both sides of a u32's top bit.
-fn spread_reading(small: Reading) -> Reading {
-  Reading { stretch: spread(small.stretch), thickness: small.thickness * (u32.max_value() / 23) }
-}
-
-expect spread(Stretch(0, spread_length)) == everywhere
-
-test "every query agrees with the model at negative and huge positions" (seed: Int) {
-  var rng = random.new(seed), model = Model(spread_length), map = WallMap.create()
-  for _ in 0..15 {
-    readings = model.any_survey(edit rng)
-    map.record(readings.map(spread_reading))
-    model.record(readings)
-    if rng.below(4) == 0 { map = WallMap.open() }
-
-    for window in [model.whole(), model.any_window(edit rng), model.any_window(edit rng)] {
-      expect map.readings(spread(window)) == model.readings(window).map(spread_reading)
-      expect map.gaps(spread(window)) == model.gaps(window).map(spread)
-      expect map.thinnest(spread(window)) == model.thinnest(window).map(spread_reading)
-    }
-  }
-
-  for expected in model.readings(model.whole()).map(spread_reading) {
-    expect map.reading_at(expected.stretch.start) == expected
-    expect map.reading_at(expected.stretch.end - 1) == expected
-  }
-}
-
-test "dated and undated surveys agree with the model, at any position and on any small page" (
-  seed: Int,
-  page_size: SmallPageSize,
-) {
-  with PageDisk = SimulatedDisk(4000, page_size) { compare_days_with_model(seed) }
-}
-
-fn compare_days_with_model(seed: Int) {
-  var rng = random.new(seed), model = Model(spread_length), map = WallMap.create()
-  first_day = [0, 2_147_483_647 - 9][rng.below(2)]
-  for round in 0..24 {
-    readings = model.any_survey(edit rng)
-    day = first_day + round / 3 + rng.below(3)
-    if rng.below(3) == 0 {
-      map.record(readings.map(spread_reading))
-      model.record(readings)
-    } else if model.lateness(:survey(readings, day)) is some(late) {
-      position = spread(Stretch(late.position, spread_length)).start
-      writes = PageDisk.counts.writes
-      var refusal: Late? = none
-      map.record_dated(readings.map(spread_reading), day) catch Late(found) { refusal = found }
-      expect refusal == Late { position, day: late.day } and PageDisk.counts.writes == writes
-    } else {
-      map.record_dated(readings.map(spread_reading), day)
-      model.record(readings, day)
-    }
-
-    if rng.below(4) == 0 { map = WallMap.open() }
-    for window in [model.whole(), model.any_window(edit rng), model.any_window(edit rng)] {
-      expect map.readings(spread(window)) == model.readings(window).map(spread_reading)
-      expect map.thinnest(spread(window)) == model.thinnest(window).map(spread_reading)
-      expect map.days(spread(window))
-        == model.days(window).map(small => Surveyed { ..small, stretch: spread(small.stretch) })
-      due = first_day + rng.below(10)
-      expect map.overdue(spread(window), due) == model.overdue(window, due).map(spread)
-    }
-  }
-
-  _ = map.free_detached(4000)
-  expect map.free_pages() == WallMap.open().free_pages()
-}
-
-test "erasures among the surveys agree with the model, at any position and on any small page" (
-  seed: Int,
-  page_size: SmallPageSize,
-) {
-  with PageDisk = SimulatedDisk(4000, page_size) { compare_erasures_with_model(seed) }
-}
-
-fn compare_erasures_with_model(seed: Int) {
-  var rng = random.new(seed), model = Model(spread_length), map = WallMap.create()
-  for round in 0..24 {
-    readings = model.any_survey(edit rng)
-    day = rng.below(10)
-    if rng.below(3) == 0 {
-      erased = model.any_erasure(edit rng)
-      map.erase(spread(erased))
-      model.erase(erased)
-    } else if rng.below(4) == 0 or model.lateness(:survey(readings, day)) is not none {
-      map.record(readings.map(spread_reading))
-      model.record(readings)
-    } else {
-      map.record_dated(readings.map(spread_reading), day)
-      model.record(readings, day)
-    }
-
-    if rng.below(4) == 0 { map = WallMap.open() }
-    expect map.survey_count == round + 1
-    for window in [model.whole(), model.any_window(edit rng)] {
-      expect map.readings(spread(window)) == model.readings(window).map(spread_reading)
-      expect map.thinnest(spread(window)) == model.thinnest(window).map(spread_reading)
-      expect map.gaps(spread(window)) == model.gaps(window).map(spread)
-      expect map.days(spread(window))
-        == model.days(window).map(small => Surveyed { ..small, stretch: spread(small.stretch) })
-      expect map.overdue(spread(window), day) == model.overdue(window, day).map(spread)
-    }
-  }
-
-  map.erase(everywhere)
-  _ = map.free_detached(4000)
-  expect map.free_pages() == 4000 - 2
 }

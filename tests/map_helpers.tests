@@ -6,6 +6,7 @@ import ../simulated_disk { SimulatedDisk }
 import ../tree/helpers { reading, stripes }
 import ../tree/model { Model, Step }
 import ../wallmap { Day, Late, Problem, Reading, Stretch, WallMap, everywhere }
+import ./scale { Scale }
 
 // The disk around it, except that each sync fails once `syncs_left` have gone through.
 pub data FailingSync { syncs_left: Size }
@@ -102,28 +103,34 @@ pub fn expect_whole(
 
 // Compares every query with the model, asking what's overdue for the day `due`. A query that fails
 // passes its failure on, once those before it have been compared.
-pub fn expect_as_model(map: WallMap, model: Model, window: Stretch, due: Day) {
+pub fn expect_as_model(
+  map: WallMap,
+  model: Model,
+  cells: Stretch,
+  due: Day,
+  scale: Scale = :plain,
+) {
+  window = scale.stretch(cells)
   thinnest = map.thinnest(window)
-  expect thinnest == model.thinnest(window)
+  expect thinnest == model.thinnest(cells).map(found => scale.reading(found))
   gaps = map.gaps(window)
-  expect gaps == model.gaps(window)
+  expect gaps == model.gaps(cells).map(gap => scale.stretch(gap))
   readings = map.readings(window)
-  expect readings == model.readings(window)
+  expect readings == model.readings(cells).map(found => scale.reading(found))
   first = map.reading_at(window.start)
-  expect first == model.reading_at(window.start)
+  expect first == model.reading_at(cells.start).map(found => scale.reading(found))
   days = map.days(window)
-  expect days == model.days(window)
+  expect days == model.days(cells).map(found => scale.surveyed(found))
   overdue = map.overdue(window, due)
-  expect overdue == model.overdue(window, due)
+  expect overdue == model.overdue(cells, due).map(found => scale.stretch(found))
 }
 
-// Does the same for the whole model, and expects the map to have nothing beyond it.
-pub fn expect_all_as_model(map: WallMap, model: Model, due: Day = 0) {
-  expect_as_model(map, model, model.whole(), due)
-  (thinnest, readings, days) = (map.thinnest(), map.readings(), map.days())
-  expect thinnest == model.thinnest(model.whole())
-  expect readings == model.readings(model.whole())
-  expect days == model.days(model.whole())
+// Compares the whole model, and expects the map to have nothing beyond it.
+pub fn expect_all_as_model(map: WallMap, model: Model, due: Day = 0, scale: Scale = :plain) {
+  whole = scale.stretch(model.whole())
+  expect_as_model(map, model, model.whole(), due, scale)
+  expect map.thinnest() == map.thinnest(whole)
+  expect map.readings() == map.readings(whole) and map.days() == map.days(whole)
 }
 
 // Checks that every page which isn't in use can be freed, and then that starting over frees the

@@ -5,6 +5,9 @@ import ./node { Node }
 import ./page { Kind }
 import ./stretch { Reading, Stretch, Thickness }
 
+// These sizes have every remainder by the size of a reading or a link, and odd and even capacities.
+pub type SmallPageSize = Int where 256 <= it <= 440
+
 pub fn reading(start: Int, end: Int, thickness: Thickness) -> Reading {
   Reading { stretch: Stretch(start, end), thickness }
 }
