@@ -2,7 +2,7 @@ import bitset { BitSet }
 import random
 import ../disk { PageDisk }
 import ../simulated_disk { SimulatedDisk }
-import ./helpers { audit, count_pages, reading, stripes }
+import ./helpers { SmallPageSize, audit, count_pages, reading, stripes }
 import ./model { Model }
 
 const page_count = 4000
@@ -12,6 +12,12 @@ with PageDisk = SimulatedDisk(page_count, 256)
 fn lay(readings: [Reading], root: Node?, edit space: Space, kind: Kind = :thicknesses) -> Node {
   new_root = apply(Survey(readings), root, kind, PageDisk.shape().page_size, edit space)
     else panic("the survey isn't empty")
+  space.finish_commit()
+  new_root
+}
+
+fn erase(stretch: Stretch, root: Node?, edit space: Space, kind: Kind = :thicknesses) -> Node? {
+  new_root = apply(Survey.erasing(stretch), root, kind, PageDisk.shape().page_size, edit space)
   space.finish_commit()
   new_root
 }
@@ -53,46 +59,6 @@ test "readings that are added at the end, one at a time, leave full pages" {
   expect root is some(last) and audit(last).size == 300 and count_pages(last) == 31
 }
 
-test "after any surveys, the tree is sound, agrees with the model and has lost no page" (
-  seed: Int,
-  kind: Kind,
-) {
-  audit_surveys(seed, kind)
-}
-
-type SmallPageSize = Int where 257 <= it <= 440
-
-test "so it is on pages of any small size" (seed: Int, kind: Kind, page_size: SmallPageSize) {
-  with PageDisk = SimulatedDisk(page_count, page_size) { audit_surveys(seed, kind) }
-}
-
-fn audit_surveys(seed: Int, kind: Kind) {
-  var rng = random.new(seed), model = Model(3000), space = Space(page_count, BitSet())
-  var root: Node? = none
-  for round in 0..20 {
-    readings = if round == 0 and rng.below(2) == 0 {
-      stripes(1400)
-    } else {
-      model.any_survey(edit rng)
-    }
-
-    new_root = lay(readings, root, edit space, kind)
-    model.record(readings)
-    expect audit(new_root, kind) == model.readings(model.whole())
-
-    var emptied = copy space
-    _ = emptied.free_detached(page_count)
-    expect emptied.free_pages() + count_pages(new_root) == page_count - 2
-    root = new_root
-  }
-}
-
-fn erase(stretch: Stretch, root: Node?, edit space: Space, kind: Kind = :thicknesses) -> Node? {
-  new_root = apply(Survey.erasing(stretch), root, kind, PageDisk.shape().page_size, edit space)
-  space.finish_commit()
-  new_root
-}
-
 test "an erasure that leaves only the right edge leaves no root with one child" {
   // The last reading has a leaf to itself, under two branches that have no other child.
   last = reading(1000, 1001, 7)
@@ -103,33 +69,38 @@ test "an erasure that leaves only the right edge leaves no root with one child" 
     and count_pages(left) == 1
 }
 
-type AnySmallPageSize = Int where 256 <= it <= 440
-
-test "erasures among the surveys keep it sound and in step with the model, and lose no page" (
+test "after any surveys, the tree is sound, agrees with the model and has lost no page" (
   seed: Int,
   kind: Kind,
-  page_size: AnySmallPageSize,
 ) {
-  with PageDisk = SimulatedDisk(page_count, page_size) { audit_erasures(seed, kind) }
+  audit_changes(seed, kind, has_erasures: false)
 }
 
-fn audit_erasures(seed: Int, kind: Kind) {
+test "surveys and erasures keep the tree sound and lose no page, on pages of any small size" (
+  seed: Int,
+  kind: Kind,
+  page_size: SmallPageSize,
+) {
+  with PageDisk = SimulatedDisk(page_count, page_size) {
+    audit_changes(seed, kind, has_erasures: each(false, true))
+  }
+}
+
+fn audit_changes(seed: Int, kind: Kind, has_erasures: Bool) {
   var rng = random.new(seed), model = Model(3000), space = Space(page_count, BitSet())
   var root: Node? = none
   for round in 0..24 {
-    if round % 8 == 0 or rng.below(3) == 0 {
-      readings = if round % 8 == 0 {
-        stripes(1 + rng.below(1400))
-      } else {
-        model.any_survey(edit rng)
-      }
-
-      root = lay(readings, root, edit space, kind)
-      model.record(readings)
-    } else {
+    // A long run makes the tree deep. Erasures wear it down, so among them it's laid again.
+    is_long_run = if has_erasures { round % 8 == 0 } else { round == 0 and rng.below(2) == 0 }
+    if has_erasures and not is_long_run and rng.below(3) > 0 {
       stretch = model.any_erasure(edit rng)
       root = erase(stretch, root, edit space, kind)
       model.erase(stretch)
+    } else {
+      run_size = if has_erasures { 1 + rng.below(1400) } else { 1400 }
+      readings = if is_long_run { stripes(run_size) } else { model.any_survey(edit rng) }
+      root = lay(readings, root, edit space, kind)
+      model.record(readings)
     }
 
     found: List<Reading> = if root is some(top) { audit(top, kind) } else { [] }
