@@ -6,7 +6,7 @@ import ../simulated_disk { SimulatedDisk }
 import ../tree/device
 import ../tree/helpers { BadPage, foot_by_foot, reading }
 import ../wallmap { Day, Problem, Reading, WallMap, everywhere }
-import ./map_helpers { record, surveyed_disk }
+import ./map_helpers { failure_of, record, surveyed_disk }
 
 fn fill(pages: [PageNumber], byte: u8) {
   for page in pages {
@@ -67,6 +67,11 @@ fn repaged(edit disk: SimulatedDisk, page_size: PageSize) -> SimulatedDisk {
 test "a disk needs room for the header" with PageDisk = SimulatedDisk(1, 256) {
   expect WallMap.create() fails :disk_full
   expect WallMap.open() fails :no_map
+}
+
+test "a disk with no pages has no map, and no room for one" with PageDisk = SimulatedDisk(0) {
+  expect failure_of(() => WallMap.open()) == "no map has been created on this disk"
+  expect failure_of(() => WallMap.create()) == "the disk has too few free pages"
 }
 
 test "a map whose headers have been wiped isn't taken for a blank disk" {

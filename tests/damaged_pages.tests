@@ -7,7 +7,7 @@ import ../tree/helpers { foot_by_foot, reading, spots, stripes }
 import ../tree/model { Model }
 import ../wallmap { Problem, Reading, Stretch, WallMap }
 import ./map_helpers {
-  attempt, expect_all_as_model, expect_as_model, expect_whole, surveyed_disk, was_saved,
+  attempt, expect_all_as_model, expect_as_model, expect_whole, failure_of, surveyed_disk, was_saved,
 }
 
 test "a damaged page is reported by its number, and never changes an answer" {
@@ -57,6 +57,18 @@ test "a damaged page of either tree is reported by its number, and never changes
   }
 
   expect reported == in_use
+}
+
+test "an open map goes on saving after a branch is damaged, though it can't be opened again" {
+  with PageDisk = SimulatedDisk(1000) {
+    var map = WallMap.create()
+    map.record(foot_by_foot(100_000))
+    PageDisk.flip_bit(137, 100)
+    map.record([reading(90_000, 90_001, 301)])
+    expect map.thinnest() == reading(90_000, 90_001, 301) and map.readings().size == 100_000
+    expect failure_of(() => WallMap.open()) == "page 137 is damaged"
+    expect WallMap.create() fails :not_blank
+  }
 }
 
 test "a survey can replace a damaged leaf by covering it, but can't build on it" {

@@ -98,3 +98,17 @@ test "undated neighbors are one stretch, whether they came before the first day 
   map.record([reading(10, 20, 8)])
   expect map.days() == [surveyed(0, 20, none), surveyed(20, 25, 1), surveyed(30, 40, none)]
 }
+
+test "a mistyped day hides pipe from overdue and makes surveys late, until it's cleared" {
+  with PageDisk = SimulatedDisk(100) {
+    var map = WallMap.create()
+    (line, run, dig) = (Stretch(0, 1000), reading(0, 1000, 460), reading(400, 500, 301))
+    map.record_dated([run], 20_270_108)
+    expect map.overdue(line, 30_000) == []
+    expect map.record_dated([dig], 20_830) fails Late { position: 400, day: 20_270_108 }
+
+    map.record([run])
+    map.record_dated([dig], 20_830)
+    expect map.overdue(line, 20_830) == [Stretch(0, 400), Stretch(500, 1000)]
+  }
+}

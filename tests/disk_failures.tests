@@ -1,10 +1,10 @@
 // Reads, writes and syncs that fail.
 
-import ../disk { PageDisk }
+import ../disk { PageDisk, PageNumber }
 import ../simulated_disk { SimulatedDisk }
-import ../tree/helpers { reading }
+import ../tree/helpers { BadPage, reading }
 import ../wallmap { WallMap, everywhere }
-import ./map_helpers { FailingSync, expect_whole, record, surveyed_disk }
+import ./map_helpers { FailingSync, expect_whole, failure_of, record, surveyed_disk }
 
 test "a map carries on after a read, a write or a sync fails" {
   var (disk, model) = surveyed_disk()
@@ -68,4 +68,55 @@ test "the queries about days fail while the disk is down" with PageDisk = Simula
   expect PageDisk.sync() == :failed
   expect map.days() fails :disk_failed
   expect map.overdue(everywhere, 1) fails :disk_failed
+}
+
+// The disk around it, except that each write to one page fails.
+data UnwritablePage { page: PageNumber }
+
+UnwritablePage is PageDisk {
+  forward shape, read, sync
+
+  fn write(self, page: PageNumber, bytes: [u8]) -> PageDisk.write {
+    if page == @page { :failed } else { PageDisk.write(page, bytes) }
+  }
+}
+
+test "a free page that can't be written stops a survey, even after reopening, until it can be" {
+  with PageDisk = SimulatedDisk(100) {
+    var map = WallMap.create()
+    map.record([reading(0, 1000, 460)])
+    with PageDisk = UnwritablePage { page: 3 } {
+      for is_reopened in [false, true] {
+        if is_reopened { map = WallMap.open() }
+        expect failure_of(() => map.record([reading(400, 500, 301)])) == "the disk failed"
+        expect map.free_pages() == 97 and map.survey_count == 1
+        expect map.thinnest() == reading(0, 1000, 460)
+      }
+    }
+
+    map.record([reading(400, 500, 301)])
+    expect map.survey_count == 2
+  }
+}
+
+test "a header that can't be read stops opening and recording, and costs no reopening" {
+  (page, why_not_created) = each<(PageNumber, Text)>(
+    (0, "the disk failed"),
+    (1, "the disk already holds a map or other data"),
+  )
+
+  with PageDisk = SimulatedDisk(100) {
+    var map = WallMap.create()
+    map.record([reading(0, 1000, 460)])
+    writes = PageDisk.counts.writes
+    with PageDisk = BadPage { page } {
+      expect failure_of(() => WallMap.open()) == "the disk failed"
+      expect failure_of(() => WallMap.create()) == why_not_created
+      expect failure_of(() => map.record([reading(400, 500, 301)])) == "the disk failed"
+    }
+
+    expect PageDisk.counts.writes == writes
+    map.record([reading(400, 500, 301)])
+    expect map.survey_count == 2
+  }
 }

@@ -5,7 +5,7 @@ import ../disk { PageDisk }
 import ../simulated_disk { SimulatedDisk }
 import ../tree/helpers { reading, stripes }
 import ../tree/model { Model, Step }
-import ../wallmap { Day, Late, Problem, Reading, Stretch, WallMap, everywhere }
+import ../wallmap { Day, Late, Overlap, Problem, Reading, Stretch, WallMap, everywhere }
 import ./scale { Scale }
 
 // The disk around it, except that each sync fails once `syncs_left` have gone through.
@@ -153,4 +153,10 @@ pub fn expect_queries_fail(map: WallMap, problem: Problem) {
   for position in [15, 450] { expect map.reading_at(position) fails problem }
   expect map.days() fails problem
   expect map.overdue(everywhere, 0) fails problem
+}
+
+// Returns a call's failure as it's printed, or none if it succeeds.
+pub fn failure_of<T>(call: fn() -> T fails Overlap | Late | Problem) -> Text? {
+  _ = call() catch failure { return "{failure}" }
+  none
 }

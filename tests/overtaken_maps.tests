@@ -5,7 +5,7 @@ import ../simulated_disk { SimulatedDisk }
 import ../tree/device
 import ../tree/helpers { BadPage, reading }
 import ../wallmap { Problem, Stretch, WallMap, everywhere }
-import ./map_helpers { expect_queries_fail }
+import ./map_helpers { expect_queries_fail, failure_of }
 
 with PageDisk = SimulatedDisk(100)
 
@@ -142,4 +142,24 @@ test "a query doesn't answer if its read of the mirror is interrupted" {
   with PageDisk = BadPage { page: 1, outcome: each(:canceled, :timed_out, :malformed) } {
     expect_queries_fail(map, :disk_failed)
   }
+}
+
+test "a survey is refused for an overlap, then for being overtaken, and then for being late" {
+  var first = WallMap.create()
+  first.record_dated([reading(0, 1000, 460)], 100)
+  var second = WallMap.open()
+  second.record_dated([reading(400, 500, 301)], 200)
+  writes = PageDisk.counts.writes
+
+  overlapping = [reading(0, 10, 450), reading(9, 20, 450)]
+  expect failure_of(() => first.record_dated(overlapping, 50))
+    == "two readings of the survey overlap at 9"
+
+  must_reopen = "the map has to be opened again, as the disk may have moved on without it"
+  expect failure_of(() => first.record([])) == must_reopen
+  expect failure_of(() => first.record_dated([], 50)) == must_reopen
+  expect failure_of(() => first.record_dated([reading(0, 10, 450)], 50)) == must_reopen
+  expect failure_of(() => second.record_dated([reading(0, 10, 450)], 50))
+    == "the survey is late: position 0 has a reading from day 100"
+  expect PageDisk.counts.writes == writes
 }

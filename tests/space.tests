@@ -5,7 +5,7 @@ import ../simulated_disk { SimulatedDisk }
 import ../tree/helpers { foot_by_foot, reading, spots, stripes }
 import ../tree/model { Model }
 import ../wallmap { Late, Stretch, WallMap, everywhere }
-import ./map_helpers { expect_all_as_model, record }
+import ./map_helpers { expect_all_as_model, failure_of, record }
 
 with PageDisk = SimulatedDisk(1100, 256)
 
@@ -90,6 +90,24 @@ test "on a full disk, an erasure that has to write changes nothing, but starting
     map.record_dated([reading(0, 50, 455)], 0)
     expect WallMap.open().readings() == [reading(0, 50, 455)]
   }
+}
+
+test "on a full disk, even an erasure of nothing is refused" with PageDisk = SimulatedDisk(3) {
+  var map = WallMap.create()
+  map.record([reading(0, 1000, 460), reading(5000, 5060, 288)])
+  expect failure_of(() => map.erase(Stretch(7000, 7060))) == "the disk has too few free pages"
+  expect map.survey_count == 1 and map.thinnest() == reading(5000, 5060, 288)
+
+  map.erase(everywhere)
+  _ = map.free_detached(3)
+  expect map.survey_count == 2 and map.free_pages() == 1
+}
+
+test "a disk of two pages holds a map with no readings" with PageDisk = SimulatedDisk(2) {
+  var map = WallMap.create()
+  expect map.record([reading(0, 10, 460)]) fails :disk_full
+  map.erase(Stretch(0, 10))
+  expect WallMap.open().survey_count == 1
 }
 
 test "a full map can be copied to a larger disk" {
