@@ -62,6 +62,72 @@ pub unique type WallMap {
     if old @is_dated { @is_dated }
   }
 
+  // The rest are the rules of a commit. They're proved of `record`, `record_dated` and `erase`, and
+  // of any method that's added to edit the map. Those on failures leave out the one that can't
+  // fail.
+
+  // A change is counted only once its header is durable, and that header names the new trees.
+  claim every pub method {
+    if succeeds and @survey_count != old @survey_count { header.commit returned _ }
+  }
+
+  claim every pub method {
+    if succeeds {
+      every header.commit(saved, _) returned _ { saved == @as_header() }
+    }
+  }
+
+  // The pages that it replaces are given up only once its header is durable.
+  claim every pub method {
+    before Space.finish_commit(_) { header.commit returned _ }
+  }
+
+  // A power cut may spoil the copy of the header that's being written, so both have to be whole.
+  claim every pub method {
+    before header.commit(_, _) {
+      current = (old self).as_header()
+      header.was_found_on(header.primary_page, current)
+        and header.was_found_on(header.mirror_page, current)
+    }
+  }
+
+  // It never writes a page of a committed tree.
+  claim every pub method {
+    before PageDisk.write(page, _) {
+      times_used_by(old @root, page) == 0 and times_used_by(old @day_root, page) == 0
+    }
+  }
+
+  // One that fails leaves the open map as it was.
+  claim every pub method {
+    if fails {
+      identical(@root, old @root)
+        and identical(@day_root, old @day_root)
+        and @is_dated == old @is_dated
+        and @survey_count == old @survey_count
+    }
+  }
+
+  // One that may be on the disk is never reported as refused, and leaves the map stale.
+  claim every pub method except [free_detached] {
+    if fails and (header.commit returned _ or header.commit failed :in_doubt) {
+      fails Problem.in_doubt
+    }
+  }
+
+  claim every pub method except [free_detached] {
+    if fails Problem.in_doubt { @is_stale }
+  }
+
+  // A stale map refuses every commit, stays stale and writes nothing.
+  claim every pub method except [free_detached] {
+    if old @is_stale { fails }
+  }
+
+  claim every pub method {
+    if old @is_stale { @is_stale and PageDisk.write never called }
+  }
+
 // The map's readings, if these are the leaves on its disk.
 spec fn WallMap.scan(self, leaves: Leaves) -> [Reading] { line_of_root(@root, leaves) }
 
@@ -175,45 +241,9 @@ pub fn WallMap.record(edit self, take readings: List<Reading>) fails Overlap | P
     }
   }
 
-  // A survey is reported as saved only once its header is durable.
-  claim if succeeds and not (old readings).is_empty() { header.commit returned _ }
   claim if succeeds {
     @survey_count == old @survey_count + Int(not readings.is_empty())
   }
-
-  claim if succeeds {
-    every header.commit(saved, _) returned _ { saved == @as_header() }
-  }
-
-  // The pages that a survey replaces are given up only once its header is durable.
-  claim before Space.finish_commit(_) { header.commit returned _ }
-
-  // A power cut may spoil the copy of the header that's being written, so both have to be whole.
-  claim before header.commit(_, _) {
-    current = (old self).as_header()
-    header.was_found_on(header.primary_page, current)
-      and header.was_found_on(header.mirror_page, current)
-  }
-
-  // It never writes a page of a committed tree.
-  claim before PageDisk.write(page, _) {
-    times_used_by(old @root, page) == 0 and times_used_by(old @day_root, page) == 0
-  }
-
-  claim if fails {
-    identical(@root, old @root)
-      and identical(@day_root, old @day_root)
-      and @is_dated == old @is_dated
-      and @survey_count == old @survey_count
-  }
-
-  // A survey that may be on the disk is never reported as refused.
-  claim if fails and (header.commit returned _ or header.commit failed :in_doubt) {
-    fails Problem.in_doubt
-  }
-
-  claim if fails Problem.in_doubt { @is_stale }
-  claim if old @is_stale { fails and @is_stale and PageDisk.write never called }
 
   checked = Survey(readings)
   @confirm_current()
@@ -255,45 +285,9 @@ pub fn WallMap.record_dated(edit self, take readings: List<Reading>, day: Day)
   claim if fails Late(_) { PageDisk.write never called and not @is_stale }
   claim if succeeds and not (old readings).is_empty() { @is_dated }
 
-  // A survey is reported as saved only once its header is durable.
-  claim if succeeds and not (old readings).is_empty() { header.commit returned _ }
   claim if succeeds {
     @survey_count == old @survey_count + Int(not readings.is_empty())
   }
-
-  claim if succeeds {
-    every header.commit(saved, _) returned _ { saved == @as_header() }
-  }
-
-  // The pages that a survey replaces are given up only once its header is durable.
-  claim before Space.finish_commit(_) { header.commit returned _ }
-
-  // A power cut may spoil the copy of the header that's being written, so both have to be whole.
-  claim before header.commit(_, _) {
-    current = (old self).as_header()
-    header.was_found_on(header.primary_page, current)
-      and header.was_found_on(header.mirror_page, current)
-  }
-
-  // It never writes a page of a committed tree.
-  claim before PageDisk.write(page, _) {
-    times_used_by(old @root, page) == 0 and times_used_by(old @day_root, page) == 0
-  }
-
-  claim if fails {
-    identical(@root, old @root)
-      and identical(@day_root, old @day_root)
-      and @is_dated == old @is_dated
-      and @survey_count == old @survey_count
-  }
-
-  // A survey that may be on the disk is never reported as refused.
-  claim if fails and (header.commit returned _ or header.commit failed :in_doubt) {
-    fails Problem.in_doubt
-  }
-
-  claim if fails Problem.in_doubt { @is_stale }
-  claim if old @is_stale { fails and @is_stale and PageDisk.write never called }
 
   checked = Survey(readings)
   @confirm_current()
@@ -324,44 +318,7 @@ pub fn WallMap.erase(edit self, stretch: Stretch) fails Problem uses disk.PageDi
     }
   }
 
-  // It's always counted, and is reported as saved only once its header is durable.
-  claim if succeeds {
-    header.commit returned _ and @survey_count == old @survey_count + 1
-  }
-
-  claim if succeeds {
-    every header.commit(saved, _) returned _ { saved == @as_header() }
-  }
-
-  // The pages that a survey replaces are given up only once its header is durable.
-  claim before Space.finish_commit(_) { header.commit returned _ }
-
-  // A power cut may spoil the copy of the header that's being written, so both have to be whole.
-  claim before header.commit(_, _) {
-    current = (old self).as_header()
-    header.was_found_on(header.primary_page, current)
-      and header.was_found_on(header.mirror_page, current)
-  }
-
-  // It never writes a page of a committed tree.
-  claim before PageDisk.write(page, _) {
-    times_used_by(old @root, page) == 0 and times_used_by(old @day_root, page) == 0
-  }
-
-  claim if fails {
-    identical(@root, old @root)
-      and identical(@day_root, old @day_root)
-      and @is_dated == old @is_dated
-      and @survey_count == old @survey_count
-  }
-
-  // A survey that may be on the disk is never reported as refused.
-  claim if fails and (header.commit returned _ or header.commit failed :in_doubt) {
-    fails Problem.in_doubt
-  }
-
-  claim if fails Problem.in_doubt { @is_stale }
-  claim if old @is_stale { fails and @is_stale and PageDisk.write never called }
+  claim if succeeds { @survey_count == old @survey_count + 1 }
 
   @confirm_current()
   @commit(Survey.erasing(stretch), none)
