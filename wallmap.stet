@@ -8,6 +8,9 @@ pub module
 
 import bitset { BitSet }
 import ./disk { PageDisk, PageNumber, PageSize }
+import ./tree/blank
+import ./tree/commit { commit_header }
+import ./tree/copies
 import ./tree/days { are_days_of, are_overdue_of, is_first_late, is_late_at, is_redated }
 import ./tree/header { Header, Root }
 import ./tree/line {
@@ -18,6 +21,7 @@ import ./tree/node { Leaves, Node, disk_holds, times_used_by }
 import ./tree/overwrite
 import ./tree/problem
 import ./tree/query
+import ./tree/recovery
 import ./tree/space { Space }
 import ./tree/stretch
 import ./tree/survey { Survey }
@@ -68,26 +72,26 @@ pub unique type WallMap {
 
   // A change is counted only once its header is durable, and that header names the new trees.
   claim every pub method {
-    if succeeds and @survey_count != old @survey_count { header.commit returned _ }
+    if succeeds and @survey_count != old @survey_count { commit_header returned _ }
   }
 
   claim every pub method {
     if succeeds {
-      every header.commit(saved, _) returned _ { saved == @as_header() }
+      every commit_header(saved, _) returned _ { saved == @as_header() }
     }
   }
 
   // The pages that it replaces are given up only once its header is durable.
   claim every pub method {
-    before Space.finish_commit(_) { header.commit returned _ }
+    before Space.finish_commit(_) { commit_header returned _ }
   }
 
   // A power cut may spoil the copy of the header that's being written, so both have to be whole.
   claim every pub method {
-    before header.commit(_, _) {
+    before commit_header(_, _) {
       current = (old self).as_header()
-      header.was_found_on(header.primary_page, current)
-        and header.was_found_on(header.mirror_page, current)
+      copies.was_found_on(header.primary_page, current)
+        and copies.was_found_on(header.mirror_page, current)
     }
   }
 
@@ -110,7 +114,7 @@ pub unique type WallMap {
 
   // One that may be on the disk is never reported as refused, and leaves the map stale.
   claim every pub method except [free_detached] {
-    if fails and (header.commit returned _ or header.commit failed :in_doubt) {
+    if fails and (commit_header returned _ or commit_header failed :in_doubt) {
       fails Problem.in_doubt
     }
   }
@@ -151,36 +155,36 @@ spec fn WallMap.fits_days(self, leaves: Leaves) -> Bool {
 // Whether this call has found that a copy of the header still names this map's tree, and that
 // neither shows a later survey.
 spec fn WallMap.was_confirmed(self) -> Bool {
-  header.was_found(@as_header())
-    and header.showed_no_more_than(header.primary_page, @survey_count)
-    and header.showed_no_more_than(header.mirror_page, @survey_count)
+  copies.was_found(@as_header())
+    and copies.showed_no_more_than(header.primary_page, @survey_count)
+    and copies.showed_no_more_than(header.mirror_page, @survey_count)
 }
 
 // The only reasons for a query to fail.
 spec fn WallMap.had_to_fail(self) -> Bool {
   @is_stale
-    or header.is_current(@as_header()) returned false
-    or header.is_current failed _
+    or copies.is_current(@as_header()) returned false
+    or copies.is_current failed _
     or node.read_leaf failed _
 }
 
 spec fn was_disk_found_blank() -> Bool {
-  any PageDisk.shape() returned shape { header.was_found_blank(shape) }
+  any PageDisk.shape() returned shape { blank.was_found_blank(shape) }
 }
 
 // Makes an empty map on a blank disk.
 pub fn WallMap.create() -> WallMap fails Problem uses disk.PageDisk {
   claim if succeeds {
-    result.root is none and result.day_root is none and header.commit(Header {}) returned _
+    result.root is none and result.day_root is none and commit_header(Header {}) returned _
   }
 
   claim before PageDisk.write(_, _) { was_disk_found_blank() }
 
   shape = PageDisk.shape()
-  if not header.is_blank(shape) { fail :not_blank }
+  if not blank.is_blank(shape) { fail :not_blank }
   if shape.page_count < header.first_tree_page { fail :disk_full }
-  header.clear_primary(shape.page_size)
-  header.commit(Header {}, shape.page_size)
+  blank.clear_primary(shape.page_size)
+  commit_header(Header {}, shape.page_size)
   WallMap {
     page_size: shape.page_size,
     root: none,
@@ -195,13 +199,13 @@ pub fn WallMap.create() -> WallMap fails Problem uses disk.PageDisk {
 // It reads every branch, and no leaf.
 pub fn WallMap.open() -> WallMap fails Problem uses disk.PageDisk {
   claim if succeeds {
-    last header.recover returned saved and saved == result.as_header()
+    last recovery.recover returned saved and saved == result.as_header()
   }
 
   claim if fails Problem.no_map { was_disk_found_blank() }
 
   shape = PageDisk.shape()
-  current = header.recover(shape)
+  current = recovery.recover(shape)
   var used = BitSet(), root: Node? = none, day_root: Node? = none
   if current.root is some(top) {
     root = node.load(top.link, top.height, :thicknesses, shape, edit used)
@@ -450,13 +454,13 @@ fn WallMap.current_root(self) -> read Node? fails Problem {
 
 // If another WallMap has committed, our summaries are out of date, and our leaves may be gone.
 fn WallMap.check_current(self) fails Problem {
-  if @is_stale or not header.is_current(@as_header(), @page_size) { fail :must_reopen }
+  if @is_stale or not copies.is_current(@as_header(), @page_size) { fail :must_reopen }
 }
 
 // If another WallMap has committed, or this is another disk, our free pages may be in use. If a
 // copy of the header is damaged, `open` has to mend it before a commit puts the other at risk.
 fn WallMap.confirm_current(edit self) fails Problem {
-  if @is_stale or not header.is_mirrored(@as_header(), @page_size) {
+  if @is_stale or not copies.is_mirrored(@as_header(), @page_size) {
     @is_stale = true
     fail :must_reopen
   }
@@ -468,7 +472,7 @@ fn WallMap.commit(edit self, checked: Survey, day: Day?) fails Problem {
     root = overwrite.apply(checked, @root, :thicknesses, @page_size, edit @space)
     day_root = days.apply(checked, day, @day_root, @page_size, edit @space)
     is_dated = @is_dated or day is not none
-    header.commit(header_for(root, day_root, is_dated, @survey_count + 1), @page_size)
+    commit_header(header_for(root, day_root, is_dated, @survey_count + 1), @page_size)
     @root = root
     @day_root = day_root
     @is_dated = is_dated

@@ -27,3 +27,8 @@ pub fn write_page(page: PageNumber, bytes: [u8]) fails Problem {
 pub fn sync() fails Problem {
   if PageDisk.sync() is not :done { fail :disk_failed }
 }
+
+// Every write so far has worked, and so has a sync after it.
+pub spec fn are_writes_durable() -> Bool {
+  after PageDisk.write(_, _) returned outcome { outcome is :done and PageDisk.sync returned :done }
+}

@@ -1,4 +1,4 @@
-// The header names the roots of the trees, so writing it is what commits a survey.
+// The header's bytes. It names the roots of the trees, and pages 0 and 1 each have a copy.
 //
 //   "wallmap1", page_size: u32, survey_count: u64, thicknesses: root, checksum: u32
 //   "wallmap2", page_size: u32, survey_count: u64, thicknesses: root, days: root, checksum: u32
@@ -7,23 +7,15 @@
 // An empty tree has no levels. A map takes the second form with its first dated survey, and keeps
 // it even if its days are erased. The version from before there were days finds no header in it, so
 // it can't record a thickness and leave the old day standing.
-//
-// Page 0 has the header, and page 1 has a mirror of it. Neither is written until the other is
-// durable, so a power cut can spoil only one. Between commits they're equal and both durable, so
-// damage to one doesn't bring back an older tree, even after a power cut.
 
 import crc
-import ../disk { PageDisk, PageNumber, PageSize, Shape }
-import ./device
+import ../disk { PageNumber, PageSize }
 import ./page { Height, Kind, Link }
 import ./problem { Problem }
 
 pub const primary_page: PageNumber = 0
 pub const mirror_page: PageNumber = 1
 pub const first_tree_page: PageNumber = 2
-
-// The check for a blank disk reads each page that starts within this many bytes.
-const blank_size = 2_097_152
 
 const magic = "wallmap1"
 const dated_magic = "wallmap2"
@@ -45,215 +37,7 @@ pub data Header {
   is_dated: Bool = false,
 } where is_dated or days is none
 
-// Makes every page that has been written durable, and then makes `header` the current one.
-pub fn commit(header: Header, page_size: PageSize) fails Problem {
-  // Each copy is written after a sync of its own, and only if everything so far has worked.
-  claim before PageDisk.write(at, _) {
-    at == (if PageDisk.write.calls.size == 0 { primary_page } else { mirror_page })
-      and PageDisk.sync.calls.size == PageDisk.write.calls.size + 1
-      and (every PageDisk.sync() returned outcome { outcome is :done })
-      and (every PageDisk.write(_, _) returned outcome { outcome is :done })
-  }
-
-  claim before PageDisk.sync() { PageDisk.sync.calls.size == PageDisk.write.calls.size }
-  claim before PageDisk.write(_, written) { written == encode(header, page_size) }
-  claim if succeeds { PageDisk.write.calls.size == 2 and are_writes_durable() }
-  claim succeeds == (PageDisk.sync.calls.size == 3 and last PageDisk.sync returned :done)
-
-  // Any other failure leaves both copies as they were.
-  claim (fails Problem.in_doubt) == (fails and PageDisk.write.calls.size > 0)
-
-  bytes = encode(header, page_size)
-  device.sync()
-  {
-    device.write_page(primary_page, bytes)
-    device.sync()
-    device.write_page(mirror_page, bytes)
-    device.sync()
-  } catch _ {
-    fail :in_doubt
-  }
-}
-
-// Returns the current header, after mending a copy that's spoiled or behind.
-pub fn recover(shape: Shape) -> Header fails Problem {
-  claim if succeeds { are_writes_durable() }
-  claim if fails Problem.no_map { was_found_blank(shape) }
-
-  // It takes back no survey that a whole copy of the header has counted.
-  claim if succeeds {
-    device.read_page(primary_page) returned _ and device.read_page(mirror_page) returned _
-  }
-
-  claim if succeeds {
-    every device.read_page(_, _) returned bytes {
-      if decode(bytes) returns some(found) { found.survey_count <= result.survey_count }
-    }
-  }
-
-  // It's the header on page 0, unless that's spoiled or the mirror has counted more surveys.
-  claim if succeeds { was_found(result) }
-
-  claim if succeeds {
-    every device.read_page(at, _) returned bytes {
-      if at == primary_page and decode(bytes) returns some(found) {
-        found == result or found.survey_count < result.survey_count
-      }
-    }
-  }
-
-  // It writes at most one copy, and only with the bytes of the other, if that's whole.
-  claim PageDisk.write.calls.size <= 1
-  claim before PageDisk.write(to, written) {
-    to < first_tree_page and any device.read_page(from, _) returned bytes {
-      from != to and from < first_tree_page and written == bytes and decode(bytes) returns some(_)
-    }
-  }
-
-  if shape.page_count < first_tree_page { fail why_no_header(shape) }
-
-  // An earlier run may have stopped with a header in the disk's cache. Nothing may be built on it,
-  // or shown from it, while a power cut could still take it back.
-  device.sync()
-
-  primary = device.read_page(primary_page, shape.page_size)
-  mirror = device.read_page(mirror_page, shape.page_size)
-  if decode(primary) is some(header) and not is_ahead_of(mirror, header) {
-    if mirror != primary { mend(mirror_page, primary) }
-    return header
-  }
-
-  if decode(mirror) is some(header) {
-    mend(primary_page, mirror)
-    return header
-  }
-
-  fail why_no_header(shape)
-}
-
-fn why_no_header(shape: Shape) -> Problem fails Problem {
-  if is_blank(shape) { :no_map } else { :damaged(primary_page) }
-}
-
-// Whether the start of the disk shows no map, no remains of one and no other data. A power cut
-// while a map is being created may leave anything on page 0, so only a header counts there.
-pub fn is_blank(shape: Shape) -> Bool fails Problem {
-  claim if succeeds { result == was_found_blank(shape) }
-
-  if shape.page_count == 0 { return true }
-  if has_header_anywhere(device.read_page(primary_page, shape.page_size)) { return false }
-  for at in mirror_page..shape.page_count {
-    invariant every PageDisk.read(from, _) returned _ { from < at }
-
-    if Int(at) * shape.page_size >= blank_size { break }
-    if not is_unwritten(at, shape.page_size) { return false }
-  }
-
-  true
-}
-
-// Zeroes page 0 of a blank disk, ahead of its first commit. It may hold a spoiled header, which a
-// torn write of the new one could make whole again.
-pub fn clear_primary(page_size: PageSize) fails Problem {
-  if not is_unwritten(primary_page, page_size) {
-    device.write_page(primary_page, List.filled(page_size, u8(0)))
-  }
-}
-
-// Whether `header` is the one on page 0, or on the mirror if page 0 is spoiled, and the mirror
-// shows no later survey.
-pub fn is_current(header: Header, page_size: PageSize) -> Bool fails Problem {
-  claim PageDisk.read(primary_page) called
-  claim PageDisk.read.calls.size <= 2
-
-  // A mirror that's spoiled, unreadable or older doesn't count against it.
-  claim if was_found_on(primary_page, header)
-      and showed_no_more_than(mirror_page, header.survey_count) {
-    succeeds and result
-  }
-
-  primary = device.read_if_readable(primary_page, page_size)
-  mirror = device.read_if_readable(mirror_page, page_size)
-  if mirror is some(bytes) and is_ahead_of(bytes, header) { return false }
-  (decode(primary else fail :disk_failed) else decode(mirror else fail :disk_failed)) == header
-}
-
-// Whether both copies are `header`, so that either can be written while the other stands in for it.
-pub fn is_mirrored(header: Header, page_size: PageSize) -> Bool fails Problem {
-  read_copy(primary_page, page_size) == header and read_copy(mirror_page, page_size) == header
-}
-
-// If a map was made with smaller pages than the disk now shows, its mirror is inside page 0.
-fn has_header_anywhere(bytes: [u8]) -> Bool {
-  for at in 0..bytes.size {
-    if is_intact(bytes[at..]) { return true }
-  }
-
-  false
-}
-
-fn is_unwritten(at: PageNumber, page_size: PageSize) -> Bool fails Problem {
-  device.read_if_readable(at, page_size) is some(bytes) and bytes.all(byte => byte == 0)
-}
-
-fn read_copy(at: PageNumber, page_size: PageSize) -> Header? fails Problem {
-  decode(device.read_page(at, page_size))
-}
-
-// Page 0 is written first, but the mirror is ahead of it if the disk has dropped that write.
-fn is_ahead_of(mirror: [u8], header: Header) -> Bool {
-  (decode(mirror) catch _ { none }) is some(found) and found.survey_count > header.survey_count
-}
-
-fn mend(at: PageNumber, sound_copy: [u8]) fails Problem {
-  device.write_page(at, sound_copy)
-  device.sync()
-}
-
-// Whether this page has been read, and held a whole copy of `header`.
-pub spec fn was_found_on(at: PageNumber, header: Header) -> Bool {
-  any PageDisk.read(from, bytes) returned :done { from == at and is_copy_of(bytes, header) }
-}
-
-pub spec fn was_found(header: Header) -> Bool {
-  was_found_on(primary_page, header) or was_found_on(mirror_page, header)
-}
-
-// Whether this page has been asked for, and either couldn't be read or held no header that has
-// counted more surveys.
-pub spec fn showed_no_more_than(at: PageNumber, survey_count: u64) -> Bool {
-  any PageDisk.read(from, bytes) returned outcome {
-    from == at
-      and (outcome is :failed or (outcome is :done and not counts_more_than(bytes, survey_count)))
-  }
-}
-
-// Whether the pages that have been read show that a disk of this shape is blank.
-pub spec fn was_found_blank(shape: Shape) -> Bool {
-  every at in 0..shape.page_count {
-    at * shape.page_size >= 2_097_152
-      or any PageDisk.read(from, bytes) returned :done {
-        from == at and every i in 0..bytes.size {
-          if at == 0 { not is_intact(bytes[i..]) } else { bytes[i] == 0 }
-        }
-      }
-  }
-}
-
-spec fn is_copy_of(bytes: [u8], header: Header) -> Bool {
-  decode(bytes) returns some(found) and found == header
-}
-
-spec fn counts_more_than(bytes: [u8], survey_count: u64) -> Bool {
-  decode(bytes) returns some(found) and found.survey_count > survey_count
-}
-
-// Every write so far has worked, and so has a sync after it.
-spec fn are_writes_durable() -> Bool {
-  after PageDisk.write(_, _) returned outcome { outcome is :done and PageDisk.sync returned :done }
-}
-
-fn encode(header: Header, page_size: PageSize) -> List<u8> {
+pub fn encode(header: Header, page_size: PageSize) -> List<u8> {
   claim result.size == page_size and decode(result) == header
 
   var bytes = List.filled(page_size, u8(0))
@@ -274,7 +58,7 @@ fn encode(header: Header, page_size: PageSize) -> List<u8> {
 }
 
 // Returns none if the page holds no whole header.
-fn decode(bytes: [u8]) -> Header? fails Problem {
+pub fn decode(bytes: [u8]) -> Header? fails Problem {
   if not is_intact(bytes) { return none }
   page_size = bytes.load_le32(page_size_at)
   if page_size != bytes.size { fail :wrong_page_size(page_size) }
@@ -309,7 +93,8 @@ fn decode_root(slot: [u8], kind: Kind) -> Root? {
   Root { link: try page.decode_link(slot[1..], kind), height: try Height.of(Int(slot[0]) - 1) }
 }
 
-fn is_intact(bytes: [u8]) -> Bool {
+// Whether the bytes start with a header's magic, and pass its checksum.
+pub fn is_intact(bytes: [u8]) -> Bool {
   size = checked_size(bytes)
   bytes.le32(size) is some(checksum)
     and (bytes.starts_with(magic) or bytes.starts_with(dated_magic))

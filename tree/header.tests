@@ -1,13 +1,7 @@
 import codec
-import ../disk { PageDisk }
-import ../simulated_disk { SimulatedDisk }
 import ./helpers { reading }
 import ./stretch { Stretch }
 import ./summary { Summary }
-
-const two_pages = Shape { page_size: 256, page_count: 2 }
-
-fn numbered(survey_count: u64) -> Header { Header { survey_count } }
 
 fn Root.kept(self, kind: Kind) -> Root {
   Root { ..self, link: Link { ..@link, summary: kind.kept(@link.summary) } }
@@ -77,59 +71,4 @@ test "a header that's torn between the two forms is one of them, or is refused" 
 
 test "a header from a disk with other pages is refused" {
   expect decode(encode(Header {}, 512)[..256]) fails :wrong_page_size(512)
-}
-
-test "a disk is blank until its first commit" with PageDisk = SimulatedDisk(2, 256) {
-  expect is_blank(two_pages)
-  expect recover(two_pages) fails :no_map
-  commit(numbered(1), 256)
-  expect not is_blank(two_pages) and recover(two_pages) == numbered(1)
-  expect is_mirrored(numbered(1), 256) and not is_mirrored(numbered(2), 256)
-}
-
-test "two power cuts in a row leave the old header or the new" {
-  first_cut = each(0..5)
-  second_cut = each(0..7)
-  for seed in 0..25 {
-    var disk = SimulatedDisk(2, 256), saved = numbered(1)
-    with PageDisk = edit disk { commit(saved, 256) }
-    var tried = saved
-    for round, cut in [first_cut, second_cut] {
-      disk.cut_power_after(cut)
-      with PageDisk = edit disk {
-        {
-          if round > 0 { saved = recover(two_pages) }
-          tried = numbered(saved.survey_count + 1)
-          commit(tried, 256)
-          saved = tried
-        } catch _ {}
-      }
-
-      disk.restart(2 * seed + round)
-    }
-
-    found = with PageDisk = edit disk { recover(two_pages) }
-    expect found == saved or found == tried
-  }
-}
-
-test "damage to one copy is mended, and damage to both is reported" {
-  var disk = SimulatedDisk(2, 256)
-  with PageDisk = edit disk {
-    commit(numbered(1), 256)
-    commit(numbered(2), 256)
-  }
-
-  bit = each(0, 8 * survey_count_at, 8 * checksum_at + 31)
-  for at in [primary_page, mirror_page, primary_page] {
-    disk.flip_bit(at, bit)
-    expect (with PageDisk = edit disk { recover(two_pages) }) == numbered(2)
-  }
-
-  disk.flip_bit(primary_page, bit)
-  disk.flip_bit(mirror_page, bit)
-  with PageDisk = edit disk {
-    expect recover(two_pages) fails :damaged(0)
-    expect not is_blank(two_pages)
-  }
 }

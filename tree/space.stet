@@ -145,7 +145,7 @@ pub fn Space.finish_commit(edit self) {
 }
 
 // Gives back the pages that were taken, to be handed out again in the same order. So a map's first
-// saved survey always starts at the first tree page, where `header.is_blank` will find it.
+// saved survey always starts at the first tree page, where `blank.is_blank` will find it.
 pub fn Space.abandon_commit(edit self) {
   claim @page_count == old @page_count and @is_idle()
   claim every page: PageNumber {
