@@ -88,11 +88,7 @@ pub unique type WallMap {
 
   // A power cut may spoil the copy of the header that's being written, so both have to be whole.
   claim every pub method {
-    before commit_header(_, _) {
-      current = (old self).as_header()
-      copies.was_found_on(header.primary_page, current)
-        and copies.was_found_on(header.mirror_page, current)
-    }
+    before commit_header(_, _) { (old self).was_cleared_to_commit() }
   }
 
   // It never writes a page of a committed tree.
@@ -152,12 +148,18 @@ spec fn WallMap.fits_days(self, leaves: Leaves) -> Bool {
     and are_days_of(@stamps(leaves), @scan(leaves))
 }
 
-// Whether this call has found that a copy of the header still names this map's tree, and that
-// neither shows a later survey.
-spec fn WallMap.was_confirmed(self) -> Bool {
+// What `check_can_answer` looks for: this call has found that a copy of the header still names this
+// map's trees, and that neither shows a later survey.
+spec fn WallMap.was_cleared_to_answer(self) -> Bool {
   copies.was_found(@as_header())
     and copies.showed_no_more_than(header.primary_page, @survey_count)
     and copies.showed_no_more_than(header.mirror_page, @survey_count)
+}
+
+// What `check_can_commit` looks for: this call has found that both copies name this map's trees.
+spec fn WallMap.was_cleared_to_commit(self) -> Bool {
+  copies.was_found_on(header.primary_page, @as_header())
+    and copies.was_found_on(header.mirror_page, @as_header())
 }
 
 // The only reasons for a query to fail.
@@ -250,7 +252,7 @@ pub fn WallMap.record(edit self, take readings: List<Reading>) fails Overlap | P
   }
 
   checked = Survey(readings)
-  @confirm_current()
+  @check_can_commit()
   if not checked.readings.is_empty() { @commit(checked, none) }
 }
 
@@ -294,7 +296,7 @@ pub fn WallMap.record_dated(edit self, take readings: List<Reading>, day: Day)
   }
 
   checked = Survey(readings)
-  @confirm_current()
+  @check_can_commit()
   if days.lateness(checked, day, @day_root, @page_size) is some(late) { fail late }
   if not checked.readings.is_empty() { @commit(checked, day) }
 }
@@ -324,7 +326,7 @@ pub fn WallMap.erase(edit self, stretch: Stretch) fails Problem uses disk.PageDi
 
   claim if succeeds { @survey_count == old @survey_count + 1 }
 
-  @confirm_current()
+  @check_can_commit()
   @commit(Survey.erasing(stretch), none)
   prove every leaves: Leaves {
     if disk_holds(leaves) and (old self).fits_days(leaves) {
@@ -339,7 +341,7 @@ pub fn WallMap.erase(edit self, stretch: Stretch) fails Problem uses disk.PageDi
 pub fn WallMap.thinnest(self, window: Stretch = everywhere) -> Reading? fails Problem
     uses disk.PageDisk {
   claim if fails { @had_to_fail() }
-  claim if succeeds { @was_confirmed() }
+  claim if succeeds { @was_cleared_to_answer() }
   claim every leaves: Leaves {
     in_window = @scan(leaves).filter(reading => reading.stretch.overlaps(window))
     if succeeds and disk_holds(leaves) and @fits(leaves) {
@@ -361,7 +363,7 @@ pub fn WallMap.thinnest(self, window: Stretch = everywhere) -> Reading? fails Pr
 // Returns the stretches of `window` that have no reading, in order.
 pub fn WallMap.gaps(self, window: Stretch) -> List<Stretch> fails Problem uses disk.PageDisk {
   claim if fails { @had_to_fail() }
-  claim if succeeds { @was_confirmed() }
+  claim if succeeds { @was_cleared_to_answer() }
   claim every leaves: Leaves {
     if succeeds and disk_holds(leaves) and @fits(leaves) {
       are_gaps_of(result, @scan(leaves), window)
@@ -376,7 +378,7 @@ pub fn WallMap.gaps(self, window: Stretch) -> List<Stretch> fails Problem uses d
 // that touch and have the same day, or are both undated, are one stretch.
 pub fn WallMap.days(self, window: Stretch = everywhere) -> List<Surveyed> fails Problem
     uses disk.PageDisk {
-  claim if succeeds { @was_confirmed() }
+  claim if succeeds { @was_cleared_to_answer() }
 
   days.list(@day_root, @gaps(window), window, @page_size)
 }
@@ -386,7 +388,7 @@ pub fn WallMap.days(self, window: Stretch = everywhere) -> List<Surveyed> fails 
 pub fn WallMap.overdue(self, window: Stretch, day: Day) -> List<Stretch> fails Problem
     uses disk.PageDisk {
   claim if fails { @had_to_fail() }
-  claim if succeeds { @was_confirmed() }
+  claim if succeeds { @was_cleared_to_answer() }
   claim every leaves: Leaves {
     if succeeds and disk_holds(leaves) and @fits_days(leaves) {
       are_overdue_of(result, @stamps(leaves), window, day)
@@ -402,14 +404,14 @@ pub fn WallMap.overdue(self, window: Stretch, day: Day) -> List<Stretch> fails P
     }
   }
 
-  @check_current()
+  @check_can_answer()
   day_root = @day_root else return [window]
   query.gaps(day_root, window, days.stamp_of(day), @page_size)
 }
 
 // Returns the reading that has this position, with the whole of its stretch.
 pub fn WallMap.reading_at(self, position: Int) -> Reading? fails Problem uses disk.PageDisk {
-  claim if succeeds { @was_confirmed() }
+  claim if succeeds { @was_cleared_to_answer() }
 
   root = try @current_root()
   window = Stretch(position, try position.checked_add(1))
@@ -421,7 +423,7 @@ pub fn WallMap.reading_at(self, position: Int) -> Reading? fails Problem uses di
 // Visits the readings in `window` in order, trimmed to it. It stops if `visit` fails.
 pub fn WallMap.each_reading<E>(self, window: Stretch, visit: fn(Reading) fails E) fails E | Problem
     uses disk.PageDisk {
-  claim if succeeds { @was_confirmed() }
+  claim if succeeds { @was_cleared_to_answer() }
 
   root = @current_root() else return
   query.each_reading(root, window, @page_size, reading => visit(reading.trimmed_to(window)))
@@ -430,7 +432,7 @@ pub fn WallMap.each_reading<E>(self, window: Stretch, visit: fn(Reading) fails E
 // Returns the readings in `window` in order, trimmed to it.
 pub fn WallMap.readings(self, window: Stretch = everywhere) -> List<Reading> fails Problem
     uses disk.PageDisk {
-  claim if succeeds { @was_confirmed() }
+  claim if succeeds { @was_cleared_to_answer() }
 
   var found = List<Reading>()
   @each_reading(window, reading => found.push(reading))
@@ -448,18 +450,20 @@ pub fn WallMap.free_pages(self) -> Int { @space.free_pages() }
 pub fn WallMap.detached_subtrees(self) -> Size { @space.detached_subtrees() }
 
 fn WallMap.current_root(self) -> read Node? fails Problem {
-  @check_current()
+  @check_can_answer()
   @root
 }
 
-// If another WallMap has committed, our summaries are out of date, and our leaves may be gone.
-fn WallMap.check_current(self) fails Problem {
+// A query needs one copy of the header to match, and neither to be ahead. If another WallMap has
+// committed, our summaries are out of date, and our leaves may be gone.
+fn WallMap.check_can_answer(self) fails Problem {
   if @is_stale or not copies.is_current(@as_header(), @page_size) { fail :must_reopen }
 }
 
-// If another WallMap has committed, or this is another disk, our free pages may be in use. If a
-// copy of the header is damaged, `open` has to mend it before a commit puts the other at risk.
-fn WallMap.confirm_current(edit self) fails Problem {
+// A commit needs both copies of the header to match. If another WallMap has committed, or this is
+// another disk, our free pages may be in use. If a copy is damaged, `open` has to mend it before a
+// commit puts the other at risk.
+fn WallMap.check_can_commit(edit self) fails Problem {
   if @is_stale or not copies.is_mirrored(@as_header(), @page_size) {
     @is_stale = true
     fail :must_reopen
