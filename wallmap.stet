@@ -19,6 +19,7 @@ import ./tree/line {
 }
 import ./tree/node { Leaves, Node, disk_holds, times_used_by }
 import ./tree/overwrite
+import ./tree/patch { Patch }
 import ./tree/problem
 import ./tree/query
 import ./tree/recovery
@@ -36,6 +37,9 @@ pub type Late = days.Late
 pub type Problem = problem.Problem
 
 pub const everywhere: Stretch = stretch.everywhere
+
+// What one commit does to a map.
+type Change = survey(Survey, Day?) | erasure(Stretch)
 
 // It's unique because a copy would hand out pages that the original is using.
 pub unique type WallMap {
@@ -253,7 +257,7 @@ pub fn WallMap.record(edit self, take readings: List<Reading>) fails Overlap | P
 
   checked = Survey(readings)
   @check_can_commit()
-  if not checked.readings.is_empty() { @commit(checked, none) }
+  if not checked.readings.is_empty() { @commit(:survey(checked, none)) }
 }
 
 // Commits a survey as `record` does, and gives each position that it covers this day. It's
@@ -298,7 +302,7 @@ pub fn WallMap.record_dated(edit self, take readings: List<Reading>, day: Day)
   checked = Survey(readings)
   @check_can_commit()
   if days.lateness(checked, day, @day_root, @page_size) is some(late) { fail late }
-  if not checked.readings.is_empty() { @commit(checked, day) }
+  if not checked.readings.is_empty() { @commit(:survey(checked, day)) }
 }
 
 // Removes the readings in `stretch`, and their days, and leaves a gap. It's committed as a survey
@@ -327,7 +331,7 @@ pub fn WallMap.erase(edit self, stretch: Stretch) fails Problem uses disk.PageDi
   claim if succeeds { @survey_count == old @survey_count + 1 }
 
   @check_can_commit()
-  @commit(Survey.erasing(stretch), none)
+  @commit(:erasure(stretch))
   prove every leaves: Leaves {
     if disk_holds(leaves) and (old self).fits_days(leaves) {
       is_erasure(@scan(leaves), stretch, (old self).scan(leaves))
@@ -471,11 +475,20 @@ fn WallMap.check_can_commit(edit self) fails Problem {
 }
 
 // One header names both trees, so a thickness is never committed without its day.
-fn WallMap.commit(edit self, checked: Survey, day: Day?) fails Problem {
+fn WallMap.commit(edit self, change: Change) fails Problem {
   {
-    root = overwrite.apply(checked, @root, :thicknesses, @page_size, edit @space)
-    day_root = days.apply(checked, day, @day_root, @page_size, edit @space)
-    is_dated = @is_dated or day is not none
+    (root, day_root) = match change {
+      :survey(checked, day) => (
+        overwrite.apply(Patch.measured(checked), @root, :thicknesses, @page_size, edit @space),
+        days.record(checked, day, @day_root, @page_size, edit @space),
+      )
+      :erasure(erased) => (
+        overwrite.apply(Patch.erasing([erased]), @root, :thicknesses, @page_size, edit @space),
+        days.erase(erased, @day_root, @page_size, edit @space),
+      )
+    }
+
+    is_dated = @is_dated or change is :survey(_, some(_))
     commit_header(header_for(root, day_root, is_dated, @survey_count + 1), @page_size)
     @root = root
     @day_root = day_root

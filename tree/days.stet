@@ -11,6 +11,7 @@ import ./line {
 }
 import ./node { Leaves, Node, disk_holds }
 import ./overwrite
+import ./patch { Patch }
 import ./problem { Problem }
 import ./query
 import ./space { Space }
@@ -174,9 +175,8 @@ pub fn lateness(survey: Survey, day: Day, day_root: Node?, page_size: PageSize) 
   }
 }
 
-// Writes the pages that give a survey's positions its day, or take an erasure's out of the tree,
-// and returns the new root.
-pub fn apply(
+// Writes the pages that give a survey's positions its day, and returns the new root.
+pub fn record(
   survey: Survey,
   day: Day?,
   day_root: Node?,
@@ -189,16 +189,26 @@ pub fn apply(
       later = line_of_root(result, leaves)
       is_sound_root(result, leaves)
         and is_joined(later)
-        and if survey.readings.is_empty() {
-          survey.makes(later, earlier)
-        } else {
-          is_redated(later, survey.readings, day, earlier)
-        }
+        and is_redated(later, survey.readings, day, earlier)
     }
   }
 
   if day is none and day_root is none { return none }
-  overwrite.apply(survey.filled_with(stamp_of(day)), day_root, :days, page_size, edit space)
+  overwrite.apply(Patch.uniform(survey, stamp_of(day)), day_root, :days, page_size, edit space)
+}
+
+// Writes the pages that take a stretch out of the tree, and returns the new root.
+pub fn erase(stretch: Stretch, day_root: Node?, page_size: PageSize, edit space: Space) -> Node?
+    fails Problem {
+  claim every leaves: Leaves {
+    earlier = line_of_root(day_root, leaves)
+    if succeeds and disk_holds(leaves) and is_sound_root(day_root, leaves) and is_joined(earlier) {
+      is_sound_root(result, leaves) and is_erasure(line_of_root(result, leaves), stretch, earlier)
+    }
+  }
+
+  if day_root is none { return none }
+  overwrite.apply(Patch.erasing([stretch]), day_root, :days, page_size, edit space)
 }
 
 // Returns the surveyed stretches of `window` in order, trimmed to it. `gaps` are the window's.

@@ -1,7 +1,7 @@
-// Lays a survey over the old tree in one pass, without changing any of the old tree's pages.
+// Lays a patch over the old tree in one pass, without changing any of the old tree's pages.
 //
-// A subtree that the survey covers is detached unread, and one that it doesn't touch is reused. So
-// only the pages at the ends of the survey's runs are opened, however much lies between them.
+// A subtree that the patch covers is detached unread, and one that it doesn't touch is reused. So
+// only the pages at the ends of the patch's runs are opened, however much lies between them.
 
 part lemmas/overwrite
 
@@ -13,34 +13,29 @@ import ./line {
 }
 import ./node { Leaves, Node, disk_holds, times_used_by }
 import ./page { Kind }
+import ./patch { Patch }
 import ./problem { Problem }
 import ./space { Space }
 import ./stretch { Reading, Stretch, Thickness, is_ordered }
-import ./survey { Survey }
 
 type Pass {
-  // What's left of the survey: the readings not added yet, and the runs not left behind.
-  readings: [Reading],
+  patch: Patch,
+  // How many of the patch's readings have been added.
+  added: Size = 0,
+  // The patch's runs that haven't been left behind.
   runs: [Stretch],
   old_end: Int?,
   kind: Kind,
   page_size: PageSize,
   builder: Builder,
-  // What the pass began with.
-  survey: ProofOnly<Survey>,
   old_root: ProofOnly<Node?>,
 }
-  claim every reading in @readings { @survey.readings.has(reading) }
-  claim @runs.size <= @survey.runs.size and @runs == @survey.runs[@survey.runs.size - @runs.size..]
+  claim @added <= @patch.readings().size
+  claim @runs.size <= @patch.runs.size and @runs == @patch.runs[@patch.runs.size - @runs.size..]
 
 // Writes the new tree's pages, and returns its root, or none if no reading is left.
-pub fn apply(
-  survey: Survey,
-  root: Node?,
-  kind: Kind,
-  page_size: PageSize,
-  edit space: Space,
-) -> Node? fails Problem {
+pub fn apply(patch: Patch, root: Node?, kind: Kind, page_size: PageSize, edit space: Space) -> Node?
+    fails Problem {
   claim space.follows(old space)
   claim before PageDisk.write(at, _) { (old space).times_spare(at) > 0 }
 
@@ -57,18 +52,17 @@ pub fn apply(
   claim every leaves: Leaves {
     earlier = line_of_root(root, leaves)
     if succeeds and disk_holds(leaves) and is_sound_root(root, leaves) and is_joined(earlier) {
-      is_sound_root(result, leaves) and survey.makes(line_of_root(result, leaves), earlier)
+      is_sound_root(result, leaves) and patch.makes(line_of_root(result, leaves), earlier)
     }
   }
 
   var pass = Pass {
-    readings: survey.readings,
-    runs: survey.runs,
+    patch,
+    runs: patch.runs,
     old_end: root.map(old_root => old_root.extent().end),
     kind,
     page_size,
     builder: Builder(kind, page_size),
-    survey: proof_only(survey),
     old_root: proof_only(root),
   }
 
@@ -157,18 +151,18 @@ fn Pass.reuse(edit self, subtree: Node, edit space: Space) fails Problem {
     if succeeds
         and disk_holds(leaves)
         and (old self).is_ready_for(subtree, leaves)
-        and is_clear_of(@survey, subtree.extent()) {
+        and is_clear_of(@patch, subtree.extent()) {
       @has_kept(line_of(subtree, leaves), old self, leaves)
     }
   }
 
   @add_new_before(subtree.extent().start, edit space)
   prove every leaves: Leaves {
-    if @is_ready_for(subtree, leaves) and is_clear_of(@survey, subtree.extent()) {
+    if @is_ready_for(subtree, leaves) and is_clear_of(@patch, subtree.extent()) {
       @may_have(@builder.line(leaves) + line_of(subtree, leaves), false, leaves)
     }
   } by {
-    if @is_ready_for(subtree, leaves) and is_clear_of(@survey, subtree.extent()) {
+    if @is_ready_for(subtree, leaves) and is_clear_of(@patch, subtree.extent()) {
       reuse_is_right(self, subtree, leaves)
     }
   }
@@ -176,7 +170,7 @@ fn Pass.reuse(edit self, subtree: Node, edit space: Space) fails Problem {
   @builder.add_subtree(subtree, edit space)
 }
 
-// Adds the parts of an old reading that the survey leaves alone.
+// Adds the parts of an old reading that the patch leaves alone.
 fn Pass.keep_uncovered(edit self, reading: Reading, edit space: Space) fails Problem {
   claim space.follows(old space)
   claim if succeeds { @builder.keeps_pages(space, old @builder, old space, []) }
@@ -198,7 +192,7 @@ fn Pass.keep_uncovered(edit self, reading: Reading, edit space: Space) fails Pro
     invariant every leaves: Leaves {
       if disk_holds(leaves) and (old self).is_ready_to_trim(reading, leaves) {
         @has_kept([], old self, leaves) and every position in reading.stretch.start..rest.start {
-          @survey.replaces(position) or @has(position, reading.thickness, leaves)
+          @patch.replaces(position) or @has(position, reading.thickness, leaves)
         }
       }
     }
@@ -234,17 +228,17 @@ fn Pass.keep(edit self, reading: Reading, edit space: Space) fails Problem {
 fn Pass.add_new_before(edit self, position: Int, edit space: Space) fails Problem {
   claim space.follows(old space)
   claim if succeeds { @builder.keeps_pages(space, old @builder, old space, []) }
-  claim if succeeds and @readings.first() is some(next) { position <= next.stretch.start }
+  claim if succeeds and @not_added().first() is some(next) { position <= next.stretch.start }
   claim every leaves: Leaves {
     if succeeds and disk_holds(leaves) and (old self).is_on_track(leaves) {
       @has_kept([], old self, leaves)
     }
   }
 
-  while @readings.first() is some(reading) and reading.stretch.start < position {
+  while @patch.get(@added) is some(reading) and reading.stretch.start < position {
     invariant space.follows(old space)
 
     @builder.add_reading(reading, edit space)
-    @readings = @readings[1..]
+    @added += 1
   }
 }

@@ -4,20 +4,26 @@ import ../disk { PageDisk }
 import ../simulated_disk { SimulatedDisk }
 import ./helpers { SmallPageSize, audit, count_pages, reading, stripes }
 import ./model { Model }
+import ./survey { Survey }
 
 const page_count = 4000
 
 with PageDisk = SimulatedDisk(page_count, 256)
 
 fn lay(readings: [Reading], root: Node?, edit space: Space, kind: Kind = :thicknesses) -> Node {
-  new_root = apply(Survey(readings), root, kind, PageDisk.shape().page_size, edit space)
-    else panic("the survey isn't empty")
+  new_root = apply(
+    Patch.measured(Survey(readings)),
+    root,
+    kind,
+    PageDisk.shape().page_size,
+    edit space,
+  ) else panic("the survey isn't empty")
   space.finish_commit()
   new_root
 }
 
 fn erase(stretch: Stretch, root: Node?, edit space: Space, kind: Kind = :thicknesses) -> Node? {
-  new_root = apply(Survey.erasing(stretch), root, kind, PageDisk.shape().page_size, edit space)
+  new_root = apply(Patch.erasing([stretch]), root, kind, PageDisk.shape().page_size, edit space)
   space.finish_commit()
   new_root
 }

@@ -1,8 +1,7 @@
-// A caller's readings, checked and put in order. An erasure is a survey that has a run, and no
-// readings to put there.
+// A caller's readings, checked and put in order.
 
-import ./line { is_joined, is_surveyed, reads }
-import ./stretch { Reading, Stretch, Thickness, are_apart, is_ordered }
+import ./line { is_surveyed }
+import ./stretch { Reading, Stretch, are_apart }
 
 // Two readings of one survey both have this position, so neither is the later one.
 pub data Overlap { position: Int }
@@ -14,35 +13,13 @@ pub Overlap is Shown {
 pub type Survey {
   // In order of position, with no overlaps.
   pub readonly readings: List<Reading>,
-  // The longest stretches that it replaces without a hole, in order.
+  // The longest stretches that it covers without a hole, in order.
   pub readonly runs: List<Stretch>,
 }
   claim are_apart(@runs)
-  claim @readings.is_empty() or every position: Int {
+  claim every position: Int {
     @runs.any(run => run.has(position)) == is_surveyed(@readings, position)
   }
-
-pub spec fn Survey.replaces(self, position: Int) -> Bool { @runs.any(run => run.has(position)) }
-
-// Whether the line has this thickness at this position, once the survey is laid over `earlier`.
-pub spec fn Survey.leaves_reading(
-  self,
-  earlier: [Reading],
-  position: Int,
-  thickness: Thickness,
-) -> Bool {
-  reads(@readings, position, thickness)
-    or (not @replaces(position) and reads(earlier, position, thickness))
-}
-
-// Whether `later` is the line that the survey makes of `earlier`.
-pub spec fn Survey.makes(self, later: [Reading], earlier: [Reading]) -> Bool {
-  is_ordered(later) and is_joined(later) and every position: Int {
-    every thickness: Thickness {
-      reads(later, position, thickness) == @leaves_reading(earlier, position, thickness)
-    }
-  }
-}
 
 pub fn Survey.new(take readings: List<Reading>) -> Survey fails Overlap {
   claim if fails Overlap(overlap) {
@@ -56,7 +33,7 @@ pub fn Survey.new(take readings: List<Reading>) -> Survey fails Overlap {
     }
   }
 
-  // The runs are what a survey erases, so a position beside it is never in one.
+  // The runs are what a survey replaces, so a position beside it is never in one.
   claim if succeeds {
     every position: Int {
       result.runs.any(run => run.has(position))
@@ -89,19 +66,4 @@ pub fn Survey.new(take readings: List<Reading>) -> Survey fails Overlap {
   }
 
   Survey { readings: ordered, runs }
-}
-
-pub fn Survey.erasing(stretch: Stretch) -> Survey { Survey { readings: [], runs: [stretch] } }
-
-// Returns a survey of the same positions, with one thickness for them all. An erasure stays one.
-pub fn Survey.filled_with(self, thickness: Thickness) -> Survey {
-  claim every position: Int {
-    every other: Thickness {
-      reads(result.readings, position, other)
-        == (is_surveyed(@readings, position) and other == thickness)
-    }
-  }
-
-  if @readings.is_empty() { return self }
-  Survey { readings: @runs.map(run => Reading { stretch: run, thickness }), runs: @runs }
 }

@@ -10,8 +10,3 @@ test "readings that overlap are refused" {
   expect Survey([reading(9, 12, 1), reading(0, 10, 2)]) fails Overlap { position: 9 }
   expect Survey([reading(0, 10, 2), reading(0, 10, 2)]) fails Overlap { position: 0 }
 }
-
-test "an erasure has no readings, even when it's filled" {
-  erasure = Survey.erasing(Stretch(3, 9)).filled_with(7)
-  expect erasure.readings == [] and erasure.runs == [Stretch(3, 9)]
-}
