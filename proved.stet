@@ -1,15 +1,16 @@
 // Laws that take several calls to state. The package's users can't import this file.
 
+import ./tree/entry { Entry, is_ordered }
 import ./tree/page { Kind, Link }
-import ./tree/stretch { Reading, Stretch, is_ordered }
+import ./tree/stretch { Stretch }
 
-// A leaf that's written over any bytes gives back the readings that overlap a window.
-pub fn leaf_reads_back(readings: [Reading], window: Stretch, edit bytes: [u8]) -> List<Reading>? {
-  claim if is_ordered(readings) {
-    result == readings.filter(each => each.stretch.overlaps(window))
+// A leaf that's written over any bytes gives back the entries that overlap a window.
+pub fn leaf_reads_back(entries: [Entry], window: Stretch, edit bytes: [u8]) -> List<Entry>? {
+  claim if is_ordered(entries) {
+    result == entries.filter(each => each.stretch.overlaps(window))
   }
 
-  page.encode_leaf(readings, edit bytes)
+  page.encode_leaf(entries, edit bytes)
   page.decode_leaf(bytes, window)
 }
 

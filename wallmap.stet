@@ -12,10 +12,10 @@ import ./tree/blank
 import ./tree/commit { commit_header }
 import ./tree/copies
 import ./tree/days { are_days_of, are_overdue_of, is_first_late, is_late_at, is_redated }
+import ./tree/entry { Entry }
 import ./tree/header { Header, Root }
 import ./tree/line {
-  are_gaps_of, is_erasure, is_joined, is_overwrite, is_sound_root, is_surveyed, is_thinner,
-  line_of_root,
+  are_gaps_of, is_covered, is_erasure, is_joined, is_sound_root, is_thinner, line_of_root,
 }
 import ./tree/node { Leaves, Node, disk_holds, times_used_by }
 import ./tree/overwrite
@@ -25,7 +25,7 @@ import ./tree/query
 import ./tree/recovery
 import ./tree/space { Space }
 import ./tree/stretch
-import ./tree/survey { Survey }
+import ./tree/survey { Survey, is_overwrite }
 
 pub type Stretch = stretch.Stretch
 pub type Thickness = stretch.Thickness
@@ -133,7 +133,7 @@ pub unique type WallMap {
   }
 
 // The map's readings, if these are the leaves on its disk.
-spec fn WallMap.scan(self, leaves: Leaves) -> [Reading] { line_of_root(@root, leaves) }
+spec fn WallMap.scan(self, leaves: Leaves) -> [Entry] { line_of_root(@root, leaves) }
 
 // Whether these could be the map's leaves: each is what the link to it says, and equal neighbors
 // are joined. An empty map fits any, and `record` keeps a map fitting.
@@ -142,7 +142,7 @@ spec fn WallMap.fits(self, leaves: Leaves) -> Bool {
 }
 
 // What a scan of the tree of days would find.
-spec fn WallMap.stamps(self, leaves: Leaves) -> [Reading] { line_of_root(@day_root, leaves) }
+spec fn WallMap.stamps(self, leaves: Leaves) -> [Entry] { line_of_root(@day_root, leaves) }
 
 // Whether they fit the tree of days too, and only surveyed positions have a day.
 spec fn WallMap.fits_days(self, leaves: Leaves) -> Bool {
@@ -347,11 +347,11 @@ pub fn WallMap.thinnest(self, window: Stretch = everywhere) -> Reading? fails Pr
   claim if fails { @had_to_fail() }
   claim if succeeds { @was_cleared_to_answer() }
   claim every leaves: Leaves {
-    in_window = @scan(leaves).filter(reading => reading.stretch.overlaps(window))
+    in_window = @scan(leaves).filter(entry => entry.stretch.overlaps(window))
     if succeeds and disk_holds(leaves) and @fits(leaves) {
       if result is some(spot) {
         any first in in_window {
-          spot == first.trimmed_to(window)
+          spot == Reading { stretch: first.stretch, thickness: first.value }.trimmed_to(window)
             and every other in in_window { not is_thinner(other, first) }
         }
       } else {
@@ -361,7 +361,7 @@ pub fn WallMap.thinnest(self, window: Stretch = everywhere) -> Reading? fails Pr
   }
 
   found = try query.thinnest(try @current_root(), window, @page_size)
-  found.trimmed_to(window)
+  found.as_reading().trimmed_to(window)
 }
 
 // Returns the stretches of `window` that have no reading, in order.
@@ -403,7 +403,7 @@ pub fn WallMap.overdue(self, window: Stretch, day: Day) -> List<Stretch> fails P
   claim every leaves: Leaves {
     if succeeds and disk_holds(leaves) and @fits_days(leaves) {
       every position in window.start..window.end {
-        is_surveyed(@scan(leaves), position) or result.any(found => found.has(position))
+        is_covered(@scan(leaves), position) or result.any(found => found.has(position))
       }
     }
   }
@@ -420,7 +420,7 @@ pub fn WallMap.reading_at(self, position: Int) -> Reading? fails Problem uses di
   root = try @current_root()
   window = Stretch(position, try position.checked_add(1))
   var found: Reading? = none
-  query.each_reading(root, window, @page_size, reading => found = reading)
+  query.each_entry(root, window, @page_size, entry => found = entry.as_reading())
   found
 }
 
@@ -430,7 +430,7 @@ pub fn WallMap.each_reading<E>(self, window: Stretch, visit: fn(Reading) fails E
   claim if succeeds { @was_cleared_to_answer() }
 
   root = @current_root() else return
-  query.each_reading(root, window, @page_size, reading => visit(reading.trimmed_to(window)))
+  query.each_entry(root, window, @page_size, entry => visit(entry.as_reading().trimmed_to(window)))
 }
 
 // Returns the readings in `window` in order, trimmed to it.

@@ -1,4 +1,4 @@
-// Builds a balanced tree from left to right, out of readings and whole subtrees of the old tree.
+// Builds a balanced tree from left to right, out of entries and whole subtrees of the old tree.
 //
 // Each level has a row of items that are waiting for a page. A page is written once, when its
 // contents are settled. It's at least half full unless it's on the tree's right edge, so a
@@ -7,6 +7,7 @@
 part lemmas/builder
 
 import ../disk { PageDisk, PageNumber, PageSize }
+import ./entry { Entry }
 import ./line {
   are_sound, extended, is_continued_by, is_joined, is_sound, is_sound_root, line_of, line_of_all,
   line_of_root,
@@ -15,7 +16,7 @@ import ./node { Leaves, Node, disk_holds, times_used, times_used_by }
 import ./page { Height, Kind }
 import ./problem { Problem }
 import ./space { Space }
-import ./stretch { Reading, Stretch }
+import ./stretch { Stretch }
 
 // How many items a page holds. With two or more, `can_spare_page` always leaves one waiting.
 type Capacity = Int where 2 <= it <= 65_535
@@ -26,7 +27,7 @@ pub type Builder {
   leaf_capacity: Capacity,
   branch_capacity: Capacity,
   buffer: List<u8>,
-  readings: List<Reading> = [],
+  entries: List<Entry> = [],
   // The nodes of each height. A higher row lies further left, and the highest is never empty.
   rows: List<List<Node>> = [],
 }
@@ -56,7 +57,7 @@ spec fn row_at(rows: [List<Node>], height: Int) -> [Node] { rows.get(height) els
 
 // Whether nothing is waiting under `height`.
 spec fn Builder.is_closed_below(self, height: Int) -> Bool {
-  @readings.is_empty() and every below in 0..height { row_at(@rows, below).is_empty() }
+  @entries.is_empty() and every below in 0..height { row_at(@rows, below).is_empty() }
 }
 
 // Whether the rows under `height` are as they were.
@@ -64,31 +65,29 @@ spec fn Builder.keeps_below(self, height: Int, earlier: Builder) -> Bool {
   every below in 0..height { row_at(@rows, below) == row_at(earlier.rows, below) }
 }
 
-// The readings that have been added so far.
-pub spec fn Builder.line(self, leaves: Leaves) -> [Reading] {
-  line_from(@rows, 0, leaves) + @readings
-}
+// The entries that have been added so far.
+pub spec fn Builder.line(self, leaves: Leaves) -> [Entry] { line_from(@rows, 0, leaves) + @entries }
 
-// Whether the last reading is still waiting, and so can be joined to the next.
-pub spec fn Builder.can_extend(self) -> Bool { @readings.size > 0 }
+// Whether the last entry is still waiting, and so can be joined to the next.
+pub spec fn Builder.can_extend(self) -> Bool { @entries.size > 0 }
 
 pub spec fn Builder.is_sound(self, leaves: Leaves) -> Bool {
   every row in @rows { are_sound(row, leaves) }
 }
 
-pub spec fn Builder.has_line(self, expected: [Reading], leaves: Leaves) -> Bool {
+pub spec fn Builder.has_line(self, expected: [Entry], leaves: Leaves) -> Bool {
   @is_sound(leaves) and @line(leaves) == expected
 }
 
-// Whether the readings are those of `earlier`, though more of them may be in pages.
+// Whether the entries are those of `earlier`, though more of them may be in pages.
 spec fn Builder.keeps_line(self, earlier: Builder) -> Bool {
   every leaves: Leaves {
     if disk_holds(leaves) and earlier.is_sound(leaves) { @has_line(earlier.line(leaves), leaves) }
   }
 }
 
-// The readings in the rows from `height` up.
-spec fn line_from(rows: [List<Node>], height: Int, leaves: Leaves) -> [Reading] {
+// The entries in the rows from `height` up.
+spec fn line_from(rows: [List<Node>], height: Int, leaves: Leaves) -> [Entry] {
   require height >= 0
   decreases rows.size - height
 
@@ -97,7 +96,7 @@ spec fn line_from(rows: [List<Node>], height: Int, leaves: Leaves) -> [Reading] 
 }
 
 pub fn Builder.new(kind: Kind, page_size: PageSize) -> Builder {
-  claim result.readings.is_empty() and result.rows.is_empty()
+  claim result.entries.is_empty() and result.rows.is_empty()
 
   Builder {
     kind,
@@ -108,8 +107,8 @@ pub fn Builder.new(kind: Kind, page_size: PageSize) -> Builder {
   }
 }
 
-// Adds a reading, or extends the one before if they touch and are equally thick.
-pub fn Builder.add_reading(edit self, reading: Reading, edit space: Space) fails Problem {
+// Adds an entry, or extends the one before if they touch and are equally thick.
+pub fn Builder.add_entry(edit self, entry: Entry, edit space: Space) fails Problem {
   claim space.follows(old space)
   claim if succeeds { @keeps_pages(space, old self, old space, []) }
   claim if succeeds { @can_extend() }
@@ -118,20 +117,20 @@ pub fn Builder.add_reading(edit self, reading: Reading, edit space: Space) fails
     if succeeds
         and disk_holds(leaves)
         and (old self).is_sound(leaves)
-        and ((old self).can_extend() or not is_continued_by(earlier, reading)) {
-      @has_line(extended(earlier, reading), leaves)
+        and ((old self).can_extend() or not is_continued_by(earlier, entry)) {
+      @has_line(extended(earlier, entry), leaves)
     }
   }
 
-  if edit @readings.last() is some(last)
-      and last.stretch.end == reading.stretch.start
-      and last.thickness == reading.thickness {
-    last.stretch = Stretch(last.stretch.start, reading.stretch.end)
+  if edit @entries.last() is some(last)
+      and last.stretch.end == entry.stretch.start
+      and last.value == entry.value {
+    last.stretch = Stretch(last.stretch.start, entry.stretch.end)
     return
   }
 
-  @readings.push(reading)
-  if can_spare_page(@readings.size, @leaf_capacity) { @write_leaf(@leaf_capacity, edit space) }
+  @entries.push(entry)
+  if can_spare_page(@entries.size, @leaf_capacity) { @write_leaf(@leaf_capacity, edit space) }
 }
 
 // Adds a subtree as it is, unless too few items come before it to fill half a page. Those are
@@ -178,18 +177,18 @@ pub fn Builder.add_subtree(edit self, subtree: Node, edit space: Space) fails Pr
       @add_subtree(child, edit space)
     }
   } else {
-    readings = node.read_whole_leaf(subtree, @kind, @page_size)
-    for done, reading in readings {
+    entries = node.read_whole_leaf(subtree, @kind, @page_size)
+    for done, entry in entries {
       invariant space.follows(old space)
       invariant @keeps_pages(space, opened, opened_space, [])
       invariant every leaves: Leaves {
         earlier = (old self).line(leaves)
-        if disk_holds(leaves) and (old self).is_sound(leaves) and is_joined(earlier + readings) {
-          @has_line(earlier + readings[..done], leaves)
+        if disk_holds(leaves) and (old self).is_sound(leaves) and is_joined(earlier + entries) {
+          @has_line(earlier + entries[..done], leaves)
         }
       }
 
-      @add_reading(reading, edit space)
+      @add_entry(entry, edit space)
     }
   }
 }
@@ -197,7 +196,7 @@ pub fn Builder.add_subtree(edit self, subtree: Node, edit space: Space) fails Pr
 // A branch with one child is from the right edge, so nothing will follow it. If all that came
 // before it has been erased, it would be the root, and its child makes a better one.
 fn Builder.would_be_lone_root(self, subtree: Node) -> Bool {
-  @rows.is_empty() and @readings.is_empty() and subtree.children?.value.size == 1
+  @rows.is_empty() and @entries.is_empty() and subtree.children?.value.size == 1
 }
 
 // Writes what's still waiting, and returns the root. Here the pages are filled from the left, so
@@ -217,12 +216,12 @@ pub fn Builder.finish(edit self, edit space: Space) -> Node? fails Problem {
     }
   }
 
-  while @readings.size > 0 {
+  while @entries.size > 0 {
     invariant @keeps_line(old self)
     invariant space.follows(old space)
     invariant @keeps_pages(space, old self, old space, [])
 
-    @write_leaf(min(@readings.size, @leaf_capacity), edit space)
+    @write_leaf(min(@entries.size, @leaf_capacity), edit space)
   }
 
   var height = 0
@@ -258,10 +257,10 @@ fn Builder.close_rows_below(edit self, height: Height, edit space: Space) -> Boo
   claim if succeeds and result { @is_closed_below(height) }
   claim if succeeds { @keeps_line(old self) }
 
-  while @readings.size > 0 {
+  while @entries.size > 0 {
     invariant @keeps_line(old self)
 
-    @write_leaf(next_page_count(@readings.size, @leaf_capacity) else return false, edit space)
+    @write_leaf(next_page_count(@entries.size, @leaf_capacity) else return false, edit space)
   }
 
   for below in 0..height {
@@ -285,7 +284,7 @@ fn Builder.add_node(edit self, take added: Node, edit space: Space) fails Proble
   claim space.follows(old space)
   claim before PageDisk.write(at, _) { (old space).times_spare(at) > 0 }
   claim if succeeds { @keeps_pages(space, old self, old space, [added]) }
-  claim @keeps_below(added.height, old self) and @readings == old @readings
+  claim @keeps_below(added.height, old self) and @entries == old @entries
   claim every leaves: Leaves {
     if succeeds and (old self).is_sound(leaves) and is_sound(added, leaves) {
       @is_sound(leaves)
@@ -307,11 +306,11 @@ fn Builder.write_leaf(edit self, count: Size, edit space: Space) fails Problem {
   claim space.follows(old space)
   claim before PageDisk.write(at, _) { (old space).times_spare(at) > 0 }
   claim if succeeds { @keeps_pages(space, old self, old space, []) }
-  claim if succeeds { @readings == (old @readings)[count..] }
+  claim if succeeds { @entries == (old @entries)[count..] }
   claim if succeeds { @keeps_line(old self) }
 
-  leaf = node.write_leaf(@readings[..count], @kind, space.allocate(), edit @buffer)
-  @readings.remove_range(0, count)
+  leaf = node.write_leaf(@entries[..count], @kind, space.allocate(), edit @buffer)
+  @entries.remove_range(0, count)
   @add_node(leaf, edit space)
 }
 
@@ -319,7 +318,7 @@ fn Builder.write_branch(edit self, row: Size, count: Size, edit space: Space) fa
   claim space.follows(old space)
   claim before PageDisk.write(at, _) { (old space).times_spare(at) > 0 }
   claim if succeeds { @keeps_pages(space, old self, old space, []) }
-  claim @keeps_below(row, old self) and @readings == old @readings
+  claim @keeps_below(row, old self) and @entries == old @entries
   claim every leaves: Leaves {
     if succeeds and (old self).is_sound(leaves) {
       @has_line((old self).line(leaves), leaves)

@@ -2,12 +2,16 @@ import bitset { BitSet }
 import ../disk { PageDisk }
 import ../simulated_disk { SimulatedDisk }
 import ./helpers { audit, count_pages, reading, stripes }
+import ./stretch { Reading }
 
 with PageDisk = SimulatedDisk(1000, 256)
 
 fn build(readings: [Reading], last: Node?, edit space: Space) -> Node {
   var builder = Builder(:thicknesses, 256)
-  for each_reading in readings { builder.add_reading(each_reading, edit space) }
+  for each_reading in readings {
+    builder.add_entry(Entry.of_reading(each_reading), edit space)
+  }
+
   if last is some(subtree) { builder.add_subtree(subtree, edit space) }
   builder.finish(edit space) else panic("something was added")
 }

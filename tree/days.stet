@@ -1,22 +1,21 @@
 // When each position was last surveyed.
 //
-// Days have a tree of their own, so a run costs one item there however many readings it has, and
+// Days have a tree of their own, so a run costs one entry there however many readings it has, and
 // equally thick neighbors stay one reading whatever their days. It's built as the tree of
-// thicknesses is, from readings whose `thickness` is a stamp: 0 for undated, or else the day plus
+// thicknesses is, from entries whose value is a stamp: 0 for undated, or else the day plus
 // one. It starts with the first dated survey, so a surveyed position that it lacks is undated too.
 
 import ../disk { PageSize }
-import ./line {
-  is_erasure, is_joined, is_overwrite, is_sound_root, is_surveyed, line_of_root, reaches, reads,
-}
+import ./entry { Entry, Value }
+import ./line { is_covered, is_erasure, is_joined, is_sound_root, line_of_root, reaches, reads }
 import ./node { Leaves, Node, disk_holds }
 import ./overwrite
 import ./patch { Patch }
 import ./problem { Problem }
 import ./query
 import ./space { Space }
-import ./stretch { Reading, Stretch, Thickness, are_apart }
-import ./survey { Survey }
+import ./stretch { Reading, Stretch, are_apart }
+import ./survey { Survey, is_overwrite, is_surveyed }
 
 // Days are counted as the caller chooses.
 pub type Day = Int where 0 <= it <= 2_147_483_647
@@ -34,22 +33,22 @@ pub Late is Shown {
 }
 
 // What stamps mean. These don't call `stamp_of`, so that a slip in it can't pass unnoticed.
-spec fn has_day(stamps: [Reading], position: Int, day: Day) -> Bool {
+spec fn has_day(stamps: [Entry], position: Int, day: Day) -> Bool {
   reads(stamps, position, u32(day + 1))
 }
 
-spec fn has_day_from(stamps: [Reading], position: Int, day: Day) -> Bool {
+spec fn has_day_from(stamps: [Entry], position: Int, day: Day) -> Bool {
   reaches(stamps, position, u32(day + 1))
 }
 
-spec fn has_day_after(stamps: [Reading], position: Int, day: Day) -> Bool {
+spec fn has_day_after(stamps: [Entry], position: Int, day: Day) -> Bool {
   reaches(stamps, position, u32(day + 2))
 }
 
 // A survey gives its own positions its day, or none, and leaves every other as it was.
-pub spec fn is_redated(later: [Reading], survey: [Reading], day: Day?, earlier: [Reading]) -> Bool {
+pub spec fn is_redated(later: [Entry], survey: [Reading], day: Day?, earlier: [Entry]) -> Bool {
   every position: Int {
-    every stamp: Thickness {
+    every stamp: Value {
       is_due = if is_surveyed(survey, position) {
         day is some(known) and stamp == known + 1
       } else {
@@ -62,17 +61,17 @@ pub spec fn is_redated(later: [Reading], survey: [Reading], day: Day?, earlier: 
 }
 
 // No position has a day unless the line of thicknesses has a reading there.
-pub spec fn are_days_of(stamps: [Reading], line: [Reading]) -> Bool {
+pub spec fn are_days_of(stamps: [Entry], line: [Entry]) -> Bool {
   every position: Int {
-    if has_day_from(stamps, position, 0) { is_surveyed(line, position) }
+    if has_day_from(stamps, position, 0) { is_covered(line, position) }
   }
 }
 
-pub spec fn is_late_at(position: Int, survey: [Reading], day: Day, stamps: [Reading]) -> Bool {
+pub spec fn is_late_at(position: Int, survey: [Reading], day: Day, stamps: [Entry]) -> Bool {
   is_surveyed(survey, position) and has_day_after(stamps, position, day)
 }
 
-pub spec fn is_first_late(late: Late, survey: [Reading], day: Day, stamps: [Reading]) -> Bool {
+pub spec fn is_first_late(late: Late, survey: [Reading], day: Day, stamps: [Entry]) -> Bool {
   is_surveyed(survey, late.position)
     and has_day(stamps, late.position, late.day)
     and late.day > day
@@ -83,7 +82,7 @@ pub spec fn is_first_late(late: Late, survey: [Reading], day: Day, stamps: [Read
 
 // They have just the window's positions that lack this day or a later one, in order, and each is as
 // long as it can be.
-pub spec fn are_overdue_of(found: [Stretch], stamps: [Reading], window: Stretch, day: Day) -> Bool {
+pub spec fn are_overdue_of(found: [Stretch], stamps: [Entry], window: Stretch, day: Day) -> Bool {
   are_apart(found) and every position: Int {
     (any stretch in found { stretch.has(position) })
       == (window.has(position) and not has_day_from(stamps, position, day))
@@ -92,12 +91,12 @@ pub spec fn are_overdue_of(found: [Stretch], stamps: [Reading], window: Stretch,
 
 // A survey erases no reading, so it leaves no day without one.
 pub proof fn days_keep_their_readings(
-  stamps: [Reading],
-  line: [Reading],
+  stamps: [Entry],
+  line: [Entry],
   survey: [Reading],
   day: Day?,
-  old_stamps: [Reading],
-  old_line: [Reading],
+  old_stamps: [Entry],
+  old_line: [Entry],
 ) {
   about is_redated(stamps, survey, day, old_stamps), is_overwrite(line, survey, old_line)
 
@@ -106,29 +105,34 @@ pub proof fn days_keep_their_readings(
 
   claim are_days_of(stamps, line)
 
-  prove every reading in survey + old_line {
-    every position in reading.stretch.start..reading.stretch.end { is_surveyed(line, position) }
+  prove every reading in survey {
+    every position in reading.stretch.start..reading.stretch.end { is_covered(line, position) }
   } by {
-    newest = survey.first_where(each => each.stretch.has(position)) else reading
-    prove reads(line, position, newest.thickness)
+    prove reads(line, position, reading.thickness)
+  }
+
+  prove every entry in old_line {
+    every position in entry.stretch.start..entry.stretch.end { is_covered(line, position) }
+  } by {
+    prove is_surveyed(survey, position) or reads(line, position, entry.value)
   }
 
   prove every dated in stamps {
     every position in dated.stretch.start..dated.stretch.end {
-      dated.thickness == 0 or is_surveyed(survey, position) or has_day_from(old_stamps, position, 0)
+      dated.value == 0 or is_surveyed(survey, position) or has_day_from(old_stamps, position, 0)
     }
   } by {
-    prove reads(stamps, position, dated.thickness)
+    prove reads(stamps, position, dated.value)
   }
 }
 
 // An erasure takes the same stretch from both lines, so it leaves no day without a reading either.
 pub proof fn erasing_leaves_no_stray_day(
-  stamps: [Reading],
-  line: [Reading],
+  stamps: [Entry],
+  line: [Entry],
   erased: Stretch,
-  old_stamps: [Reading],
-  old_line: [Reading],
+  old_stamps: [Entry],
+  old_line: [Entry],
 ) {
   about is_erasure(stamps, erased, old_stamps),
     is_erasure(line, erased, old_line),
@@ -139,29 +143,29 @@ pub proof fn erasing_leaves_no_stray_day(
 
   claim are_days_of(stamps, line)
 
-  prove every reading in old_line {
-    every position in reading.stretch.start..reading.stretch.end {
-      erased.has(position) or is_surveyed(line, position)
+  prove every entry in old_line {
+    every position in entry.stretch.start..entry.stretch.end {
+      erased.has(position) or is_covered(line, position)
     }
   } by {
-    prove erased.has(position) or reads(line, position, reading.thickness)
+    prove erased.has(position) or reads(line, position, entry.value)
   }
 
   prove every dated in stamps {
     every position in dated.stretch.start..dated.stretch.end {
-      dated.thickness == 0 or (not erased.has(position) and has_day_from(old_stamps, position, 0))
+      dated.value == 0 or (not erased.has(position) and has_day_from(old_stamps, position, 0))
     }
   } by {
-    prove reads(stamps, position, dated.thickness)
+    prove reads(stamps, position, dated.value)
   }
 }
 
 // Later days have greater stamps, and every day's is greater than that of an undated survey.
-pub fn stamp_of(day: Day?) -> Thickness {
+pub fn stamp_of(day: Day?) -> Value {
   if day is some(known) { u32(known + 1) } else { 0 }
 }
 
-fn day_of(stamp: Thickness) -> Day? {
+fn day_of(stamp: Value) -> Day? {
   if stamp == 0 { none } else { Int(stamp) - 1 }
 }
 
@@ -171,7 +175,7 @@ pub fn lateness(survey: Survey, day: Day, day_root: Node?, page_size: PageSize) 
   later = try query.first_reaching(try day_root, survey.runs, stamp_of(day) + 1, page_size)
   Late {
     position: later.stretch.start,
-    day: day_of(later.thickness) else panic("a stamp above a day's is a day's too"),
+    day: day_of(later.value) else panic("a stamp above a day's is a day's too"),
   }
 }
 
@@ -220,8 +224,8 @@ pub fn list(
 ) -> List<Surveyed> fails Problem {
   var listing = Listing { reached: window.start, gaps }
   if day_root is some(root) {
-    query.each_reading(root, window, page_size, stamped => {
-      if day_of(stamped.thickness) is some(day) {
+    query.each_entry(root, window, page_size, stamped => {
+      if day_of(stamped.value) is some(day) {
         listing.add_dated(stamped.trimmed_to(window).stretch, day)
       }
     })

@@ -1,6 +1,7 @@
 import bitset { BitSet }
 import ../disk { PageDisk, PageNumber }
 import ./days { Day, Surveyed }
+import ./entry { Entry, Value }
 import ./node { Node }
 import ./page { Kind }
 import ./stretch { Reading, Stretch, Thickness }
@@ -12,6 +13,10 @@ pub fn reading(start: Int, end: Int, thickness: Thickness) -> Reading {
   Reading { stretch: Stretch(start, end), thickness }
 }
 
+pub fn entry(start: Int, end: Int, value: Value) -> Entry {
+  Entry { stretch: Stretch(start, end), value }
+}
+
 pub fn surveyed(start: Int, end: Int, day: Day?) -> Surveyed {
   Surveyed { stretch: Stretch(start, end), day }
 }
@@ -19,8 +24,8 @@ pub fn surveyed(start: Int, end: Int, day: Day?) -> Surveyed {
 // Writes two leaves to pages 2 and 3, and their branch to page 5, on a disk with 256-byte pages.
 pub fn small_tree() -> Node {
   var buffer = List.filled(256, u8(0))
-  left = node.write_leaf([reading(0, 10, 5), reading(10, 20, 3)], :thicknesses, 2, edit buffer)
-  right = node.write_leaf([reading(25, 30, 3)], :thicknesses, 3, edit buffer)
+  left = node.write_leaf([entry(0, 10, 5), entry(10, 20, 3)], :thicknesses, 2, edit buffer)
+  right = node.write_leaf([entry(25, 30, 3)], :thicknesses, 3, edit buffer)
   node.write_branch([left, right], :thicknesses, 5, edit buffer)
 }
 
@@ -50,13 +55,13 @@ pub BadPage is PageDisk {
   }
 }
 
-// Returns every reading in a tree, after checking that it's balanced, that the disk has the same
-// tree, and that each branch remembers what a scan finds.
+// Returns a tree's entries as readings, after checking that it's balanced, that the disk has the
+// same tree, and that each branch remembers what a scan finds.
 pub fn audit(root: Node, kind: Kind = :thicknesses) -> List<Reading> {
   var used = BitSet()
   expect node.load(root.link, root.height, kind, PageDisk.shape(), edit used) == root
   if root.children is some(children) { expect children.value.size >= 2 }
-  audit_below(root, kind, true)
+  audit_below(root, kind, true).map(found => found.as_reading())
 }
 
 pub fn count_pages(root: Node) -> Int {
@@ -64,9 +69,9 @@ pub fn count_pages(root: Node) -> Int {
   1 + children.value.sum(child => count_pages(child))
 }
 
-fn audit_below(at: Node, kind: Kind, is_on_right_edge: Bool) -> List<Reading> {
+fn audit_below(at: Node, kind: Kind, is_on_right_edge: Bool) -> List<Entry> {
   page_size = PageDisk.shape().page_size
-  var found = List<Reading>()
+  var found = List<Entry>()
   if at.children is some(children) {
     count = children.value.size
     expect is_on_right_edge or count >= page.branch_capacity(kind, page_size) / 2
@@ -81,14 +86,14 @@ fn audit_below(at: Node, kind: Kind, is_on_right_edge: Bool) -> List<Reading> {
 
   var thinnest = found[0], has_gaps = false
   for i in 1..found.size {
-    if found[i].thickness < thinnest.thickness { thinnest = found[i] }
+    if found[i].value < thinnest.value { thinnest = found[i] }
     if found[i].stretch.start != found[i - 1].stretch.end { has_gaps = true }
   }
 
   summary = at.link.summary
   expect summary.extent == Stretch(found[0].stretch.start, found[found.size - 1].stretch.end)
   expect summary.thinnest == thinnest and summary.has_gaps == has_gaps
-  thickest = found.map(each => each.thickness).max()
+  thickest = found.map(each => each.value).max()
   expect summary.ceiling == if kind is :days { thickest } else { u32.max_value() }
   found
 }

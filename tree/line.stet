@@ -1,22 +1,23 @@
-// What a tree means: the line of readings that a scan of its leaves would find.
+// What a tree means: the line of entries that a scan of its leaves would find.
 //
-// Leaves aren't in memory, so a claim about readings is made for every `Leaves`, on the conditions
+// Leaves aren't in memory, so a claim about entries is made for every `Leaves`, on the conditions
 // that the tree `is_sound` with those leaves and that the disk holds them (`node.disk_holds`).
 
+import ./entry { Entry, Value, is_ordered }
 import ./node { Leaves, Node, stored_at }
-import ./stretch { Reading, Stretch, Thickness, are_apart, everywhere, is_ordered }
+import ./stretch { Stretch, are_apart, everywhere }
 import ./summary { Summary, are_in_order, sums_up }
 
-pub spec fn line_of(tree: Node, leaves: Leaves) -> [Reading] {
+pub spec fn line_of(tree: Node, leaves: Leaves) -> [Entry] {
   children = tree.children else return stored_at(tree.link.page, leaves)
   children.value.flat_map(child => line_of(child, leaves))
 }
 
-pub spec fn line_of_root(root: Node?, leaves: Leaves) -> [Reading] {
+pub spec fn line_of_root(root: Node?, leaves: Leaves) -> [Entry] {
   if root is some(tree) { line_of(tree, leaves) } else { [] }
 }
 
-pub spec fn line_of_all(trees: [Node], leaves: Leaves) -> [Reading] {
+pub spec fn line_of_all(trees: [Node], leaves: Leaves) -> [Entry] {
   trees.flat_map(tree => line_of(tree, leaves))
 }
 
@@ -25,7 +26,7 @@ pub spec fn is_sound(tree: Node, leaves: Leaves) -> Bool {
   if tree.children is some(children) {
     every child in children.value { is_sound(child, leaves) }
   } else {
-    parts = stored_at(tree.link.page, leaves).map(Summary.of_reading)
+    parts = stored_at(tree.link.page, leaves).map(Summary.of_entry)
     are_in_order(parts) and sums_up(tree.link.summary, parts)
   }
 }
@@ -38,95 +39,72 @@ pub spec fn are_sound(trees: [Node], leaves: Leaves) -> Bool {
   every tree in trees { is_sound(tree, leaves) }
 }
 
-pub spec fn is_surveyed(line: [Reading], position: Int) -> Bool {
-  any reading in line { reading.stretch.has(position) }
+pub spec fn is_covered(line: [Entry], position: Int) -> Bool {
+  any entry in line { entry.stretch.has(position) }
 }
 
-// Whether the line has this thickness at this position.
-pub spec fn reads(line: [Reading], position: Int, thickness: Thickness) -> Bool {
-  any reading in line {
-    reading.stretch.start <= position < reading.stretch.end and reading.thickness == thickness
+// Whether the line has this value at this position.
+pub spec fn reads(line: [Entry], position: Int, value: Value) -> Bool {
+  any entry in line {
+    entry.stretch.start <= position < entry.stretch.end and entry.value == value
   }
 }
 
 // Whether the line is at least this thick at this position.
-pub spec fn reaches(line: [Reading], position: Int, least: Thickness) -> Bool {
-  any reading in line { reading.stretch.has(position) and reading.thickness >= least }
+pub spec fn reaches(line: [Entry], position: Int, least: Value) -> Bool {
+  any entry in line { entry.stretch.has(position) and entry.value >= least }
 }
 
-// A survey gives its own positions their thickness, and leaves every other as it was.
-pub spec fn reads_after(
-  survey: [Reading],
-  earlier: [Reading],
-  position: Int,
-  thickness: Thickness,
-) -> Bool {
-  if is_surveyed(survey, position) {
-    reads(survey, position, thickness)
-  } else {
-    reads(earlier, position, thickness)
-  }
-}
-
-// Whether `later` is the line that a survey makes of `earlier`. Only one line is.
-pub spec fn is_overwrite(later: [Reading], survey: [Reading], earlier: [Reading]) -> Bool {
+// Whether `later` has no entry in the erased stretch, and is `earlier` everywhere else.
+pub spec fn is_erasure(later: [Entry], erased: Stretch, earlier: [Entry]) -> Bool {
   is_ordered(later) and is_joined(later) and every position: Int {
-    every thickness: Thickness {
-      reads(later, position, thickness) == reads_after(survey, earlier, position, thickness)
+    every value: Value {
+      reads(later, position, value)
+        == (not erased.has(position) and reads(earlier, position, value))
     }
   }
 }
 
-// Whether `later` has no reading in the erased stretch, and is `earlier` everywhere else.
-pub spec fn is_erasure(later: [Reading], erased: Stretch, earlier: [Reading]) -> Bool {
-  is_ordered(later) and is_joined(later) and every position: Int {
-    every thickness: Thickness {
-      reads(later, position, thickness)
-        == (not erased.has(position) and reads(earlier, position, thickness))
-    }
-  }
+// Whether `next` starts where `entry` ends, and is as thick.
+pub spec fn continues(entry: Entry, next: Entry) -> Bool {
+  entry.stretch.end == next.stretch.start and entry.value == next.value
 }
 
-// Whether `next` starts where `reading` ends, and is as thick.
-pub spec fn continues(reading: Reading, next: Reading) -> Bool {
-  reading.stretch.end == next.stretch.start and reading.thickness == next.thickness
-}
-
-// No two neighbors should have been one reading.
-pub spec fn is_joined(line: [Reading]) -> Bool {
+// No two neighbors should have been one entry.
+pub spec fn is_joined(line: [Entry]) -> Bool {
   every i in 1..line.size { not continues(line[i - 1], line[i]) }
 }
 
-// Whether the line's last reading and `next` should be one.
-pub spec fn is_continued_by(line: [Reading], next: Reading) -> Bool {
+// Whether the line's last entry and `next` should be one.
+pub spec fn is_continued_by(line: [Entry], next: Entry) -> Bool {
   line.last() is some(last) and continues(last, next)
 }
 
-// The line with one more reading, which is joined to the last if it continues that.
-pub spec fn extended(line: [Reading], next: Reading) -> [Reading] {
+// The line with one more entry, which is joined to the last if it continues that.
+pub spec fn extended(line: [Entry], next: Entry) -> [Entry] {
   if line.last() is some(last) and continues(last, next) {
     stretch = Stretch { start: last.stretch.start, end: next.stretch.end }
-    line[..line.size - 1] + [Reading { stretch, thickness: next.thickness }]
+    line[..line.size - 1] + [Entry { stretch, value: next.value }]
   } else {
     line + [next]
   }
 }
 
 // The gaps have just the window's unsurveyed positions, in order, and each is as long as it can be.
-pub spec fn are_gaps_of(gaps: [Stretch], line: [Reading], window: Stretch) -> Bool {
+pub spec fn are_gaps_of(gaps: [Stretch], line: [Entry], window: Stretch) -> Bool {
   are_apart(gaps) and every position: Int {
     (any gap in gaps { gap.has(position) })
-      == (window.has(position) and not is_surveyed(line, position))
+      == (window.has(position) and not is_covered(line, position))
   }
 }
 
-// Whether `reading` is thinner than `other`, or as thin and further back.
-pub spec fn is_thinner(reading: Reading, other: Reading) -> Bool {
-  reading.thickness < other.thickness
-    or (reading.thickness == other.thickness and reading.stretch.start < other.stretch.start)
+// Whether `entry` is thinner than `other`, or as thin and further back.
+pub spec fn is_thinner(entry: Entry, other: Entry) -> Bool {
+  entry.value < other.value
+    or (entry.value == other.value and entry.stretch.start < other.stretch.start)
 }
 
-// A summary is right about every reading below it, however deep the tree is.
+// A summary is right about every entry below it, however deep the tree is.
 pub proof fn summary_is_right(tree: Node, leaves: Leaves) {
   about is_sound(tree, leaves)
 
@@ -136,26 +114,24 @@ pub proof fn summary_is_right(tree: Node, leaves: Leaves) {
   spec total = tree.link.summary
 
   claim is_ordered(line)
-  claim every reading in line { total.extent.covers(reading.stretch) }
-  claim every reading in line { reading.thickness <= total.ceiling }
+  claim every entry in line { total.extent.covers(entry.stretch) }
+  claim every entry in line { entry.value <= total.ceiling }
   claim line.has(total.thinnest)
-  claim every reading in line { not is_thinner(reading, total.thinnest) }
+  claim every entry in line { not is_thinner(entry, total.thinnest) }
   claim total.has_gaps
-    or every position in total.extent.start..total.extent.end { is_surveyed(line, position) }
+    or every position in total.extent.start..total.extent.end { is_covered(line, position) }
 
   line_is_ordered(tree, leaves)
   thinnest_is_right(tree, leaves)
   if not total.has_gaps {
-    prove every position in total.extent.start..total.extent.end {
-      is_surveyed(line, position)
-    } by {
+    prove every position in total.extent.start..total.extent.end { is_covered(line, position) } by {
       gapless_is_right(tree, leaves, position)
     }
   }
 }
 
-// No reading fits outside `everywhere`, and every tree has one.
-pub proof fn erasing_everywhere_leaves_no_tree(root: Node?, earlier: [Reading], leaves: Leaves) {
+// No entry fits outside `everywhere`, and every tree has one.
+pub proof fn erasing_everywhere_leaves_no_tree(root: Node?, earlier: [Entry], leaves: Leaves) {
   about is_erasure(line_of_root(root, leaves), everywhere, earlier)
 
   require is_sound_root(root, leaves), is_erasure(line_of_root(root, leaves), everywhere, earlier)
@@ -164,29 +140,29 @@ pub proof fn erasing_everywhere_leaves_no_tree(root: Node?, earlier: [Reading], 
 
   if root is some(tree) {
     thinnest = tree.link.summary.thinnest
-    prove reads(line_of(tree, leaves), thinnest.stretch.start, thinnest.thickness)
+    prove reads(line_of(tree, leaves), thinnest.stretch.start, thinnest.value)
   }
 }
 
-// Joining a reading to a line changes no position's thickness, and keeps the line joined.
-pub proof fn joining_is_harmless(line: [Reading], next: Reading) {
+// Joining an entry to a line changes no position's value, and keeps the line joined.
+pub proof fn joining_is_harmless(line: [Entry], next: Entry) {
   about extended(line, next)
   claim if is_joined(line) { is_joined(extended(line, next)) }
   claim every position: Int {
-    every thickness: Thickness {
-      reads(extended(line, next), position, thickness)
-        == (reads(line, position, thickness) or reads([next], position, thickness))
+    every value: Value {
+      reads(extended(line, next), position, value)
+        == (reads(line, position, value) or reads([next], position, value))
     }
   }
 }
 
 proof fn extent_is_right(tree: Node, leaves: Leaves) {
   require is_sound(tree, leaves)
-  claim every reading in line_of(tree, leaves) { tree.extent().covers(reading.stretch) }
+  claim every entry in line_of(tree, leaves) { tree.extent().covers(entry.stretch) }
 
   if tree.children is some(children) {
     prove every child in children.value {
-      every reading in line_of(child, leaves) { tree.extent().covers(reading.stretch) }
+      every entry in line_of(child, leaves) { tree.extent().covers(entry.stretch) }
     } by {
       extent_is_right(child, leaves)
     }
@@ -216,9 +192,7 @@ proof fn lines_join_in_order(trees: [Node], leaves: Leaves) {
     lines_join_in_order(earlier, leaves)
     extent_is_right(last, leaves)
 
-    prove every reading in line_of_all(earlier, leaves) {
-      reading.stretch.end <= last.extent().start
-    }
+    prove every entry in line_of_all(earlier, leaves) { entry.stretch.end <= last.extent().start }
   }
 }
 
@@ -228,14 +202,14 @@ proof fn thinnest_is_right(tree: Node, leaves: Leaves) {
   spec thinnest = tree.link.summary.thinnest
 
   claim line_of(tree, leaves).has(thinnest)
-  claim every reading in line_of(tree, leaves) { not is_thinner(reading, thinnest) }
+  claim every entry in line_of(tree, leaves) { not is_thinner(entry, thinnest) }
 
   if tree.children is some(children) {
     prove every child in children.value {
       line_of(child, leaves).has(child.link.summary.thinnest)
         and child.extent().covers(child.link.summary.thinnest.stretch)
-        and every reading in line_of(child, leaves) {
-          not is_thinner(reading, child.link.summary.thinnest)
+        and every entry in line_of(child, leaves) {
+          not is_thinner(entry, child.link.summary.thinnest)
         }
     } by {
       thinnest_is_right(child, leaves)
@@ -249,14 +223,14 @@ proof fn thinnest_is_right(tree: Node, leaves: Leaves) {
 proof fn gapless_is_right(tree: Node, leaves: Leaves, position: Int) {
   require is_sound(tree, leaves), not tree.link.summary.has_gaps
   require tree.extent().start <= position < tree.extent().end
-  claim is_surveyed(line_of(tree, leaves), position)
+  claim is_covered(line_of(tree, leaves), position)
 
   if tree.children is some(children) {
     at = part_with(children.value.map(child => child.link.summary), position)
     gapless_is_right(children.value[at], leaves, position)
   } else {
     line = stored_at(tree.link.page, leaves)
-    prove line[part_with(line.map(Summary.of_reading), position)].stretch.has(position)
+    prove line[part_with(line.map(Summary.of_entry), position)].stretch.has(position)
   }
 }
 

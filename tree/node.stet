@@ -5,10 +5,11 @@ import bitset { BitSet }
 import crc
 import ../disk { PageDisk, PageNumber, PageSize, Shape }
 import ./device
+import ./entry { Entry, is_ordered }
 import ./header { first_tree_page }
 import ./page { Height, Kind, Link, is_branch_of, is_leaf_of }
 import ./problem { Problem }
-import ./stretch { Reading, Stretch, everywhere, is_ordered }
+import ./stretch { Stretch, everywhere }
 import ./summary { Summary, are_in_order, summarize, sums_up }
 
 // A leaf has no `children`.
@@ -26,16 +27,16 @@ pub type Node {
     are_in_order(children.value.map(child => child.link.summary))
   }
 
-// The readings of each leaf on a disk, by page number. Only claims use this.
-pub type Leaves = List<List<Reading>>
+// The entries of each leaf on a disk, by page number. Only claims use this.
+pub type Leaves = List<List<Entry>>
 
-pub spec fn stored_at(at: PageNumber, leaves: Leaves) -> [Reading] { leaves.get(at) else [] }
+pub spec fn stored_at(at: PageNumber, leaves: Leaves) -> [Entry] { leaves.get(at) else [] }
 
 // What's assumed of the disk: a leaf that has been written, or read with the right checksum, is the
 // one in `leaves`.
 pub spec fn disk_holds(leaves: Leaves) -> Bool {
   (every read_linked(link, _) returned bytes { is_leaf_of(bytes, stored_at(link.page, leaves)) })
-    and every write_leaf(readings, _, at, _) returned _ { readings == stored_at(at, leaves) }
+    and every write_leaf(entries, _, at, _) returned _ { entries == stored_at(at, leaves) }
 }
 
 pub fn Node.extent(self) -> Stretch { @link.summary.extent }
@@ -63,10 +64,10 @@ pub spec fn times_used_by(root: Node?, at: PageNumber) -> Int {
   if root is some(tree) { tree.times_used(at) } else { 0 }
 }
 
-// Writes readings, which are in order, to a free page. `buffer` is one page long.
-pub fn write_leaf(readings: [Reading], kind: Kind, at: PageNumber, edit buffer: [u8]) -> Node
+// Writes entries, which are in order, to a free page. `buffer` is one page long.
+pub fn write_leaf(entries: [Entry], kind: Kind, at: PageNumber, edit buffer: [u8]) -> Node
     fails Problem {
-  spec parts = readings.map(Summary.of_reading)
+  spec parts = entries.map(Summary.of_entry)
 
   claim if succeeds { are_in_order(parts) and sums_up(result.link.summary, parts) }
   claim if succeeds {
@@ -74,10 +75,10 @@ pub fn write_leaf(readings: [Reading], kind: Kind, at: PageNumber, edit buffer: 
   }
 
   claim if succeeds { PageDisk.write returned :done }
-  claim before PageDisk.write(to, bytes) { to == at and is_leaf_of(bytes, readings) }
+  claim before PageDisk.write(to, bytes) { to == at and is_leaf_of(bytes, entries) }
 
-  summary = summarize(readings, Summary.of_reading) else panic("a leaf's readings are in order")
-  page.encode_leaf(readings, edit buffer)
+  summary = summarize(entries, Summary.of_entry) else panic("a leaf's entries are in order")
+  page.encode_leaf(entries, edit buffer)
   Node { link: write_linked(buffer, at, kind.kept(summary)), height: 0, children: none }
 }
 
@@ -106,8 +107,8 @@ pub fn write_branch(
   }
 }
 
-// Returns a leaf's readings that overlap `window`, untrimmed.
-pub fn read_leaf(leaf: Node, window: Stretch, page_size: PageSize) -> List<Reading> fails Problem {
+// Returns a leaf's entries that overlap `window`, untrimmed.
+pub fn read_leaf(leaf: Node, window: Stretch, page_size: PageSize) -> List<Entry> fails Problem {
   claim never uses PageDisk except [read_linked]
   claim succeeds or (fails Problem.disk_failed) or (fails Problem.damaged(_))
   claim every leaves: Leaves {
@@ -127,17 +128,17 @@ pub fn read_leaf(leaf: Node, window: Stretch, page_size: PageSize) -> List<Readi
   page.decode_leaf(read_linked(leaf.link, page_size), window) else fail :damaged(leaf.link.page)
 }
 
-// Returns all of a leaf's readings, checked well enough that new pages can be built from them.
-pub fn read_whole_leaf(leaf: Node, kind: Kind, page_size: PageSize) -> List<Reading> fails Problem {
+// Returns all of a leaf's entries, checked well enough that new pages can be built from them.
+pub fn read_whole_leaf(leaf: Node, kind: Kind, page_size: PageSize) -> List<Entry> fails Problem {
   claim every leaves: Leaves {
     stored = stored_at(leaf.link.page, leaves)
     if succeeds and disk_holds(leaves) and is_ordered(stored) { result == stored }
   }
 
-  readings = read_leaf(leaf, everywhere, page_size)
-  found = summarize(readings, Summary.of_reading) else fail :damaged(leaf.link.page)
+  entries = read_leaf(leaf, everywhere, page_size)
+  found = summarize(entries, Summary.of_entry) else fail :damaged(leaf.link.page)
   if kind.kept(found) != leaf.link.summary { fail :damaged(leaf.link.page) }
-  readings
+  entries
 }
 
 // Reads every branch from `link` down, and adds each page of that tree to `used`.

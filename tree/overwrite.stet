@@ -7,8 +7,9 @@ part lemmas/overwrite
 
 import ../disk { PageDisk, PageNumber, PageSize }
 import ./builder { Builder }
+import ./entry { Entry, Value, is_ordered }
 import ./line {
-  continues, is_joined, is_sound, is_sound_root, is_surveyed, line_of, line_of_all, line_of_root,
+  continues, is_joined, is_sound, is_sound_root, is_covered, line_of, line_of_all, line_of_root,
   reads,
 }
 import ./node { Leaves, Node, disk_holds, times_used_by }
@@ -16,11 +17,11 @@ import ./page { Kind }
 import ./patch { Patch }
 import ./problem { Problem }
 import ./space { Space }
-import ./stretch { Reading, Stretch, Thickness, is_ordered }
+import ./stretch { Stretch }
 
 type Pass {
   patch: Patch,
-  // How many of the patch's readings have been added.
+  // How many of the patch's entries have been added.
   added: Size = 0,
   // The patch's runs that haven't been left behind.
   runs: [Stretch],
@@ -30,10 +31,10 @@ type Pass {
   builder: Builder,
   old_root: ProofOnly<Node?>,
 }
-  claim @added <= @patch.readings().size
+  claim @added <= @patch.entries().size
   claim @runs.size <= @patch.runs.size and @runs == @patch.runs[@patch.runs.size - @runs.size..]
 
-// Writes the new tree's pages, and returns its root, or none if no reading is left.
+// Writes the new tree's pages, and returns its root, or none if no entry is left.
 pub fn apply(patch: Patch, root: Node?, kind: Kind, page_size: PageSize, edit space: Space) -> Node?
     fails Problem {
   claim space.follows(old space)
@@ -114,26 +115,26 @@ fn Pass.visit(edit self, subtree: Node, edit space: Space) fails Problem {
         @visit(child, edit space)
       }
     } else {
-      readings = node.read_whole_leaf(subtree, @kind, @page_size)
-      for done, reading in readings {
+      entries = node.read_whole_leaf(subtree, @kind, @page_size)
+      for done, entry in entries {
         invariant space.follows(old space)
         invariant @builder.keeps_pages(space, opened, opened_space, [])
         invariant every leaves: Leaves {
           if disk_holds(leaves) and (old self).is_ready_for(subtree, leaves) {
-            @has_kept(readings[..done], old self, leaves)
+            @has_kept(entries[..done], old self, leaves)
               and @has_runs_from(
-                if done == 0 { extent.start } else { readings[done - 1].stretch.end }
+                if done == 0 { extent.start } else { entries[done - 1].stretch.end }
               )
           }
         }
 
-        @keep_uncovered(reading, edit space)
+        @keep_uncovered(entry, edit space)
       }
     }
   }
 }
 
-// A subtree that only touches a run is opened too, since the readings where they meet may have to
+// A subtree that only touches a run is opened too, since the entries where they meet may have to
 // be joined. So is the right edge if anything will follow it, since its pages may be nearly empty.
 fn Pass.must_change(self, extent: Stretch) -> Bool {
   run = @runs.first() else return false
@@ -170,35 +171,35 @@ fn Pass.reuse(edit self, subtree: Node, edit space: Space) fails Problem {
   @builder.add_subtree(subtree, edit space)
 }
 
-// Adds the parts of an old reading that the patch leaves alone.
-fn Pass.keep_uncovered(edit self, reading: Reading, edit space: Space) fails Problem {
+// Adds the parts of an old entry that the patch leaves alone.
+fn Pass.keep_uncovered(edit self, entry: Entry, edit space: Space) fails Problem {
   claim space.follows(old space)
   claim if succeeds { @builder.keeps_pages(space, old @builder, old space, []) }
-  claim if succeeds and (old self).has_runs_from(reading.stretch.start) {
-    @has_runs_from(reading.stretch.end)
+  claim if succeeds and (old self).has_runs_from(entry.stretch.start) {
+    @has_runs_from(entry.stretch.end)
   }
 
   claim every leaves: Leaves {
-    if succeeds and disk_holds(leaves) and (old self).is_ready_to_trim(reading, leaves) {
-      @has_kept([reading], old self, leaves)
+    if succeeds and disk_holds(leaves) and (old self).is_ready_to_trim(entry, leaves) {
+      @has_kept([entry], old self, leaves)
     }
   }
 
-  var rest = reading.stretch
+  var rest = entry.stretch
   while @runs.first() is some(run) and run.start < rest.end {
     invariant space.follows(old space)
-    invariant reading.stretch.start <= rest.start and rest.end == reading.stretch.end
-    invariant if (old self).has_runs_from(reading.stretch.start) { @has_runs_from(rest.start + 1) }
+    invariant entry.stretch.start <= rest.start and rest.end == entry.stretch.end
+    invariant if (old self).has_runs_from(entry.stretch.start) { @has_runs_from(rest.start + 1) }
     invariant every leaves: Leaves {
-      if disk_holds(leaves) and (old self).is_ready_to_trim(reading, leaves) {
-        @has_kept([], old self, leaves) and every position in reading.stretch.start..rest.start {
-          @patch.replaces(position) or @has(position, reading.thickness, leaves)
+      if disk_holds(leaves) and (old self).is_ready_to_trim(entry, leaves) {
+        @has_kept([], old self, leaves) and every position in entry.stretch.start..rest.start {
+          @patch.replaces(position) or @has(position, entry.value, leaves)
         }
       }
     }
 
     if run.start > rest.start {
-      @keep(reading.trimmed_to(Stretch(rest.start, run.start)), edit space)
+      @keep(entry.trimmed_to(Stretch(rest.start, run.start)), edit space)
     }
 
     if run.end >= rest.end { return }
@@ -206,23 +207,23 @@ fn Pass.keep_uncovered(edit self, reading: Reading, edit space: Space) fails Pro
     @runs = @runs[1..]
   }
 
-  @keep(Reading { stretch: rest, thickness: reading.thickness }, edit space)
+  @keep(Entry { stretch: rest, value: entry.value }, edit space)
 }
 
-fn Pass.keep(edit self, reading: Reading, edit space: Space) fails Problem {
+fn Pass.keep(edit self, entry: Entry, edit space: Space) fails Problem {
   claim space.follows(old space)
   claim if succeeds { @builder.keeps_pages(space, old @builder, old space, []) }
   claim every leaves: Leaves {
     if succeeds
         and disk_holds(leaves)
         and (old self).is_on_track(leaves)
-        and (old self).are_due([reading], leaves) {
-      @has_kept([reading], old self, leaves)
+        and (old self).are_due([entry], leaves) {
+      @has_kept([entry], old self, leaves)
     }
   }
 
-  @add_new_before(reading.stretch.start, edit space)
-  @builder.add_reading(reading, edit space)
+  @add_new_before(entry.stretch.start, edit space)
+  @builder.add_entry(entry, edit space)
 }
 
 fn Pass.add_new_before(edit self, position: Int, edit space: Space) fails Problem {
@@ -235,10 +236,10 @@ fn Pass.add_new_before(edit self, position: Int, edit space: Space) fails Proble
     }
   }
 
-  while @patch.get(@added) is some(reading) and reading.stretch.start < position {
+  while @patch.get(@added) is some(entry) and entry.stretch.start < position {
     invariant space.follows(old space)
 
-    @builder.add_reading(reading, edit space)
+    @builder.add_entry(entry, edit space)
     @added += 1
   }
 }

@@ -4,6 +4,7 @@ import ../disk { PageDisk }
 import ../simulated_disk { SimulatedDisk }
 import ./helpers { SmallPageSize, audit, count_pages, reading, stripes }
 import ./model { Model }
+import ./stretch { Reading }
 import ./survey { Survey }
 
 const page_count = 4000

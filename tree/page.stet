@@ -1,21 +1,22 @@
 // The pages of a tree, in memory and as bytes. Numbers are little-endian, and the rest of a page
 // is zeros.
 //
-//   leaf     count: u16, then that many readings
+//   leaf     count: u16, then that many entries
 //   branch   count: u16, then that many links
-//   reading  start: i64, end: i64, thickness: u32
-//   link     page: u32, checksum: u32, start: i64, end: i64, thinnest: reading, has_gaps: u8,
+//   entry  start: i64, end: i64, value: u32
+//   link     page: u32, checksum: u32, start: i64, end: i64, thinnest: entry, has_gaps: u8,
 //            and in the tree of days, ceiling: u32
 //
 // A page's checksum is kept in the link to it and not in the page, so that a stale or misplaced
 // page is caught as surely as a garbled one.
 
 import ../disk { PageNumber, PageSize }
-import ./stretch { Reading, Stretch, is_ordered }
+import ./entry { Entry, is_ordered }
+import ./stretch { Stretch }
 import ./summary { Summary, no_ceiling }
 
 const count_size = 2
-const reading_size = 20
+const entry_size = 20
 const ceiling_at = 45
 
 // Which of a map's two trees a page is in. They differ only in whether a link keeps its ceiling.
@@ -38,16 +39,16 @@ pub fn Kind.kept(self, summary: Summary) -> Summary {
   }
 }
 
-pub fn leaf_capacity(page_size: PageSize) -> Int { (page_size - count_size) / reading_size }
+pub fn leaf_capacity(page_size: PageSize) -> Int { (page_size - count_size) / entry_size }
 
 pub fn branch_capacity(kind: Kind, page_size: PageSize) -> Int {
   (page_size - count_size) / kind.link_size
 }
 
-// These bytes are a leaf with just these readings.
-pub spec fn is_leaf_of(bytes: [u8], readings: [Reading]) -> Bool {
-  has_count(bytes, readings.size, reading_size)
-    and every i, reading in readings { decode_reading(slot_at(bytes, i, reading_size)) == reading }
+// These bytes are a leaf with just these entries.
+pub spec fn is_leaf_of(bytes: [u8], entries: [Entry]) -> Bool {
+  has_count(bytes, entries.size, entry_size)
+    and every i, entry in entries { decode_entry(slot_at(bytes, i, entry_size)) == entry }
 }
 
 // These bytes are a branch with just these links.
@@ -66,17 +67,15 @@ spec fn slot_at(bytes: [u8], index: Int, item_size: u8) -> [u8] {
   bytes[count_size + index * item_size..count_size + (index + 1) * item_size]
 }
 
-pub fn encode_leaf(readings: [Reading], edit bytes: [u8]) {
-  claim is_leaf_of(bytes, readings)
+pub fn encode_leaf(entries: [Entry], edit bytes: [u8]) {
+  claim is_leaf_of(bytes, entries)
 
-  start_page(readings.size, reading_size, edit bytes)
-  for i, reading in readings {
-    invariant every k in 0..i {
-      decode_reading(slot_at(bytes, k, reading_size)) == readings[k]
-    }
+  start_page(entries.size, entry_size, edit bytes)
+  for i, entry in entries {
+    invariant every k in 0..i { decode_entry(slot_at(bytes, k, entry_size)) == entries[k] }
 
-    at = count_size + i * reading_size
-    encode_reading(reading, edit bytes[at..at + reading_size])
+    at = count_size + i * entry_size
+    encode_entry(entry, edit bytes[at..at + entry_size])
   }
 }
 
@@ -94,49 +93,49 @@ pub fn encode_branch<T>(children: [T], kind: Kind, edit bytes: [u8], link_of: fn
   }
 }
 
-// Returns the readings that overlap `window`, untrimmed, or none if the bytes aren't a leaf. It
+// Returns the entries that overlap `window`, untrimmed, or none if the bytes aren't a leaf. It
 // bisects the bytes, so that a narrow query doesn't pay to decode the whole page.
-pub fn decode_leaf(bytes: [u8], window: Stretch) -> List<Reading>? {
-  claim every stored: List<Reading> {
+pub fn decode_leaf(bytes: [u8], window: Stretch) -> List<Entry>? {
+  claim every stored: List<Entry> {
     if is_leaf_of(bytes, stored) and is_ordered(stored) {
       result == stored.filter(each => each.stretch.overlaps(window))
     }
   }
 
-  count = try item_count(bytes, reading_size)
+  count = try item_count(bytes, entry_size)
   first = count_ending_by(window.start, bytes, count)
-  var readings = List<Reading>()
-  readings.reserve(count - first)
+  var entries = List<Entry>()
+  entries.reserve(count - first)
   for i in first..count {
-    invariant every stored: List<Reading> {
+    invariant every stored: List<Entry> {
       if is_leaf_of(bytes, stored) and is_ordered(stored) {
-        readings == stored[..i].filter(each => each.stretch.overlaps(window))
+        entries == stored[..i].filter(each => each.stretch.overlaps(window))
       }
     }
 
-    at = count_size + i * reading_size
-    reading = try decode_reading(bytes[at..at + reading_size])
-    if not reading.stretch.overlaps(window) { break }
-    readings.push(reading)
+    at = count_size + i * entry_size
+    entry = try decode_entry(bytes[at..at + entry_size])
+    if not entry.stretch.overlaps(window) { break }
+    entries.push(entry)
   }
 
-  readings
+  entries
 }
 
-// How many of a leaf's `count` readings end at or before `position`.
+// How many of a leaf's `count` entries end at or before `position`.
 fn count_ending_by(position: Int, bytes: [u8], count: Size) -> Size {
-  require count_size + count * reading_size <= bytes.size
+  require count_size + count * entry_size <= bytes.size
   claim result <= count
-  claim every stored: List<Reading> {
+  claim every stored: List<Entry> {
     if is_leaf_of(bytes, stored) and is_ordered(stored) and stored.size == count {
-      every i, reading in stored { (i < result) == (reading.stretch.end <= position) }
+      every i, entry in stored { (i < result) == (entry.stretch.end <= position) }
     }
   }
 
   var first = 0, past = count
   while first < past {
     invariant 0 <= first <= past <= count
-    invariant every stored: List<Reading> {
+    invariant every stored: List<Entry> {
       if is_leaf_of(bytes, stored) and is_ordered(stored) and stored.size == count {
         (first == 0 or stored[first - 1].stretch.end <= position)
           and (past == count or stored[past].stretch.end > position)
@@ -144,7 +143,7 @@ fn count_ending_by(position: Int, bytes: [u8], count: Size) -> Size {
     }
 
     middle = (first + past) / 2
-    end = load_position(bytes, count_size + middle * reading_size + 8)
+    end = load_position(bytes, count_size + middle * entry_size + 8)
     if end <= position { first = middle + 1 } else { past = middle }
   }
 
@@ -177,7 +176,7 @@ pub fn encode_link(link: Link, kind: Kind, edit slot: [u8]) {
   slot.store_le32(0, link.page)
   slot.store_le32(4, link.checksum)
   encode_stretch(link.summary.extent, edit slot[8..24])
-  encode_reading(link.summary.thinnest, edit slot[24..44])
+  encode_entry(link.summary.thinnest, edit slot[24..44])
   slot[44] = u8(Int(link.summary.has_gaps))
   if kind is :days { slot.store_le32(ceiling_at, link.summary.ceiling) }
 }
@@ -187,7 +186,7 @@ pub fn decode_link(slot: [u8], kind: Kind) -> Link? {
 
   summary = Summary {
     extent: try decode_stretch(slot[8..24]),
-    thinnest: try decode_reading(slot[24..44]),
+    thinnest: try decode_entry(slot[24..44]),
     has_gaps: slot[44] != 0,
     ceiling: if kind is :days { slot.load_le32(ceiling_at) } else { no_ceiling },
   }
@@ -210,18 +209,18 @@ fn item_count(bytes: [u8], item_size: u8) -> Size? {
   if count_size + count * item_size <= bytes.size { count } else { none }
 }
 
-fn encode_reading(reading: Reading, edit slot: [u8]) {
-  require slot.size == reading_size
-  claim decode_reading(slot) == reading
+fn encode_entry(entry: Entry, edit slot: [u8]) {
+  require slot.size == entry_size
+  claim decode_entry(slot) == entry
 
-  encode_stretch(reading.stretch, edit slot[..16])
-  slot.store_le32(16, reading.thickness)
+  encode_stretch(entry.stretch, edit slot[..16])
+  slot.store_le32(16, entry.value)
 }
 
-fn decode_reading(slot: [u8]) -> Reading? {
-  require slot.size == reading_size
+fn decode_entry(slot: [u8]) -> Entry? {
+  require slot.size == entry_size
 
-  Reading { stretch: try decode_stretch(slot[..16]), thickness: slot.load_le32(16) }
+  Entry { stretch: try decode_stretch(slot[..16]), value: slot.load_le32(16) }
 }
 
 fn encode_stretch(stretch: Stretch, edit slot: [u8]) {

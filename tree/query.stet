@@ -2,32 +2,29 @@
 // where it can't.
 
 import ../disk { PageSize }
+import ./entry { Entry, Value, is_ordered }
 import ./line { are_sound, is_sound, is_thinner, line_of, reaches, reads }
 import ./node { Leaves, Node, disk_holds }
 import ./problem { Problem }
-import ./stretch { Reading, Stretch, Thickness, are_apart, everywhere, is_ordered }
+import ./stretch { Stretch, are_apart, everywhere }
 import ./summary { are_in_order }
 
-// Visits the readings that overlap `window`, in order and untrimmed.
-pub fn each_reading<E>(
-  subtree: Node,
-  window: Stretch,
-  page_size: PageSize,
-  visit: fn(Reading) fails E,
-) fails E | Problem {
+// Visits the entries that overlap `window`, in order and untrimmed.
+pub fn each_entry<E>(subtree: Node, window: Stretch, page_size: PageSize, visit: fn(Entry) fails E)
+    fails E | Problem {
   if subtree.children is some(children) {
     for child in overlapping(children.value, window) {
       // allow(may-not-terminate): each call is one level further down the tree.
-      each_reading(child, window, page_size, visit)
+      each_entry(child, window, page_size, visit)
     }
   } else {
-    for reading in node.read_leaf(subtree, window, page_size) { visit(reading) }
+    for entry in node.read_leaf(subtree, window, page_size) { visit(entry) }
   }
 }
 
-// Returns the first of the thinnest readings that overlap `window`, untrimmed. It reads at most the
+// Returns the first of the thinnest entries that overlap `window`, untrimmed. It reads at most the
 // two leaves that the window's ends fall in.
-pub fn thinnest(root: Node, window: Stretch, page_size: PageSize) -> Reading? fails Problem {
+pub fn thinnest(root: Node, window: Stretch, page_size: PageSize) -> Entry? fails Problem {
   claim if fails { node.read_leaf failed _ }
   claim every leaves: Leaves {
     if succeeds and disk_holds(leaves) and is_sound(root, leaves) {
@@ -36,13 +33,13 @@ pub fn thinnest(root: Node, window: Stretch, page_size: PageSize) -> Reading? fa
     }
   }
 
-  var best: Reading? = none
+  var best: Entry? = none
   find_thinner([root], window, page_size, edit best)
   best
 }
 
-// Returns the stretches of `window` that have no reading of `least` or more, in order.
-pub fn gaps(root: Node, window: Stretch, least: Thickness, page_size: PageSize) -> List<Stretch>
+// Returns the stretches of `window` that have no entry of `least` or more, in order.
+pub fn gaps(root: Node, window: Stretch, least: Value, page_size: PageSize) -> List<Stretch>
     fails Problem {
   claim if fails { node.read_leaf failed _ }
   claim every leaves: Leaves {
@@ -60,14 +57,10 @@ pub fn gaps(root: Node, window: Stretch, least: Thickness, page_size: PageSize) 
   search.gaps
 }
 
-// Returns the first reading of `least` or more that overlaps any of `runs`, trimmed to the first
+// Returns the first entry of `least` or more that overlaps any of `runs`, trimmed to the first
 // that it overlaps. A leaf that lies inside a run is read only if it has the answer.
-pub fn first_reaching(
-  subtree: Node,
-  runs: [Stretch],
-  least: Thickness,
-  page_size: PageSize,
-) -> Reading? fails Problem {
+pub fn first_reaching(subtree: Node, runs: [Stretch], least: Value, page_size: PageSize) -> Entry?
+    fails Problem {
   proved require are_apart(runs)
   claim if fails { node.read_leaf failed _ and not (fails Problem.in_doubt) }
   claim every leaves: Leaves {
@@ -98,13 +91,8 @@ pub fn first_reaching(
 }
 
 // Whether `found` starts at the runs' first position where the line has `least` or more, and has
-// the line's thickness there. It's none if they have no such position.
-spec fn is_first_reaching(
-  found: Reading?,
-  line: [Reading],
-  runs: [Stretch],
-  least: Thickness,
-) -> Bool {
+// the line's value there. It's none if they have no such position.
+spec fn is_first_reaching(found: Entry?, line: [Entry], runs: [Stretch], least: Value) -> Bool {
   (every position: Int {
     if runs.any(run => run.has(position)) and reaches(line, position, least) {
       found is some(first) and first.stretch.start <= position
@@ -112,18 +100,18 @@ spec fn is_first_reaching(
   })
     and if found is some(first) {
       runs.any(run => run.has(first.stretch.start))
-        and reads(line, first.stretch.start, first.thickness)
-        and first.thickness >= least
+        and reads(line, first.stretch.start, first.value)
+        and first.value >= least
     }
 }
 
-fn first_reaching_of(readings: [Reading], runs: [Stretch], least: Thickness) -> Reading? {
+fn first_reaching_of(entries: [Entry], runs: [Stretch], least: Value) -> Entry? {
   proved require are_apart(runs)
-  claim if is_ordered(readings) { is_first_reaching(result, readings, runs, least) }
+  claim if is_ordered(entries) { is_first_reaching(result, entries, runs, least) }
 
-  for reading in readings {
-    if reading.thickness >= least and first_overlapping(runs, reading.stretch) is some(run) {
-      return reading.trimmed_to(run)
+  for entry in entries {
+    if entry.value >= least and first_overlapping(runs, entry.stretch) is some(run) {
+      return entry.trimmed_to(run)
     }
   }
 
@@ -141,7 +129,7 @@ fn first_overlapping(runs: [Stretch], stretch: Stretch) -> Stretch? {
   if run.start < stretch.end { run } else { none }
 }
 
-fn find_thinner(siblings: [Node], window: Stretch, page_size: PageSize, edit best: Reading?)
+fn find_thinner(siblings: [Node], window: Stretch, page_size: PageSize, edit best: Entry?)
     fails Problem {
   proved require are_in_order(siblings.map(sibling => sibling.link.summary))
   claim if fails { node.read_leaf failed _ }
@@ -170,7 +158,7 @@ fn find_thinner(siblings: [Node], window: Stretch, page_size: PageSize, edit bes
     if remembered.stretch.overlaps(window) { offer(remembered, edit best) }
   }
 
-  // That settles each subtree but one that the window cuts, whose thinnest reading is outside it.
+  // That settles each subtree but one that the window cuts, whose thinnest entry is outside it.
   spec remembered_best = best
   for at, candidate in candidates {
     invariant is_as_good(best, remembered_best)
@@ -183,7 +171,7 @@ fn find_thinner(siblings: [Node], window: Stretch, page_size: PageSize, edit bes
 
     remembered = candidate.link.summary.thinnest
     if remembered.stretch.overlaps(window) { continue }
-    if not beats(remembered.thickness, candidate.extent().start, best) { continue }
+    if not beats(remembered.value, candidate.extent().start, best) { continue }
     if candidate.children is some(children) {
       // allow(may-not-terminate): each call is one level further down the tree.
       find_thinner(children.value, window, page_size, edit best)
@@ -193,32 +181,32 @@ fn find_thinner(siblings: [Node], window: Stretch, page_size: PageSize, edit bes
   }
 }
 
-fn offer_all(readings: [Reading], edit best: Reading?) {
-  claim is_as_good(best, old best) and every reading in readings { is_as_good(best, reading) }
-  claim best == old best or (best is some(found) and readings.has(found))
+fn offer_all(entries: [Entry], edit best: Entry?) {
+  claim is_as_good(best, old best) and every entry in entries { is_as_good(best, entry) }
+  claim best == old best or (best is some(found) and entries.has(found))
 
-  for reading in readings { offer(reading, edit best) }
+  for entry in entries { offer(entry, edit best) }
 }
 
-// No reading of the line that overlaps the window comes before `best`.
-spec fn is_best_of(best: Reading?, line: [Reading], window: Stretch) -> Bool {
-  every reading in line {
-    if reading.stretch.overlaps(window) { is_as_good(best, reading) }
+// No entry of the line that overlaps the window comes before `best`.
+spec fn is_best_of(best: Entry?, line: [Entry], window: Stretch) -> Bool {
+  every entry in line {
+    if entry.stretch.overlaps(window) { is_as_good(best, entry) }
   }
 }
 
-spec fn is_as_good(best: Reading?, other: Reading?) -> Bool {
+spec fn is_as_good(best: Entry?, other: Entry?) -> Bool {
   rival = other else return true
   best is some(found) and not is_thinner(rival, found)
 }
 
-spec fn is_candidate(reading: Reading, line: [Reading], window: Stretch) -> Bool {
-  line.has(reading) and reading.stretch.overlaps(window)
+spec fn is_candidate(entry: Entry, line: [Entry], window: Stretch) -> Bool {
+  line.has(entry) and entry.stretch.overlaps(window)
 }
 
 spec fn is_kept_or_found(
-  best: Reading?,
-  earlier: Reading?,
+  best: Entry?,
+  earlier: Entry?,
   trees: [Node],
   window: Stretch,
   leaves: Leaves,
@@ -228,17 +216,17 @@ spec fn is_kept_or_found(
       and any tree in trees { is_candidate(found, line_of(tree, leaves), window) })
 }
 
-fn offer(reading: Reading, edit best: Reading?) {
-  if beats(reading.thickness, reading.stretch.start, best) { best = reading }
+fn offer(entry: Entry, edit best: Entry?) {
+  if beats(entry.value, entry.stretch.start, best) { best = entry }
 }
 
-fn beats(thickness: Thickness, start: Int, best: Reading?) -> Bool {
+fn beats(value: Value, start: Int, best: Entry?) -> Bool {
   rival = best else return true
-  (thickness, start) < (rival.thickness, rival.stretch.start)
+  (value, start) < (rival.value, rival.stretch.start)
 }
 
-// `gaps` has every gap in the window before `reached`. A reading under `least` counts as a gap.
-type GapSearch { window: Stretch, least: Thickness, reached: Int, gaps: List<Stretch> = [] }
+// `gaps` has every gap in the window before `reached`. An entry under `least` counts as a gap.
+type GapSearch { window: Stretch, least: Value, reached: Int, gaps: List<Stretch> = [] }
 
 // Whether a position is in a gap that has been found, or may yet be.
 spec fn GapSearch.is_open(self, position: Int) -> Bool {
@@ -304,28 +292,28 @@ fn GapSearch.visit(edit self, subtree: Node, page_size: PageSize) fails Problem 
 }
 
 fn GapSearch.is_gapless(self, subtree: Node) -> Bool {
-  not subtree.link.summary.has_gaps and subtree.link.summary.thinnest.thickness >= @least
+  not subtree.link.summary.has_gaps and subtree.link.summary.thinnest.value >= @least
 }
 
-fn GapSearch.pass_over_all(edit self, readings: [Reading]) {
-  spec is_ready = is_ordered(readings)
-    and readings.size > 0
-    and (old self).is_before(readings[0].stretch.start)
-    and every reading in readings { reading.stretch.overlaps(old @window) }
+fn GapSearch.pass_over_all(edit self, entries: [Entry]) {
+  spec is_ready = is_ordered(entries)
+    and entries.size > 0
+    and (old self).is_before(entries[0].stretch.start)
+    and every entry in entries { entry.stretch.overlaps(old @window) }
 
   claim @window == old @window and @least == old @least
-  claim if readings.is_empty() { identical(self, old self) }
+  claim if entries.is_empty() { identical(self, old self) }
   claim if is_ready {
-    @is_before(readings[readings.size - 1].stretch.end) and every position: Int {
+    @is_before(entries[entries.size - 1].stretch.end) and every position: Int {
       @is_open(position)
-        == ((old self).is_open(position) and not reaches(readings, position, @least))
+        == ((old self).is_open(position) and not reaches(entries, position, @least))
     }
   }
 
-  for at, reading in readings {
-    invariant if is_ready and at > 0 { @is_before(readings[at - 1].stretch.end) }
+  for at, entry in entries {
+    invariant if is_ready and at > 0 { @is_before(entries[at - 1].stretch.end) }
 
-    if reading.thickness >= @least { @pass_over(reading.stretch) }
+    if entry.value >= @least { @pass_over(entry.stretch) }
   }
 }
 

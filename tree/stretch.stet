@@ -34,13 +34,6 @@ pub Stretch is Shown {
   fn text(self) -> Text { "{@start}..{@end}" }
 }
 
-// Each reading ends before any later one starts.
-pub spec fn is_ordered(readings: [Reading]) -> Bool {
-  every j in 0..readings.size {
-    every i in 0..j { readings[i].stretch.end <= readings[j].stretch.start }
-  }
-}
-
 // Each stretch ends before any later one starts, and doesn't touch it.
 pub spec fn are_apart(stretches: [Stretch]) -> Bool {
   every j in 0..stretches.size {

@@ -1,36 +1,32 @@
-// What a branch remembers about the readings below each of its children.
+// What a branch remembers about the entries below each of its children.
 
-import ./stretch { Reading, Stretch, Thickness }
+import ./entry { Entry, Value }
+import ./stretch { Stretch }
 
-pub const no_ceiling: Thickness = u32.max_value()
+pub const no_ceiling: Value = u32.max_value()
 
 pub data Summary {
-  // From the start of the first reading to the end of the last.
+  // From the start of the first entry to the end of the last.
   extent: Stretch,
-  // The first of the thinnest readings.
-  thinnest: Reading,
-  // Whether any position in the extent has no reading.
+  // The first of the thinnest entries.
+  thinnest: Entry,
+  // Whether any position in the extent has no entry.
   has_gaps: Bool,
-  // No reading is thicker than this. It's the thickest, in a tree that keeps track of that.
-  ceiling: Thickness = no_ceiling,
+  // No entry is thicker than this. It's the thickest, in a tree that keeps track of that.
+  ceiling: Value = no_ceiling,
 }
 
-pub fn Summary.of_reading(reading: Reading) -> Summary {
-  Summary {
-    extent: reading.stretch,
-    thinnest: reading,
-    has_gaps: false,
-    ceiling: reading.thickness,
-  }
+pub fn Summary.of_entry(entry: Entry) -> Summary {
+  Summary { extent: entry.stretch, thinnest: entry, has_gaps: false, ceiling: entry.value }
 }
 
-// Sums up these readings together with some that lie further along.
+// Sums up these entries together with some that lie further along.
 pub fn Summary.followed_by(self, next: Summary) -> Summary {
   require @extent.end <= next.extent.start
 
   Summary {
     extent: Stretch(@extent.start, next.extent.end),
-    thinnest: if next.thinnest.thickness < @thinnest.thickness { next.thinnest } else { @thinnest },
+    thinnest: if next.thinnest.value < @thinnest.value { next.thinnest } else { @thinnest },
     has_gaps: @has_gaps or next.has_gaps or @extent.end < next.extent.start,
     ceiling: max(@ceiling, next.ceiling),
   }
@@ -67,18 +63,17 @@ pub spec fn sums_up(total: Summary, parts: [Summary]) -> Bool {
   parts.size > 0
     and total.extent.start == parts[0].extent.start
     and total.extent.end == parts[parts.size - 1].extent.end
-    and (every part in parts { total.thinnest.thickness <= part.thinnest.thickness })
+    and (every part in parts { total.thinnest.value <= part.thinnest.value })
     and (any at in 0..parts.size { is_first_as_thin(total.thinnest, parts, at) })
     and total.has_gaps == not is_unbroken(parts)
     and every part in parts { part.ceiling <= total.ceiling }
 }
 
-// The reading is the thinnest of the part at `at`, and every earlier part is thicker.
-spec fn is_first_as_thin(reading: Reading, parts: [Summary], at: Int) -> Bool {
+// The entry is the thinnest of the part at `at`, and every earlier part is thicker.
+spec fn is_first_as_thin(entry: Entry, parts: [Summary], at: Int) -> Bool {
   require 0 <= at < parts.size
 
-  reading == parts[at].thinnest
-    and every i in 0..at { parts[i].thinnest.thickness > reading.thickness }
+  entry == parts[at].thinnest and every i in 0..at { parts[i].thinnest.value > entry.value }
 }
 
 spec fn is_unbroken(parts: [Summary]) -> Bool {

@@ -1,7 +1,8 @@
-// A caller's readings, checked and put in order.
+// A caller's readings, checked and put in order, and what they do to the line of thicknesses.
 
-import ./line { is_surveyed }
-import ./stretch { Reading, Stretch, are_apart }
+import ./entry { Entry, is_ordered }
+import ./line { is_joined, reads }
+import ./stretch { Reading, Stretch, Thickness, are_apart }
 
 // Two readings of one survey both have this position, so neither is the later one.
 pub data Overlap { position: Int }
@@ -20,6 +21,40 @@ pub type Survey {
   claim every position: Int {
     @runs.any(run => run.has(position)) == is_surveyed(@readings, position)
   }
+
+pub spec fn is_surveyed(survey: [Reading], position: Int) -> Bool {
+  any reading in survey { reading.stretch.has(position) }
+}
+
+// Whether the survey has this thickness at this position.
+pub spec fn measures(survey: [Reading], position: Int, thickness: Thickness) -> Bool {
+  any reading in survey {
+    reading.stretch.has(position) and reading.thickness == thickness
+  }
+}
+
+// A survey gives its own positions their thickness, and leaves every other as it was.
+spec fn reads_after(
+  survey: [Reading],
+  earlier: [Entry],
+  position: Int,
+  thickness: Thickness,
+) -> Bool {
+  if is_surveyed(survey, position) {
+    measures(survey, position, thickness)
+  } else {
+    reads(earlier, position, thickness)
+  }
+}
+
+// Whether `later` is the line of thicknesses that a survey makes of `earlier`. Only one line is.
+pub spec fn is_overwrite(later: [Entry], survey: [Reading], earlier: [Entry]) -> Bool {
+  is_ordered(later) and is_joined(later) and every position: Int {
+    every thickness: Thickness {
+      reads(later, position, thickness) == reads_after(survey, earlier, position, thickness)
+    }
+  }
+}
 
 pub fn Survey.new(take readings: List<Reading>) -> Survey fails Overlap {
   claim if fails Overlap(overlap) {

@@ -1,4 +1,4 @@
-// How a change to some rows affects the readings in all of them.
+// How a change to some rows affects the entries in all of them.
 
 part of builder
 
