@@ -15,7 +15,7 @@ import ./tree/days { are_days_of, are_overdue_of, is_first_late, is_late_at, is_
 import ./tree/entry { Entry }
 import ./tree/header { Header, Root }
 import ./tree/line {
-  are_gaps_of, is_covered, is_erasure, is_joined, is_sound_root, is_thinner, line_of_root,
+  are_gaps_of, is_covered, is_erasure, is_joined, is_sound_root, is_lower, line_of_root,
 }
 import ./tree/node { Leaves, Node, disk_holds, times_used_by }
 import ./tree/overwrite
@@ -352,7 +352,7 @@ pub fn WallMap.thinnest(self, window: Stretch = everywhere) -> Reading? fails Pr
       if result is some(spot) {
         any first in in_window {
           spot == Reading { stretch: first.stretch, thickness: first.value }.trimmed_to(window)
-            and every other in in_window { not is_thinner(other, first) }
+            and every other in in_window { not is_lower(other, first) }
         }
       } else {
         in_window.is_empty()
@@ -360,7 +360,7 @@ pub fn WallMap.thinnest(self, window: Stretch = everywhere) -> Reading? fails Pr
     }
   }
 
-  found = try query.thinnest(try @current_root(), window, @page_size)
+  found = try query.lowest(try @current_root(), window, @page_size)
   found.as_reading().trimmed_to(window)
 }
 

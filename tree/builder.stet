@@ -107,7 +107,7 @@ pub fn Builder.new(kind: Kind, page_size: PageSize) -> Builder {
   }
 }
 
-// Adds an entry, or extends the one before if they touch and are equally thick.
+// Adds an entry, or extends the one before if they touch and have the same value.
 pub fn Builder.add_entry(edit self, entry: Entry, edit space: Space) fails Problem {
   claim space.follows(old space)
   claim if succeeds { @keeps_pages(space, old self, old space, []) }

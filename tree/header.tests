@@ -19,7 +19,7 @@ test "a header reads back" (drawn: Header) {
 
 // A change here would strand the maps that are already saved.
 test "a header's bytes are as the format says" {
-  root_summary = Summary { extent: Stretch(-1, 50), thinnest: entry(4, 6, 462), has_gaps: true }
+  root_summary = Summary { extent: Stretch(-1, 50), lowest: entry(4, 6, 462), has_gaps: true }
   link = Link { page: 9, checksum: 0xaabb_ccdd, summary: root_summary }
   bytes = encode(Header { survey_count: 7, root: Root { link, height: 2 } }, 256)
   expect codec.hex(bytes[..root_at]) == "77616c6c6d61703100010000070000000000000003"
@@ -29,7 +29,7 @@ test "a header's bytes are as the format says" {
 }
 
 fn dated_header() -> Header {
-  summary = Summary { extent: Stretch(-1, 50), thinnest: entry(4, 6, 8), has_gaps: true }
+  summary = Summary { extent: Stretch(-1, 50), lowest: entry(4, 6, 8), has_gaps: true }
   root = Root { link: Link { page: 9, checksum: 1, summary }, height: 2 }
   link = Link { page: 10, checksum: 2, summary: Summary { ..summary, ceiling: 0x8000_0000 } }
   Header { survey_count: 7, root, days: Root { link, height: 1 }, is_dated: true }

@@ -84,16 +84,16 @@ fn audit_below(at: Node, kind: Kind, is_on_right_edge: Bool) -> List<Entry> {
     expect is_on_right_edge or found.size >= page.leaf_capacity(page_size) / 2
   }
 
-  var thinnest = found[0], has_gaps = false
+  var lowest = found[0], has_gaps = false
   for i in 1..found.size {
-    if found[i].value < thinnest.value { thinnest = found[i] }
+    if found[i].value < lowest.value { lowest = found[i] }
     if found[i].stretch.start != found[i - 1].stretch.end { has_gaps = true }
   }
 
   summary = at.link.summary
   expect summary.extent == Stretch(found[0].stretch.start, found[found.size - 1].stretch.end)
-  expect summary.thinnest == thinnest and summary.has_gaps == has_gaps
-  thickest = found.map(each => each.value).max()
-  expect summary.ceiling == if kind is :days { thickest } else { u32.max_value() }
+  expect summary.lowest == lowest and summary.has_gaps == has_gaps
+  highest = found.map(each => each.value).max()
+  expect summary.ceiling == if kind is :days { highest } else { u32.max_value() }
   found
 }

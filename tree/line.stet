@@ -50,7 +50,7 @@ pub spec fn reads(line: [Entry], position: Int, value: Value) -> Bool {
   }
 }
 
-// Whether the line is at least this thick at this position.
+// Whether the line has at least this value at this position.
 pub spec fn reaches(line: [Entry], position: Int, least: Value) -> Bool {
   any entry in line { entry.stretch.has(position) and entry.value >= least }
 }
@@ -65,7 +65,7 @@ pub spec fn is_erasure(later: [Entry], erased: Stretch, earlier: [Entry]) -> Boo
   }
 }
 
-// Whether `next` starts where `entry` ends, and is as thick.
+// Whether `next` starts where `entry` ends, and has the same value.
 pub spec fn continues(entry: Entry, next: Entry) -> Bool {
   entry.stretch.end == next.stretch.start and entry.value == next.value
 }
@@ -90,7 +90,8 @@ pub spec fn extended(line: [Entry], next: Entry) -> [Entry] {
   }
 }
 
-// The gaps have just the window's unsurveyed positions, in order, and each is as long as it can be.
+// The gaps have just the window's positions that have no entry, in order, and each is as long as
+// it can be.
 pub spec fn are_gaps_of(gaps: [Stretch], line: [Entry], window: Stretch) -> Bool {
   are_apart(gaps) and every position: Int {
     (any gap in gaps { gap.has(position) })
@@ -98,8 +99,8 @@ pub spec fn are_gaps_of(gaps: [Stretch], line: [Entry], window: Stretch) -> Bool
   }
 }
 
-// Whether `entry` is thinner than `other`, or as thin and further back.
-pub spec fn is_thinner(entry: Entry, other: Entry) -> Bool {
+// Whether `entry` has a lower value than `other`, or the same and is further back.
+pub spec fn is_lower(entry: Entry, other: Entry) -> Bool {
   entry.value < other.value
     or (entry.value == other.value and entry.stretch.start < other.stretch.start)
 }
@@ -116,13 +117,13 @@ pub proof fn summary_is_right(tree: Node, leaves: Leaves) {
   claim is_ordered(line)
   claim every entry in line { total.extent.covers(entry.stretch) }
   claim every entry in line { entry.value <= total.ceiling }
-  claim line.has(total.thinnest)
-  claim every entry in line { not is_thinner(entry, total.thinnest) }
+  claim line.has(total.lowest)
+  claim every entry in line { not is_lower(entry, total.lowest) }
   claim total.has_gaps
     or every position in total.extent.start..total.extent.end { is_covered(line, position) }
 
   line_is_ordered(tree, leaves)
-  thinnest_is_right(tree, leaves)
+  lowest_is_right(tree, leaves)
   if not total.has_gaps {
     prove every position in total.extent.start..total.extent.end { is_covered(line, position) } by {
       gapless_is_right(tree, leaves, position)
@@ -139,8 +140,8 @@ pub proof fn erasing_everywhere_leaves_no_tree(root: Node?, earlier: [Entry], le
   claim root is none
 
   if root is some(tree) {
-    thinnest = tree.link.summary.thinnest
-    prove reads(line_of(tree, leaves), thinnest.stretch.start, thinnest.value)
+    lowest = tree.link.summary.lowest
+    prove reads(line_of(tree, leaves), lowest.stretch.start, lowest.value)
   }
 }
 
@@ -196,27 +197,25 @@ proof fn lines_join_in_order(trees: [Node], leaves: Leaves) {
   }
 }
 
-proof fn thinnest_is_right(tree: Node, leaves: Leaves) {
+proof fn lowest_is_right(tree: Node, leaves: Leaves) {
   require is_sound(tree, leaves)
 
-  spec thinnest = tree.link.summary.thinnest
+  spec lowest = tree.link.summary.lowest
 
-  claim line_of(tree, leaves).has(thinnest)
-  claim every entry in line_of(tree, leaves) { not is_thinner(entry, thinnest) }
+  claim line_of(tree, leaves).has(lowest)
+  claim every entry in line_of(tree, leaves) { not is_lower(entry, lowest) }
 
   if tree.children is some(children) {
     prove every child in children.value {
-      line_of(child, leaves).has(child.link.summary.thinnest)
-        and child.extent().covers(child.link.summary.thinnest.stretch)
-        and every entry in line_of(child, leaves) {
-          not is_thinner(entry, child.link.summary.thinnest)
-        }
+      line_of(child, leaves).has(child.link.summary.lowest)
+        and child.extent().covers(child.link.summary.lowest.stretch)
+        and every entry in line_of(child, leaves) { not is_lower(entry, child.link.summary.lowest) }
     } by {
-      thinnest_is_right(child, leaves)
+      lowest_is_right(child, leaves)
       extent_is_right(child, leaves)
     }
 
-    prove every child in children.value { not is_thinner(child.link.summary.thinnest, thinnest) }
+    prove every child in children.value { not is_lower(child.link.summary.lowest, lowest) }
   }
 }
 

@@ -15,7 +15,7 @@ test "a tree that was written is loaded again, without entry its leaves" {
   expect load(root.link, 1, :thicknesses, PageDisk.shape(), edit used) == root
   expect used.list() == [2, 3, 5] and PageDisk.counts.reads == 1
   expect root.link.summary
-    == Summary { extent: Stretch(0, 30), thinnest: entry(10, 20, 3), has_gaps: true }
+    == Summary { extent: Stretch(0, 30), lowest: entry(10, 20, 3), has_gaps: true }
 }
 
 test "a leaf is read back, until its page is damaged or replaced" {

@@ -4,7 +4,7 @@
 //   leaf     count: u16, then that many entries
 //   branch   count: u16, then that many links
 //   entry  start: i64, end: i64, value: u32
-//   link     page: u32, checksum: u32, start: i64, end: i64, thinnest: entry, has_gaps: u8,
+//   link     page: u32, checksum: u32, start: i64, end: i64, lowest: entry, has_gaps: u8,
 //            and in the tree of days, ceiling: u32
 //
 // A page's checksum is kept in the link to it and not in the page, so that a stale or misplaced
@@ -176,7 +176,7 @@ pub fn encode_link(link: Link, kind: Kind, edit slot: [u8]) {
   slot.store_le32(0, link.page)
   slot.store_le32(4, link.checksum)
   encode_stretch(link.summary.extent, edit slot[8..24])
-  encode_entry(link.summary.thinnest, edit slot[24..44])
+  encode_entry(link.summary.lowest, edit slot[24..44])
   slot[44] = u8(Int(link.summary.has_gaps))
   if kind is :days { slot.store_le32(ceiling_at, link.summary.ceiling) }
 }
@@ -186,7 +186,7 @@ pub fn decode_link(slot: [u8], kind: Kind) -> Link? {
 
   summary = Summary {
     extent: try decode_stretch(slot[8..24]),
-    thinnest: try decode_entry(slot[24..44]),
+    lowest: try decode_entry(slot[24..44]),
     has_gaps: slot[44] != 0,
     ceiling: if kind is :days { slot.load_le32(ceiling_at) } else { no_ceiling },
   }

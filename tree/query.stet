@@ -3,7 +3,7 @@
 
 import ../disk { PageSize }
 import ./entry { Entry, Value, is_ordered }
-import ./line { are_sound, is_sound, is_thinner, line_of, reaches, reads }
+import ./line { are_sound, is_sound, is_lower, line_of, reaches, reads }
 import ./node { Leaves, Node, disk_holds }
 import ./problem { Problem }
 import ./stretch { Stretch, are_apart, everywhere }
@@ -22,9 +22,9 @@ pub fn each_entry<E>(subtree: Node, window: Stretch, page_size: PageSize, visit:
   }
 }
 
-// Returns the first of the thinnest entries that overlap `window`, untrimmed. It reads at most the
+// Returns the first of the lowest entries that overlap `window`, untrimmed. It reads at most the
 // two leaves that the window's ends fall in.
-pub fn thinnest(root: Node, window: Stretch, page_size: PageSize) -> Entry? fails Problem {
+pub fn lowest(root: Node, window: Stretch, page_size: PageSize) -> Entry? fails Problem {
   claim if fails { node.read_leaf failed _ }
   claim every leaves: Leaves {
     if succeeds and disk_holds(leaves) and is_sound(root, leaves) {
@@ -34,7 +34,7 @@ pub fn thinnest(root: Node, window: Stretch, page_size: PageSize) -> Entry? fail
   }
 
   var best: Entry? = none
-  find_thinner([root], window, page_size, edit best)
+  find_lower([root], window, page_size, edit best)
   best
 }
 
@@ -129,7 +129,7 @@ fn first_overlapping(runs: [Stretch], stretch: Stretch) -> Stretch? {
   if run.start < stretch.end { run } else { none }
 }
 
-fn find_thinner(siblings: [Node], window: Stretch, page_size: PageSize, edit best: Entry?)
+fn find_lower(siblings: [Node], window: Stretch, page_size: PageSize, edit best: Entry?)
     fails Problem {
   proved require are_in_order(siblings.map(sibling => sibling.link.summary))
   claim if fails { node.read_leaf failed _ }
@@ -145,8 +145,8 @@ fn find_thinner(siblings: [Node], window: Stretch, page_size: PageSize, edit bes
   for at, candidate in candidates {
     invariant is_as_good(best, old best)
     invariant every done in candidates[..at] {
-      if done.link.summary.thinnest.stretch.overlaps(window) {
-        is_as_good(best, done.link.summary.thinnest)
+      if done.link.summary.lowest.stretch.overlaps(window) {
+        is_as_good(best, done.link.summary.lowest)
       }
     }
 
@@ -154,11 +154,11 @@ fn find_thinner(siblings: [Node], window: Stretch, page_size: PageSize, edit bes
       if are_sound(siblings, leaves) { is_kept_or_found(best, old best, siblings, window, leaves) }
     }
 
-    remembered = candidate.link.summary.thinnest
+    remembered = candidate.link.summary.lowest
     if remembered.stretch.overlaps(window) { offer(remembered, edit best) }
   }
 
-  // That settles each subtree but one that the window cuts, whose thinnest entry is outside it.
+  // That settles each subtree but one that the window cuts, whose lowest entry is outside it.
   spec remembered_best = best
   for at, candidate in candidates {
     invariant is_as_good(best, remembered_best)
@@ -169,12 +169,12 @@ fn find_thinner(siblings: [Node], window: Stretch, page_size: PageSize, edit bes
       }
     }
 
-    remembered = candidate.link.summary.thinnest
+    remembered = candidate.link.summary.lowest
     if remembered.stretch.overlaps(window) { continue }
     if not beats(remembered.value, candidate.extent().start, best) { continue }
     if candidate.children is some(children) {
       // allow(may-not-terminate): each call is one level further down the tree.
-      find_thinner(children.value, window, page_size, edit best)
+      find_lower(children.value, window, page_size, edit best)
     } else {
       offer_all(node.read_leaf(candidate, window, page_size), edit best)
     }
@@ -197,7 +197,7 @@ spec fn is_best_of(best: Entry?, line: [Entry], window: Stretch) -> Bool {
 
 spec fn is_as_good(best: Entry?, other: Entry?) -> Bool {
   rival = other else return true
-  best is some(found) and not is_thinner(rival, found)
+  best is some(found) and not is_lower(rival, found)
 }
 
 spec fn is_candidate(entry: Entry, line: [Entry], window: Stretch) -> Bool {
@@ -292,7 +292,7 @@ fn GapSearch.visit(edit self, subtree: Node, page_size: PageSize) fails Problem 
 }
 
 fn GapSearch.is_gapless(self, subtree: Node) -> Bool {
-  not subtree.link.summary.has_gaps and subtree.link.summary.thinnest.value >= @least
+  not subtree.link.summary.has_gaps and subtree.link.summary.lowest.value >= @least
 }
 
 fn GapSearch.pass_over_all(edit self, entries: [Entry]) {

@@ -8,16 +8,18 @@ pub const no_ceiling: Value = u32.max_value()
 pub data Summary {
   // From the start of the first entry to the end of the last.
   extent: Stretch,
-  // The first of the thinnest entries.
-  thinnest: Entry,
+  // The first of the entries with the lowest value: the thinnest, or the oldest, with undated
+  // counting as older than any day.
+  lowest: Entry,
   // Whether any position in the extent has no entry.
   has_gaps: Bool,
-  // No entry is thicker than this. It's the thickest, in a tree that keeps track of that.
+  // No value is higher than this. The tree of days keeps its highest here, and the tree of
+  // thicknesses has `no_ceiling`.
   ceiling: Value = no_ceiling,
 }
 
 pub fn Summary.of_entry(entry: Entry) -> Summary {
-  Summary { extent: entry.stretch, thinnest: entry, has_gaps: false, ceiling: entry.value }
+  Summary { extent: entry.stretch, lowest: entry, has_gaps: false, ceiling: entry.value }
 }
 
 // Sums up these entries together with some that lie further along.
@@ -26,7 +28,7 @@ pub fn Summary.followed_by(self, next: Summary) -> Summary {
 
   Summary {
     extent: Stretch(@extent.start, next.extent.end),
-    thinnest: if next.thinnest.value < @thinnest.value { next.thinnest } else { @thinnest },
+    lowest: if next.lowest.value < @lowest.value { next.lowest } else { @lowest },
     has_gaps: @has_gaps or next.has_gaps or @extent.end < next.extent.start,
     ceiling: max(@ceiling, next.ceiling),
   }
@@ -63,17 +65,17 @@ pub spec fn sums_up(total: Summary, parts: [Summary]) -> Bool {
   parts.size > 0
     and total.extent.start == parts[0].extent.start
     and total.extent.end == parts[parts.size - 1].extent.end
-    and (every part in parts { total.thinnest.value <= part.thinnest.value })
-    and (any at in 0..parts.size { is_first_as_thin(total.thinnest, parts, at) })
+    and (every part in parts { total.lowest.value <= part.lowest.value })
+    and (any at in 0..parts.size { is_first_as_low(total.lowest, parts, at) })
     and total.has_gaps == not is_unbroken(parts)
     and every part in parts { part.ceiling <= total.ceiling }
 }
 
-// The entry is the thinnest of the part at `at`, and every earlier part is thicker.
-spec fn is_first_as_thin(entry: Entry, parts: [Summary], at: Int) -> Bool {
+// The entry is the lowest of the part at `at`, and every earlier part is higher.
+spec fn is_first_as_low(entry: Entry, parts: [Summary], at: Int) -> Bool {
   require 0 <= at < parts.size
 
-  entry == parts[at].thinnest and every i in 0..at { parts[i].thinnest.value > entry.value }
+  entry == parts[at].lowest and every i in 0..at { parts[i].lowest.value > entry.value }
 }
 
 spec fn is_unbroken(parts: [Summary]) -> Bool {

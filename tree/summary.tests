@@ -2,9 +2,9 @@ import ./helpers { entry }
 
 fn summary_of(entries: [Entry]) -> Summary? { summarize(entries, Summary.of_entry) }
 
-test "a summary has the extent, the first of the thinnest entries, and a ceiling" {
+test "a summary has the extent, the first of the lowest entries, and a ceiling" {
   expect summary_of([entry(0, 5, 9), entry(5, 6, 4), entry(6, 8, 7), entry(8, 9, 4)])
-    == Summary { extent: Stretch(0, 9), thinnest: entry(5, 6, 4), has_gaps: false, ceiling: 9 }
+    == Summary { extent: Stretch(0, 9), lowest: entry(5, 6, 4), has_gaps: false, ceiling: 9 }
 }
 
 test "a gap is remembered, wherever it is" {
