@@ -15,7 +15,7 @@ import ./tree/days { are_days_of, are_overdue_of, is_first_late, is_late_at, is_
 import ./tree/entry { Entry }
 import ./tree/header { Header, Root }
 import ./tree/line {
-  are_gaps_of, is_covered, is_erasure, is_joined, is_sound_root, is_lower, line_of_root,
+  are_gaps_of, is_covered, is_erasure, is_joined, is_lower, is_sound_root, line_of_root,
 }
 import ./tree/node { Leaves, Node, disk_holds, times_used_by }
 import ./tree/overwrite
@@ -375,7 +375,7 @@ pub fn WallMap.gaps(self, window: Stretch) -> List<Stretch> fails Problem uses d
   }
 
   root = @current_root() else return [window]
-  query.gaps(root, window, 0, @page_size)
+  query.gaps(root, window, @page_size)
 }
 
 // Returns the surveyed stretches of `window` in order, trimmed to it, each with its day. Neighbors
@@ -410,7 +410,7 @@ pub fn WallMap.overdue(self, window: Stretch, day: Day) -> List<Stretch> fails P
 
   @check_can_answer()
   day_root = @day_root else return [window]
-  query.gaps(day_root, window, days.stamp_of(day), @page_size)
+  days.overdue(day_root, window, day, @page_size)
 }
 
 // Returns the reading that has this position, with the whole of its stretch.

@@ -49,13 +49,13 @@ spec fn has_day_after(stamps: [Entry], position: Int, day: Day) -> Bool {
 pub spec fn is_redated(later: [Entry], survey: [Reading], day: Day?, earlier: [Entry]) -> Bool {
   every position: Int {
     every stamp: Value {
-      is_due = if is_surveyed(survey, position) {
+      is_expected = if is_surveyed(survey, position) {
         day is some(known) and stamp == known + 1
       } else {
         reads(earlier, position, stamp)
       }
 
-      stamp == 0 or reads(later, position, stamp) == is_due
+      stamp == 0 or reads(later, position, stamp) == is_expected
     }
   }
 }
@@ -161,7 +161,7 @@ pub proof fn erasing_leaves_no_stray_day(
 }
 
 // Later days have greater stamps, and every day's is greater than that of an undated survey.
-pub fn stamp_of(day: Day?) -> Value {
+fn stamp_of(day: Day?) -> Value {
   if day is some(known) { u32(known + 1) } else { 0 }
 }
 
@@ -177,6 +177,12 @@ pub fn lateness(survey: Survey, day: Day, day_root: Node?, page_size: PageSize) 
     position: later.stretch.start,
     day: day_of(later.value) else panic("a stamp above a day's is a day's too"),
   }
+}
+
+// Returns the stretches of `window` that have an earlier day or none, in order.
+pub fn overdue(day_root: Node, window: Stretch, day: Day, page_size: PageSize) -> List<Stretch>
+    fails Problem {
+  query.shortfalls(day_root, window, stamp_of(day), page_size)
 }
 
 // Writes the pages that give a survey's positions its day, and returns the new root.

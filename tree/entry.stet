@@ -6,6 +6,9 @@ import ./stretch { Reading, Stretch }
 // they share only compares values.
 pub type Value = u32
 
+// Every entry has this value or more.
+pub const min_value: Value = 0
+
 // Each position of the stretch has this value.
 pub data Entry { stretch: Stretch, value: Value }
 

@@ -217,7 +217,7 @@ fn Pass.keep(edit self, entry: Entry, edit space: Space) fails Problem {
     if succeeds
         and disk_holds(leaves)
         and (old self).is_on_track(leaves)
-        and (old self).are_due([entry], leaves) {
+        and (old self).are_expected([entry], leaves) {
       @has_kept([entry], old self, leaves)
     }
   }

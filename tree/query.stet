@@ -2,8 +2,8 @@
 // where it can't.
 
 import ../disk { PageSize }
-import ./entry { Entry, Value, is_ordered }
-import ./line { are_sound, is_sound, is_lower, line_of, reaches, reads }
+import ./entry { Entry, Value, is_ordered, min_value }
+import ./line { are_sound, is_lower, is_sound, line_of, reaches, reads }
 import ./node { Leaves, Node, disk_holds }
 import ./problem { Problem }
 import ./stretch { Stretch, are_apart, everywhere }
@@ -38,23 +38,29 @@ pub fn lowest(root: Node, window: Stretch, page_size: PageSize) -> Entry? fails 
   best
 }
 
-// Returns the stretches of `window` that have no entry of `least` or more, in order.
-pub fn gaps(root: Node, window: Stretch, least: Value, page_size: PageSize) -> List<Stretch>
+// Returns the stretches of `window` that have no entry at all, in order.
+pub fn gaps(root: Node, window: Stretch, page_size: PageSize) -> List<Stretch> fails Problem {
+  shortfalls(root, window, min_value, page_size)
+}
+
+// Returns the stretches of `window` that fall short of `least`, in order: those that have a lower
+// value, or no entry.
+pub fn shortfalls(root: Node, window: Stretch, least: Value, page_size: PageSize) -> List<Stretch>
     fails Problem {
   claim if fails { node.read_leaf failed _ }
   claim every leaves: Leaves {
     if succeeds and disk_holds(leaves) and is_sound(root, leaves) {
       are_apart(result) and every position: Int {
-        (any gap in result { gap.has(position) })
+        (any shortfall in result { shortfall.has(position) })
           == (window.has(position) and not reaches(line_of(root, leaves), position, least))
       }
     }
   }
 
-  var search = GapSearch { window, least, reached: window.start }
+  var search = ShortfallSearch { window, least, reached: window.start }
   if root.extent().overlaps(window) { search.visit(root, page_size) }
-  if Stretch.checked(search.reached, window.end) is some(gap) { search.gaps.push(gap) }
-  search.gaps
+  if Stretch.checked(search.reached, window.end) is some(shortfall) { search.found.push(shortfall) }
+  search.found
 }
 
 // Returns the first entry of `least` or more that overlaps any of `runs`, trimmed to the first
@@ -225,22 +231,22 @@ fn beats(value: Value, start: Int, best: Entry?) -> Bool {
   (value, start) < (rival.value, rival.stretch.start)
 }
 
-// `gaps` has every gap in the window before `reached`. An entry under `least` counts as a gap.
-type GapSearch { window: Stretch, least: Value, reached: Int, gaps: List<Stretch> = [] }
+// `found` has every shortfall in the window before `reached`.
+type ShortfallSearch { window: Stretch, least: Value, reached: Int, found: List<Stretch> = [] }
 
-// Whether a position is in a gap that has been found, or may yet be.
-spec fn GapSearch.is_open(self, position: Int) -> Bool {
-  @reached <= position < @window.end or any gap in @gaps { gap.has(position) }
+// Whether a position is in a shortfall that has been found, or may yet be.
+spec fn ShortfallSearch.is_open(self, position: Int) -> Bool {
+  @reached <= position < @window.end or any shortfall in @found { shortfall.has(position) }
 }
 
 // Whether nothing from `start` on has been passed over.
-spec fn GapSearch.is_before(self, start: Int) -> Bool {
+spec fn ShortfallSearch.is_before(self, start: Int) -> Bool {
   @window.start <= @reached <= max(start, @window.start)
-    and are_apart(@gaps)
-    and every gap in @gaps { @window.covers(gap) and gap.end < @reached }
+    and are_apart(@found)
+    and every shortfall in @found { @window.covers(shortfall) and shortfall.end < @reached }
 }
 
-fn GapSearch.visit(edit self, subtree: Node, page_size: PageSize) fails Problem {
+fn ShortfallSearch.visit(edit self, subtree: Node, page_size: PageSize) fails Problem {
   proved require subtree.extent().overlaps(@window)
   claim @window == old @window and @least == old @least
   claim if fails { node.read_leaf failed _ }
@@ -258,7 +264,7 @@ fn GapSearch.visit(edit self, subtree: Node, page_size: PageSize) fails Problem 
   }
 
   if subtree.link.summary.ceiling < @least { return }
-  if @is_gapless(subtree) {
+  if @reaches_throughout(subtree) {
     @pass_over(subtree.extent())
   } else if subtree.children is some(children) {
     candidates = overlapping(children.value, @window)
@@ -277,8 +283,8 @@ fn GapSearch.visit(edit self, subtree: Node, page_size: PageSize) fails Problem 
         }
       }
 
-      // Most children have no gaps, and a call for each would take a third longer.
-      if @is_gapless(child) {
+      // Most children have no shortfall, and a call for each would take a third longer.
+      if @reaches_throughout(child) {
         @pass_over(child.extent())
         continue
       }
@@ -291,11 +297,12 @@ fn GapSearch.visit(edit self, subtree: Node, page_size: PageSize) fails Problem 
   }
 }
 
-fn GapSearch.is_gapless(self, subtree: Node) -> Bool {
+// Whether every position in the subtree's extent has `least` or more.
+fn ShortfallSearch.reaches_throughout(self, subtree: Node) -> Bool {
   not subtree.link.summary.has_gaps and subtree.link.summary.lowest.value >= @least
 }
 
-fn GapSearch.pass_over_all(edit self, entries: [Entry]) {
+fn ShortfallSearch.pass_over_all(edit self, entries: [Entry]) {
   spec is_ready = is_ordered(entries)
     and entries.size > 0
     and (old self).is_before(entries[0].stretch.start)
@@ -317,16 +324,16 @@ fn GapSearch.pass_over_all(edit self, entries: [Entry]) {
   }
 }
 
-fn GapSearch.pass_over(edit self, surveyed: Stretch) {
+fn ShortfallSearch.pass_over(edit self, enough: Stretch) {
   claim @window == old @window and @least == old @least
-  claim if (old self).is_before(surveyed.start) and surveyed.overlaps(@window) {
-    @is_before(surveyed.end) and every position: Int {
-      @is_open(position) == ((old self).is_open(position) and not surveyed.has(position))
+  claim if (old self).is_before(enough.start) and enough.overlaps(@window) {
+    @is_before(enough.end) and every position: Int {
+      @is_open(position) == ((old self).is_open(position) and not enough.has(position))
     }
   }
 
-  if Stretch.checked(@reached, surveyed.start) is some(gap) { @gaps.push(gap) }
-  @reached = surveyed.end
+  if Stretch.checked(@reached, enough.start) is some(shortfall) { @found.push(shortfall) }
+  @reached = enough.end
 }
 
 fn overlapping(children: [Node], window: Stretch) -> [Node] {

@@ -8,25 +8,25 @@ spec fn Pass.old_line(self, leaves: Leaves) -> [Entry] { line_of_root(@old_root,
 spec fn Pass.not_added(self) -> [Entry] { @patch.entries()[@added..] }
 
 // Whether the new line should have this value at this position.
-spec fn Pass.is_due(self, position: Int, value: Value, leaves: Leaves) -> Bool {
+spec fn Pass.is_expected(self, position: Int, value: Value, leaves: Leaves) -> Bool {
   @patch.leaves_entry(@old_line(leaves), position, value)
 }
 
-spec fn Pass.are_due(self, entries: [Entry], leaves: Leaves) -> Bool {
+spec fn Pass.are_expected(self, entries: [Entry], leaves: Leaves) -> Bool {
   every position: Int {
     every value: Value {
-      if reads(entries, position, value) { @is_due(position, value, leaves) }
+      if reads(entries, position, value) { @is_expected(position, value, leaves) }
     }
   }
 }
 
-// Whether the builder may have this line. If its last entry can't be extended, nothing that's due
-// may continue it.
+// Whether the builder may have this line. If its last entry can't be extended, nothing that's
+// expected may continue it.
 spec fn Pass.may_have(self, built: [Entry], can_extend: Bool, leaves: Leaves) -> Bool {
   is_joined(built)
-    and @are_due(built, leaves)
+    and @are_expected(built, leaves)
     and if built.last() is some(last) {
-      can_extend or not @is_due(last.stretch.end, last.value, leaves)
+      can_extend or not @is_expected(last.stretch.end, last.value, leaves)
     }
 }
 
@@ -95,7 +95,7 @@ proof fn reuse_is_right(pass: Pass, subtree: Node, leaves: Leaves) {
       and not reads(pass.old_line(leaves), entry.stretch.end, entry.value)
   }
 
-  // So the builder's last entry, which is due, can't be continued by the subtree's first.
+  // So the builder's last entry, which is expected, can't be continued by the subtree's first.
   if pass.builder.line(leaves).last() is some(last) {
     prove not continues(last, line_of(subtree, leaves)[0])
   }
