@@ -226,7 +226,8 @@ fn Pass.keep(edit self, entry: Entry, edit space: Space) fails Problem {
   @builder.add_entry(entry, edit space)
 }
 
-fn Pass.add_new_before(edit self, position: Int, edit space: Space) fails Problem {
+// It's inline because it runs for each old entry that's kept, and usually adds nothing.
+inline fn Pass.add_new_before(edit self, position: Int, edit space: Space) fails Problem {
   claim space.follows(old space)
   claim if succeeds { @builder.keeps_pages(space, old @builder, old space, []) }
   claim if succeeds and @not_added().first() is some(next) { position <= next.stretch.start }

@@ -48,7 +48,7 @@ pub fn Patch.erasing(stretches: [Stretch]) -> Patch {
 }
 
 // Returns one of the entries that it puts in, in order, or none past the last.
-pub fn Patch.get(self, index: Size) -> Entry? {
+pub inline fn Patch.get(self, index: Size) -> Entry? {
   claim result == @entries().get(index)
 
   match @fill {
