@@ -152,6 +152,23 @@ spec fn WallMap.fits_days(self, leaves: Leaves) -> Bool {
     and are_days_of(@stamps(leaves), @scan(leaves))
 }
 
+// Whether this is the map that a survey makes of `earlier`: each position of the survey has its
+// reading and its day, every other is as it was, and equal neighbors are joined.
+spec fn WallMap.has_recorded(
+  self,
+  readings: [Reading],
+  day: Day?,
+  earlier: WallMap,
+  leaves: Leaves,
+) -> Bool {
+  (if earlier.fits(leaves) {
+    @fits(leaves) and is_overwrite(@scan(leaves), readings, earlier.scan(leaves))
+  })
+    and if earlier.fits_days(leaves) {
+      @fits_days(leaves) and is_redated(@stamps(leaves), readings, day, earlier.stamps(leaves))
+    }
+}
+
 // What `check_can_answer` looks for: this call has found that a copy of the header still names this
 // map's trees, and that neither shows a later survey.
 spec fn WallMap.was_cleared_to_answer(self) -> Bool {
@@ -236,19 +253,8 @@ pub fn WallMap.open() -> WallMap fails Problem uses disk.PageDisk {
 // covers is left undated, whatever day that had.
 pub fn WallMap.record(edit self, take readings: List<Reading>) fails Overlap | Problem
     uses disk.PageDisk {
-  // Each position of the survey has its reading, every other is as it was, and equal neighbors are
-  // joined.
   claim every leaves: Leaves {
-    if succeeds and disk_holds(leaves) and (old self).fits(leaves) {
-      @fits(leaves) and is_overwrite(@scan(leaves), readings, (old self).scan(leaves))
-    }
-  }
-
-  // Its positions are undated, and every other keeps its day.
-  claim every leaves: Leaves {
-    if succeeds and disk_holds(leaves) and (old self).fits_days(leaves) {
-      @fits_days(leaves) and is_redated(@stamps(leaves), readings, none, (old self).stamps(leaves))
-    }
+    if succeeds and disk_holds(leaves) { @has_recorded(readings, none, old self, leaves) }
   }
 
   claim if succeeds {
@@ -264,17 +270,8 @@ pub fn WallMap.record(edit self, take readings: List<Reading>) fails Overlap | P
 // refused whole if any of them has a later day.
 pub fn WallMap.record_dated(edit self, take readings: List<Reading>, day: Day)
     fails Overlap | Late | Problem uses disk.PageDisk {
-  // Each position of the survey has its reading and its day, and every other is as it was.
   claim every leaves: Leaves {
-    if succeeds and disk_holds(leaves) and (old self).fits(leaves) {
-      @fits(leaves) and is_overwrite(@scan(leaves), readings, (old self).scan(leaves))
-    }
-  }
-
-  claim every leaves: Leaves {
-    if succeeds and disk_holds(leaves) and (old self).fits_days(leaves) {
-      @fits_days(leaves) and is_redated(@stamps(leaves), readings, day, (old self).stamps(leaves))
-    }
+    if succeeds and disk_holds(leaves) { @has_recorded(readings, day, old self, leaves) }
   }
 
   // It never replaces a reading from a later day, and is called late only if it would.
@@ -476,6 +473,12 @@ fn WallMap.check_can_commit(edit self) fails Problem {
 
 // One header names both trees, so a thickness is never committed without its day.
 fn WallMap.commit(edit self, change: Change) fails Problem {
+  claim every leaves: Leaves {
+    if succeeds and disk_holds(leaves) and change is :survey(checked, day) {
+      @has_recorded(checked.readings, day, old self, leaves)
+    }
+  }
+
   {
     (root, day_root) = match change {
       :survey(checked, day) => (
