@@ -37,12 +37,21 @@ test "every query agrees with the model at negative and huge positions" (seed: I
   compare_with_model(seed, :undated_surveys, :spread, spread_length)
 }
 
-test "dated surveys and erasures agree with the model, at any position and on any small page" (
+test "dated and undated surveys agree with the model, at any position and on any small page" (
   seed: Int,
   page_size: SmallPageSize,
 ) {
   with PageDisk = SimulatedDisk(4000, page_size) {
-    compare_with_model(seed, each(:dated_surveys, :erasures), :spread, spread_length)
+    compare_with_model(seed, :dated_surveys, :spread, spread_length)
+  }
+}
+
+test "erasures among the surveys agree with the model, at any position and on any small page" (
+  seed: Int,
+  page_size: SmallPageSize,
+) {
+  with PageDisk = SimulatedDisk(4000, page_size) {
+    compare_with_model(seed, :erasures, :spread, spread_length)
   }
 }
 
