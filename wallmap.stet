@@ -71,8 +71,8 @@ pub unique type WallMap {
   }
 
   // The rest are the rules of a commit. They're proved of `record`, `record_dated` and `erase`, and
-  // of any method that's added to edit the map. Those on failures leave out the one that can't
-  // fail.
+  // of any public method that's added to edit the map. `free_detached` is left out of those that
+  // need a call that can fail.
 
   // A change is counted only once its header is durable, and that header names the new trees.
   claim every pub method {

@@ -2,8 +2,8 @@
 //
 // Days have a tree of their own, so a run costs one entry there however many readings it has, and
 // equally thick neighbors stay one reading whatever their days. It's built as the tree of
-// thicknesses is, from entries whose value is a stamp: 0 for undated, or else the day plus
-// one. It starts with the first dated survey, so a surveyed position that it lacks is undated too.
+// thicknesses is, from entries whose value is a stamp: 0 for undated, or else the day plus one.
+// It starts with the first dated survey, so a surveyed position that it lacks is undated too.
 
 import ../disk { PageSize }
 import ./entry { Entry, Value }

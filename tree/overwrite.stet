@@ -9,7 +9,7 @@ import ../disk { PageDisk, PageNumber, PageSize }
 import ./builder { Builder }
 import ./entry { Entry, Value, is_ordered }
 import ./line {
-  continues, is_joined, is_sound, is_sound_root, is_covered, line_of, line_of_all, line_of_root,
+  continues, is_covered, is_joined, is_sound, is_sound_root, line_of, line_of_all, line_of_root,
   reads,
 }
 import ./node { Leaves, Node, disk_holds, times_used_by }
